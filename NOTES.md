@@ -1,0 +1,20 @@
+# Notes
+
+## Open questions about the spec
+- **Restarts.** The spec doesn't mention them. Nothing is saved: a source or a coordinator that
+  restarts gives a later start time, and the two sides catch up by messages. A new coordinator
+  doesn't know what bands its predecessor gave out, so it starts from even shares, and answers no
+  sum until all of that sum's sources have acknowledged theirs. Until then a source may still have
+  its old band, and rules 1 and 2 only cover the bands that the new coordinator gave.
+- **Fractions.** Values are whole numbers in a unit that the user picks, so that rounding can never
+  put the true sum outside its range.
+
+## Rules that always hold
+1. The band widths behind a sum never total more than its allowance, so no answer is wider than I
+   asked for.
+2. Width is given away only after its previous holder acknowledges the narrower band.
+3. Once sent updates have arrived, the true sum lies within the range reported.
+4. A source stays silent while its value is within its band, and reports as soon as it leaves.
+5. Messages that are late, repeated or out of order break none of these rules, and nor does a
+   source that restarts.
+6. Freed width goes to the sources whose updates cost the most.
