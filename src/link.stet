@@ -1,0 +1,76 @@
+// The coordinator's half of the conversation with one source. It works out how much width that
+// source may still be using, whichever messages are on their way.
+
+import ./messages { Range, Report, Resize, Stamp, Width }
+
+pub type Link {
+  // The newest Resize, which the source may not have seen yet.
+  pub readonly stamp: Stamp,
+  pub readonly assigned: Width,
+  // The widest band that the source may have. This is what counts against an allowance.
+  pub readonly held: Width,
+  pub readonly latest: Report?,
+  // Whether the source has ever acknowledged this coordinator. Until it does, its reports may be
+  // of a band that an earlier coordinator gave it.
+  pub readonly is_confirmed: Bool,
+}
+  claim @assigned <= @held
+  claim if @is_confirmed { @latest is some(report) and report.width <= @held }
+
+// A report that can't be a reply to anything that this coordinator sent.
+pub data NotAssigned {}
+
+// `started` is when the coordinator started.
+pub fn Link.new(started: Moment) -> Link {
+  claim result.held == 0 and result.band() is none
+
+  stamp = Stamp { started, number: 0 }
+  Link { stamp, assigned: 0, held: 0, latest: none, is_confirmed: false }
+}
+
+// Where the source last said that its value would stay.
+pub fn Link.band(self) -> Range? {
+  if @is_confirmed { @latest?.band() } else { none }
+}
+
+// Whether the source has acknowledged the newest Resize. One that restarts has to do so again.
+pub fn Link.is_settled(self) -> Bool { @latest is some(report) and report.acknowledges == @stamp }
+
+pub fn Link.resize(self, source: Str) -> Resize {
+  Resize { source, source_started: @latest?.stamp.started, stamp: @stamp, width: @assigned }
+}
+
+// A wider band is held from the moment that it's offered, and a narrower one frees nothing yet.
+pub fn Link.assign(edit self, width: Width) {
+  claim @assigned == width and @held == max(old @held, width)
+  claim @band() == (old self).band()
+
+  @stamp = @stamp.next()
+  @assigned = width
+  @held = max(@held, width)
+}
+
+// Takes in a report, and returns false if it's no newer than one that came before.
+pub fn Link.receive(edit self, report: Report) -> Bool fails NotAssigned {
+  // Width is freed only by an acknowledgment of the newest Resize, and only down to its width.
+  claim @held == old @held
+    or (@held < old @held and report.acknowledges == @stamp and report.width == @held)
+  claim if succeeds and result { @latest == report } else { self == old self }
+  claim @stamp == old @stamp and @assigned == old @assigned
+
+  if @latest is some(latest) and not report.stamp.is_after(latest.stamp) { return false }
+  if not @could_have_caused(report) { fail NotAssigned {} }
+  @latest = report
+  if report.acknowledges == @stamp {
+    @held = @assigned
+    @is_confirmed = true
+  }
+
+  true
+}
+
+fn Link.could_have_caused(self, report: Report) -> Bool {
+  if report.acknowledges == @stamp { return report.width == @assigned }
+  if report.acknowledges is some(stamp) and stamp.is_after(@stamp) { return false }
+  not @is_confirmed or report.width <= @held
+}
