@@ -1,0 +1,187 @@
+// The account of who holds each sum's allowance. Every change to a link goes through here, so no
+// policy can overspend. Sources and sums are known by their positions.
+
+import ./link { Link, NotAssigned }
+import ./messages { Range, Report, Width }
+
+// The sums that a source is part of.
+pub type SumList = List<Size>
+  where every j in 0..it.size {
+    every i in 0..j { it[i] != it[j] }
+  }
+
+pub data Member { link: Link, sums: SumList }
+
+// What one link adds to each of its sums, or what all of a sum's links add up to.
+data Tally { held: i128 = 0, low: i128 = 0, high: i128 = 0, unheard: i128 = 0 }
+
+pub type Ledger {
+  pub readonly allowances: List<Width>,
+  pub readonly members: List<Member>,
+  tallies: List<Tally>,
+}
+  claim @tallies.size == @allowances.size
+  claim every member in @members {
+    every sum in member.sums { sum < @allowances.size }
+  }
+
+  // The widths held in a sum never total more than its allowance.
+  claim every sum, allowance in @allowances { total_held(@members, sum) <= allowance }
+
+  // The running totals are never out of date.
+  claim every sum, tally in @tallies { is_tally_of(tally, @members, sum) }
+
+pub fn Ledger.new(take allowances: List<Width>) -> Ledger {
+  claim result.allowances == old allowances and result.members.is_empty()
+
+  Ledger { tallies: List.filled(allowances.size, Tally {}), allowances, members: [] }
+}
+
+// Adds a source that holds no width yet.
+pub fn Ledger.add(edit self, take sums: SumList, started: Moment) {
+  require sums.all(sum => sum < @allowances.size)
+
+  claim @allowances == old @allowances
+  claim @members == old @members + [Member { link: Link.new(started), sums: old sums }]
+
+  link = Link.new(started)
+  retally(edit @tallies, sums, Tally {}, tally_of(link))
+  @members.push(Member { link, sums })
+}
+
+// The part of a sum's allowance that nobody holds.
+pub fn Ledger.unheld(self, sum: Size) -> Width {
+  claim result == @allowances[sum] - total_held(@members, sum)
+
+  Int(@allowances[sum] - @tallies[sum].held)
+}
+
+// The widest band, up to `wanted`, that all of a source's sums can afford now.
+pub fn Ledger.affordable(self, source: Size, wanted: Width) -> Width {
+  spec member = @members[source]
+
+  claim min(wanted, member.link.held) <= result <= wanted
+  claim every sum in member.sums { result - member.link.held <= @unheld(sum) }
+  claim result == wanted or any sum in member.sums { result - member.link.held == @unheld(sum) }
+
+  held = @members[source].link.held
+  var growth = wanted - held
+  for sum in @members[source].sums { growth = min(growth, @unheld(sum)) }
+  held + growth
+}
+
+// Gives a source as much of `wanted` as is affordable, and returns whether that changed its width.
+pub fn Ledger.assign(edit self, source: Size, wanted: Width) -> Bool {
+  claim @allowances == old @allowances
+  claim @members[source].link.assigned == (old self).affordable(source, wanted)
+  claim @members[source].link.held >= (old @members)[source].link.held
+  claim only_link_changed(old @members, @members, source)
+
+  width = @affordable(source, wanted)
+  edit member = @members[source]
+  if width == member.link.assigned { return false }
+  before = tally_of(member.link)
+  member.link.assign(width)
+  retally(edit @tallies, member.sums, before, tally_of(member.link))
+  true
+}
+
+// Takes in a source's report, and returns false if it's no newer than one that came before.
+pub fn Ledger.receive(edit self, source: Size, report: Report) -> Bool fails NotAssigned {
+  claim @allowances == old @allowances
+  claim only_link_changed(old @members, @members, source)
+
+  edit member = @members[source]
+  before = tally_of(member.link)
+  if not member.link.receive(report) { return false }
+  retally(edit @tallies, member.sums, before, tally_of(member.link))
+  true
+}
+
+// Adds up the bands of a sum's sources, or returns none if any of them is unknown.
+pub fn Ledger.range(self, sum: Size) -> Range? {
+  claim (result is none) == @members.any(each => each.sums.has(sum) and each.link.band() is none)
+  claim if result is some(range) {
+    range.low == total_low(@members, sum) and range.high == total_high(@members, sum)
+  }
+
+  // No answer is wider than its allowance.
+  claim if result is some(range) { range.high - range.low <= @allowances[sum] }
+
+  tally = @tallies[sum]
+  if tally.unheard > 0 { none } else { Range { low: tally.low, high: tally.high } }
+}
+
+fn tally_of(link: Link) -> Tally {
+  band = link.band() else return Tally { held: link.held, unheard: 1 }
+  Tally { held: link.held, low: band.low, high: band.high }
+}
+
+// Replaces one link's part in each of its sums.
+fn retally(edit tallies: [Tally], sums: SumList, before: Tally, after: Tally) {
+  claim every sum, tally in tallies {
+    if sums.has(sum) {
+      is_shifted((old tallies)[sum], tally, before, after)
+    } else {
+      tally == (old tallies)[sum]
+    }
+  }
+
+  for at, sum in sums {
+    invariant every other, tally in tallies {
+      if sums[..at].has(other) {
+        is_shifted((old tallies)[other], tally, before, after)
+      } else {
+        tally == (old tallies)[other]
+      }
+    }
+
+    edit tally = tallies[sum]
+    tally.held += after.held - before.held
+    tally.low += after.low - before.low
+    tally.high += after.high - before.high
+    tally.unheard += after.unheard - before.unheard
+  }
+}
+
+// The claims are written in terms of these definitions.
+
+pub spec fn total_held(members: [Member], sum: Int) -> Int {
+  members.sum(each => if each.sums.has(sum) { each.link.held } else { 0 })
+}
+
+pub spec fn total_low(members: [Member], sum: Int) -> Int {
+  members.sum(each => if each.sums.has(sum) { low_of(each.link) } else { 0 })
+}
+
+pub spec fn total_high(members: [Member], sum: Int) -> Int {
+  members.sum(each => if each.sums.has(sum) { high_of(each.link) } else { 0 })
+}
+
+pub spec fn low_of(link: Link) -> Int {
+  if link.band() is some(band) { band.low } else { 0 }
+}
+
+pub spec fn high_of(link: Link) -> Int {
+  if link.band() is some(band) { band.high } else { 0 }
+}
+
+spec fn is_tally_of(tally: Tally, members: [Member], sum: Int) -> Bool {
+  tally.held == total_held(members, sum)
+    and tally.low == total_low(members, sum)
+    and tally.high == total_high(members, sum)
+    and tally.unheard == members.count(each => each.sums.has(sum) and each.link.band() is none)
+}
+
+spec fn is_shifted(was: Tally, now: Tally, before: Tally, after: Tally) -> Bool {
+  now.held == was.held + after.held - before.held
+    and now.low == was.low + after.low - before.low
+    and now.high == was.high + after.high - before.high
+    and now.unheard == was.unheard + after.unheard - before.unheard
+}
+
+pub spec fn only_link_changed(was: [Member], now: [Member], source: Int) -> Bool {
+  now.size == was.size and every at, member in now {
+    member.sums == was[at].sums and (at == source or member.link == was[at].link)
+  }
+}
