@@ -3,6 +3,7 @@
 
 pub module
 
+import ./src/coordinator
 import ./src/messages
 import ./src/source
 
@@ -14,3 +15,10 @@ pub type Width = messages.Width
 
 pub type Source = source.Source
 pub type SourceError = source.SourceError
+
+pub type Coordinator = coordinator.Coordinator
+pub type CoordinatorError = coordinator.CoordinatorError
+pub type Interval = coordinator.Interval
+pub type Options = coordinator.Options
+pub type SetupError = coordinator.SetupError
+pub type Sum = coordinator.Sum

@@ -1,0 +1,150 @@
+// The side that hears from the sources, gives them their bands and answers the sums.
+
+import ./ledger { Ledger }
+import ./messages { Range, Report, Resize, Width }
+import ./sharing { Bidder, share_out }
+
+// A total that the user wants, with the widest range that they'll accept as its answer. A source
+// may be in any number of sums.
+pub data Sum { name: Text, sources: List<Text>, allowance: Width }
+
+pub type Interval = Duration where it > 0s
+
+pub data Options {
+  // How long to wait for an acknowledgment before sending a Resize again.
+  retry: Interval = 5s,
+}
+
+pub type SetupError = repeated_sum(sum: Text) | repeated_source(sum: Text, source: Text)
+
+SetupError is Shown {
+  fn text(self) -> Text {
+    match self {
+      :repeated_sum(sum) => "there are two sums called {sum}"
+      :repeated_source(sum, source) => "the sum {sum} lists the source {source} twice"
+    }
+  }
+}
+
+pub type CoordinatorError = unknown_sum(Text) | unknown_source(Text) | not_assigned(source: Text)
+
+CoordinatorError is Shown {
+  fn text(self) -> Text {
+    match self {
+      :unknown_sum(sum) => "there's no sum called {sum}"
+      :unknown_source(source) => "no sum has a source called {source}"
+      :not_assigned(source) => "{source} reported a band that this coordinator didn't give it"
+    }
+  }
+}
+
+// What's known of a source, apart from its link. None of it bears on whether an answer is right.
+type Remote { name: Text, send_at: MonotonicTime = MonotonicTime.distant_past() }
+
+pub type Coordinator {
+  options: Options,
+  ledger: Ledger,
+  sum_positions: Map<Text, Size>,
+  source_positions: Map<Text, Size>,
+  // These are in the same order as the ledger's members.
+  remotes: List<Remote>,
+}
+
+// Starts with each allowance shared evenly. `started` has to be later than that of any coordinator
+// that these sources had before.
+pub fn Coordinator.new(sums: [Sum], started: Moment, options: Options = Options {}) -> Coordinator
+    fails SetupError {
+  sum_positions = positions_of(sums)
+  var ledger = Ledger.new(sums.map(sum => sum.allowance))
+  var source_positions = Map<Text, Size>(), remotes = List<Remote>()
+  for name, memberships in memberships_of(sums) {
+    source_positions[name] = remotes.size
+    remotes.push(Remote { name })
+    ledger.add(memberships, started)
+  }
+
+  for at, width in even_shares(ledger) { _ = ledger.assign(at, width) }
+  Coordinator { options, ledger, sum_positions, source_positions, remotes }
+}
+
+fn positions_of(sums: [Sum]) -> Map<Text, Size> fails SetupError {
+  var positions = Map<Text, Size>()
+  for at, sum in sums {
+    if positions.put(sum.name, at) is not none { fail :repeated_sum(sum.name) }
+  }
+
+  positions
+}
+
+// Lists the positions of each source's sums.
+fn memberships_of(sums: [Sum]) -> Map<Text, List<Size>> fails SetupError {
+  var memberships = Map<Text, List<Size>>()
+  for at, sum in sums {
+    for source in sum.sources {
+      edit positions = memberships.get_or_insert(source, [])
+      if positions.last() == at { fail :repeated_source(sum.name, source) }
+      positions.push(at)
+    }
+  }
+
+  memberships
+}
+
+fn even_shares(ledger: Ledger) -> List<Width> {
+  var free = copy ledger.allowances, bidders = List<Bidder>()
+  for member in ledger.members { bidders.push(Bidder { sums: member.sums, weight: 1 }) }
+  share_out(edit free, bidders)
+}
+
+// Takes in a report. One that's late or repeated changes nothing, and nor does one that's refused.
+pub fn Coordinator.receive(edit self, report: Report) fails CoordinatorError {
+  at = @source_position(report.source)
+  earlier_run = @ledger.members[at].link.latest?.stamp.started
+  is_new = @ledger.receive(at, report) catch _ { fail :not_assigned(report.source) }
+  if not is_new { return }
+
+  // What was sent before this run was heard from wasn't addressed to it.
+  if earlier_run != report.stamp.started { @remotes[at].send_at = MonotonicTime.distant_past() }
+}
+
+// Returns the messages to send now. Call it regularly, such as once a second.
+pub fn Coordinator.tick(edit self, now: MonotonicTime) -> List<Resize> {
+  var due = List<Resize>()
+  for at, edit remote in @remotes {
+    link = @ledger.members[at].link
+    if link.is_settled() or now < remote.send_at { continue }
+    due.push(link.resize(remote.name))
+    remote.send_at = now + @options.retry
+  }
+
+  due
+}
+
+// Answers a sum, or returns none until each of its sources has acknowledged its first band.
+pub fn Coordinator.range(self, sum: Str) -> Range? fails CoordinatorError {
+  @ledger.range(@sum_position(sum))
+}
+
+// Names the sources that a sum can't be answered without.
+pub fn Coordinator.waiting_for(self, sum: Str) -> List<Text> fails CoordinatorError {
+  position = @sum_position(sum)
+  var names = List<Text>()
+  for at, member in @ledger.members {
+    if member.link.band() is none and member.sums.has(position) { names.push(@remotes[at].name) }
+  }
+
+  names
+}
+
+// The band that a source last reported, or none until it has acknowledged its first.
+pub fn Coordinator.band(self, source: Str) -> Range? fails CoordinatorError {
+  @ledger.members[@source_position(source)].link.band()
+}
+
+fn Coordinator.sum_position(self, sum: Str) -> Size fails CoordinatorError {
+  @sum_positions.get(sum) else fail :unknown_sum(sum)
+}
+
+fn Coordinator.source_position(self, source: Str) -> Size fails CoordinatorError {
+  @source_positions.get(source) else fail :unknown_source(source)
+}

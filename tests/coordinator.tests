@@ -1,0 +1,93 @@
+import tolerances { Coordinator, Range, Report, Source, Sum }
+import ./site { Site, started }
+
+const pair = Sum { name: "pair", sources: ["a", "b"], allowance: 20 }
+
+test "a sum is answered as a range, which moves only when a value leaves its band" {
+  var site = Site.new([pair])
+  site.settle()
+  expect site.coordinator.range("pair") == Range { low: -10, high: 10 }
+  site.observe("a", 5)
+  expect site.coordinator.range("pair") == Range { low: -10, high: 10 }
+  site.observe("a", 6)
+  expect site.coordinator.range("pair") == Range { low: -4, high: 16 }
+  expect site.coordinator.band("a") == Range { low: 1, high: 11 }
+}
+
+test "overlapping sums start as evenly as the tighter one allows" {
+  var site = Site.new([pair, Sum { name: "tight", sources: ["b", "c"], allowance: 4 }])
+  site.settle()
+  expect site.widths() == [18, 2, 2]
+}
+
+test "an allowance of 0 gives an exact answer, and a sum of nothing is 0" {
+  var site =
+    Site.new([Sum { ..pair, allowance: 0 }, Sum { name: "empty", sources: [], allowance: 9 }])
+  site.settle()
+  site.observe("a", 1)
+  expect site.coordinator.range("pair") == Range { low: 1, high: 1 }
+  expect site.coordinator.range("empty") == Range { low: 0, high: 0 }
+}
+
+test "a sum waits for all of its sources, and says which are missing" {
+  var site = Site.new([pair, Sum { name: "single", sources: ["a"], allowance: 10 }])
+  for _ in 0..2 { site.deliver(site.tick_after(0s)[0]) }
+  expect site.coordinator.range("pair") is none and site.coordinator.band("b") is none
+  expect site.coordinator.waiting_for("pair") == ["b"]
+  expect site.coordinator.range("single") == Range { low: -5, high: 5 }
+  expect site.coordinator.waiting_for("single").is_empty()
+}
+
+test "a resize is sent again until it's acknowledged" {
+  var site = Site.new([pair])
+  for _, source in site.sources { site.coordinator.receive(source.latest_report) }
+  sent = site.tick_after(0s)
+  site.deliver(sent[0])
+  expect site.tick_after(4s).is_empty()
+  expect site.tick_after(1s) == [sent[1]]
+  site.deliver(sent[1])
+  expect site.tick_after(5s).is_empty()
+}
+
+test "a source that restarts gets its band back at the next tick" {
+  var site = Site.new([pair])
+  site.settle()
+  site.sources["a"] = Source.new("a", 50, started + 1s)
+  site.coordinator.receive(site.sources["a"].latest_report)
+  expect site.coordinator.range("pair") == Range { low: 45, high: 55 }
+  site.settle()
+  expect site.coordinator.range("pair") == Range { low: 40, high: 60 }
+}
+
+test "a new coordinator takes over with a tighter allowance" {
+  var site = Site.new([pair])
+  site.settle()
+  site.coordinator = Coordinator.new([Sum { ..pair, allowance: 4 }], started + 1s)
+  site.observe("a", 50)
+  site.observe("b", 50)
+  expect site.coordinator.range("pair") is none
+  site.settle()
+  expect site.coordinator.range("pair") == Range { low: 98, high: 102 }
+}
+
+test "a name that's repeated is refused" {
+  expect Coordinator.new([pair, pair], started) fails :repeated_sum("pair")
+  twice = Sum { ..pair, sources: ["a", "b", "a"] }
+  expect Coordinator.new([twice], started) fails :repeated_source("pair", "a")
+}
+
+test "a name that's unknown is refused" {
+  var coordinator = Coordinator.new([pair], started)
+  expect coordinator.range("x") fails :unknown_sum("x")
+  expect coordinator.waiting_for("x") fails :unknown_sum("x")
+  expect coordinator.band("x") fails :unknown_source("x")
+  expect coordinator.receive(Source.new("x", 0, started).latest_report) fails :unknown_source("x")
+}
+
+test "a source can't help itself to a wider band" {
+  var site = Site.new([pair])
+  site.settle()
+  report = site.sources["a"].observe(50) else panic("50 is outside the band")
+  expect site.coordinator.receive(Report { ..report, width: 11 }) fails :not_assigned("a")
+  expect site.coordinator.range("pair") == Range { low: -10, high: 10 }
+}
