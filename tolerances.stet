@@ -5,6 +5,7 @@ pub module
 
 import ./src/coordinator
 import ./src/messages
+import ./src/policy
 import ./src/source
 
 pub type Range = messages.Range
@@ -20,5 +21,6 @@ pub type Coordinator = coordinator.Coordinator
 pub type CoordinatorError = coordinator.CoordinatorError
 pub type Interval = coordinator.Interval
 pub type Options = coordinator.Options
+pub type Percent = policy.Percent
 pub type SetupError = coordinator.SetupError
 pub type Sum = coordinator.Sum

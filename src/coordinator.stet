@@ -2,7 +2,8 @@
 
 import ./ledger { Ledger }
 import ./messages { Range, Report, Resize, Width }
-import ./sharing { Bidder, share_out }
+import ./policy { Percent, Target, even_shares, next_targets }
+import ./sharing { Weight }
 
 // A total that the user wants, with the widest range that they'll accept as its answer. A source
 // may be in any number of sums.
@@ -11,6 +12,11 @@ pub data Sum { name: Text, sources: List<Text>, allowance: Width }
 pub type Interval = Duration where it > 0s
 
 pub data Options {
+  // How often the bands are adjusted. That takes about two messages for each source, so choose a
+  // time in which the average source sends many more than two updates.
+  period: Interval = 1m,
+  // How much of each band is taken to be shared out again. At 0, the bands never change.
+  shrink_percent: Percent = 10,
   // How long to wait for an acknowledgment before sending a Resize again.
   retry: Interval = 5s,
 }
@@ -39,7 +45,12 @@ CoordinatorError is Shown {
 }
 
 // What's known of a source, apart from its link. None of it bears on whether an answer is right.
-type Remote { name: Text, send_at: MonotonicTime = MonotonicTime.distant_past() }
+type Remote {
+  name: Text,
+  cost: u32 = 1,
+  updates_this_period: Size = 0,
+  send_at: MonotonicTime = MonotonicTime.distant_past(),
+}
 
 pub type Coordinator {
   options: Options,
@@ -48,6 +59,10 @@ pub type Coordinator {
   source_positions: Map<Text, Size>,
   // These are in the same order as the ledger's members.
   remotes: List<Remote>,
+  // The widths that are yet to be assigned in full, with the costliest source's first.
+  targets: List<Target> = [],
+  // The first period begins at the first tick.
+  period_ends: MonotonicTime? = none,
 }
 
 // Starts with each allowance shared evenly. `started` has to be later than that of any coordinator
@@ -90,10 +105,10 @@ fn memberships_of(sums: [Sum]) -> Map<Text, List<Size>> fails SetupError {
   memberships
 }
 
-fn even_shares(ledger: Ledger) -> List<Width> {
-  var free = copy ledger.allowances, bidders = List<Bidder>()
-  for member in ledger.members { bidders.push(Bidder { sums: member.sums, weight: 1 }) }
-  share_out(edit free, bidders)
+// Sets what one update from a source costs, compared with the others. Each starts at 1.
+pub fn Coordinator.set_cost(edit self, source: Str, cost: u32) fails CoordinatorError {
+  at = @source_position(source)
+  @remotes[at].cost = cost
 }
 
 // Takes in a report. One that's late or repeated changes nothing, and nor does one that's refused.
@@ -103,12 +118,45 @@ pub fn Coordinator.receive(edit self, report: Report) fails CoordinatorError {
   is_new = @ledger.receive(at, report) catch _ { fail :not_assigned(report.source) }
   if not is_new { return }
 
+  // Until a source is given a band it reports every change, which says nothing of its needs.
+  if report.is_update and report.acknowledges is not none { @remotes[at].updates_this_period += 1 }
+
   // What was sent before this run was heard from wasn't addressed to it.
   if earlier_run != report.stamp.started { @remotes[at].send_at = MonotonicTime.distant_past() }
 }
 
-// Returns the messages to send now. Call it regularly, such as once a second.
+// Adjusts the bands if a period has ended, hands over any width that has been freed, and returns
+// the messages to send. Call it many times in each period, such as once a second.
 pub fn Coordinator.tick(edit self, now: MonotonicTime) -> List<Resize> {
+  match @period_ends {
+    none => @period_ends = now + @options.period
+    some(end) => if now >= end { @begin_period(now) }
+  }
+
+  @pursue_targets()
+  @due_resizes(now)
+}
+
+fn Coordinator.begin_period(edit self, now: MonotonicTime) {
+  costs = @remotes.map(remote => Weight(i128(remote.cost) * remote.updates_this_period))
+  @targets = next_targets(@ledger, costs, @options.shrink_percent)
+  for edit remote in @remotes { remote.updates_this_period = 0 }
+  @period_ends = now + @options.period
+}
+
+// A source gets one Resize at a time. Only an answer to the newest one frees any width, so a source
+// that was sent them faster than it could answer would never free any.
+fn Coordinator.pursue_targets(edit self) {
+  for Target { source, width } in @targets {
+    if @ledger.members[source].link.is_settled() and @ledger.assign(source, width) {
+      @remotes[source].send_at = MonotonicTime.distant_past()
+    }
+  }
+
+  @targets.retain(target => @ledger.members[target.source].link.assigned != target.width)
+}
+
+fn Coordinator.due_resizes(edit self, now: MonotonicTime) -> List<Resize> {
   var due = List<Resize>()
   for at, edit remote in @remotes {
     link = @ledger.members[at].link

@@ -1,0 +1,139 @@
+import tolerances { Options, Resize, Source, Sum }
+import ./site { Site, started }
+
+const trio = Sum { name: "trio", sources: ["a", "b", "c"], allowance: 300 }
+
+fn settled(sums: [Sum], options: Options = Options {}) -> Site {
+  var site = Site.new(sums, options)
+  site.settle()
+  site
+}
+
+// Makes a source leave its band, however wide that is.
+fn jolt(edit site: Site, name: Str, times: Int = 1) {
+  for _ in 0..times { site.observe(name, site.sources[name].value + 10_000) }
+}
+
+fn orders(resizes: [Resize]) -> List<Text> { resizes.map(each => "{each.source}={each.width}") }
+
+test "bands shrink when the period ends, and the freed width goes by the number of updates" {
+  var site = settled([trio])
+  jolt(edit site, "a", 5)
+  jolt(edit site, "b", 1)
+  expect site.tick_after(59s).is_empty()
+  site.settle(1s)
+  expect site.widths() == [115, 95, 90]
+}
+
+test "a few costly updates outweigh many cheap ones" {
+  var site = settled([trio])
+  site.coordinator.set_cost("b", 25)
+  jolt(edit site, "a", 5)
+  jolt(edit site, "b", 1)
+  site.settle(1m)
+  expect site.widths() == [95, 115, 90]
+  expect site.coordinator.set_cost("x", 1) fails :unknown_source("x")
+}
+
+test "width is handed over as each holder acknowledges, and no sooner" {
+  var site = settled([trio])
+  jolt(edit site, "a")
+  narrowings = site.tick_after(1m)
+  expect orders(narrowings) == ["b=90", "c=90"]
+
+  // The source has obeyed, but its answer is still on the way.
+  answer = site.sources["b"].receive(narrowings[0])
+  expect site.tick_after(1s).is_empty()
+  site.coordinator.receive(answer)
+  grants = site.tick_after(1s)
+  expect orders(grants) == ["a=110"]
+
+  site.deliver(grants[0])
+  site.deliver(narrowings[1])
+  expect orders(site.tick_after(1s)) == ["a=120"]
+}
+
+test "when only some width has been freed, the costliest source gets it first" {
+  var site = settled([Sum { name: "four", sources: ["a", "b", "c", "d"], allowance: 400 }])
+  jolt(edit site, "a", 2)
+  jolt(edit site, "b", 3)
+  site.deliver(site.tick_after(1m)[0])
+  expect orders(site.tick_after(1s)) == ["b=110"]
+}
+
+test "nothing is sent in a period with no updates, or with equal ones" {
+  var site = settled([trio])
+  times = each(0, 3)
+  for name in trio.sources { jolt(edit site, name, times) }
+  expect site.tick_after(1m).is_empty()
+}
+
+test "acknowledgments, repeats and earlier periods don't count as updates" {
+  var site = settled([trio])
+  jolt(edit site, "a")
+  site.settle(1m)
+  site.coordinator.receive(site.sources["a"].latest_report)
+  expect site.tick_after(1m).is_empty()
+}
+
+test "what a restarted source sends before it has a band doesn't count" {
+  var site = settled([trio])
+  site.sources["a"] = Source.new("a", 0, started + 1s)
+  jolt(edit site, "a", 9)
+  site.settle()
+  expect site.tick_after(1m).is_empty()
+}
+
+test "a source that stops answering keeps its width, and the rest go on adapting" {
+  var site = settled([trio])
+  for _ in 0..60 {
+    jolt(edit site, "a")
+    for wait in [1m, 1s] {
+      for resize in site.tick_after(wait) {
+        if resize.source != "c" { site.deliver(resize) }
+      }
+    }
+  }
+
+  expect site.widths() == [200, 0, 100]
+}
+
+test "a source whose band has shrunk to nothing gets width again when it stirs" {
+  var site = settled([trio], Options { shrink_percent: 100 })
+  jolt(edit site, "a")
+  site.settle(1m)
+  expect site.widths() == [300, 0, 0]
+  site.observe("c", 1)
+  site.settle(1m)
+  expect site.widths() == [0, 0, 300]
+}
+
+test "a source grows only as far as its tightest sum allows, and takes no more from the others" {
+  var site = settled([trio, Sum { name: "tight", sources: ["a"], allowance: 20 }])
+  jolt(edit site, "a")
+  expect site.tick_after(1m).is_empty()
+  jolt(edit site, "a", 50)
+  jolt(edit site, "b")
+  site.settle(1m)
+  expect site.widths() == [20, 154, 126]
+}
+
+test "a long gap between ticks counts as one period" {
+  var site = settled([trio])
+  jolt(edit site, "a")
+  site.settle(24h)
+  jolt(edit site, "a")
+  site.settle(59s)
+  expect site.widths() == [120, 90, 90]
+}
+
+test "the largest allowance and cost can be shared" {
+  most = Int.max_value()
+  sum = Sum { name: "huge", sources: ["a", "b"], allowance: most }
+  var site = settled([sum], Options { shrink_percent: 100 })
+  site.coordinator.set_cost("a", 0xffff_ffff)
+  for value in [most, Int.min_value(), most] { site.observe("a", value) }
+  site.settle(1m)
+  expect site.widths() == [i128(most), 0]
+  expect site.coordinator.range("huge") is some(range) and range.has(most) and range.width() == most
+}
