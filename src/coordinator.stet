@@ -64,11 +64,19 @@ pub type Coordinator {
   // The first period begins at the first tick.
   period_ends: MonotonicTime? = none,
 }
+  // A sum's allowance never changes.
+  claim every method {
+    @ledger.allowances == old @ledger.allowances and identical(@sum_positions, old @sum_positions)
+  }
 
 // Starts with each allowance shared evenly. `started` has to be later than that of any coordinator
 // that these sources had before.
 pub fn Coordinator.new(sums: [Sum], started: Moment, options: Options = Options {}) -> Coordinator
     fails SetupError {
+  claim if succeeds {
+    every sum in sums { result.allowance(sum.name) == sum.allowance }
+  }
+
   sum_positions = positions_of(sums)
   var ledger = Ledger.new(sums.map(sum => sum.allowance))
   var source_positions = Map<Text, Size>(), remotes = List<Remote>()
@@ -83,6 +91,10 @@ pub fn Coordinator.new(sums: [Sum], started: Moment, options: Options = Options 
 }
 
 fn positions_of(sums: [Sum]) -> Map<Text, Size> fails SetupError {
+  claim if succeeds {
+    every at, sum in sums { result.get(sum.name) == at }
+  }
+
   var positions = Map<Text, Size>()
   for at, sum in sums {
     if positions.put(sum.name, at) is not none { fail :repeated_sum(sum.name) }
@@ -170,6 +182,11 @@ fn Coordinator.due_resizes(edit self, now: MonotonicTime) -> List<Resize> {
 
 // Answers a sum, or returns none until each of its sources has acknowledged its first band.
 pub fn Coordinator.range(self, sum: Str) -> Range? fails CoordinatorError {
+  // No answer is wider than the user allowed.
+  claim if succeeds and result is some(range) {
+    @allowance(sum) is some(allowance) and range.high - range.low <= allowance
+  }
+
   @ledger.range(@sum_position(sum))
 }
 
@@ -195,4 +212,8 @@ fn Coordinator.sum_position(self, sum: Str) -> Size fails CoordinatorError {
 
 fn Coordinator.source_position(self, source: Str) -> Size fails CoordinatorError {
   @source_positions.get(source) else fail :unknown_source(source)
+}
+
+pub spec fn Coordinator.allowance(self, sum: Str) -> Width? {
+  @ledger.allowances.get(try @sum_positions.get(sum))
 }

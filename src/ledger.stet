@@ -4,11 +4,8 @@
 import ./link { Link, NotAssigned }
 import ./messages { Range, Report, Width }
 
-// The sums that a source is part of.
-pub type SumList = List<Size>
-  where every j in 0..it.size {
-    every i in 0..j { it[i] != it[j] }
-  }
+// The sums that a source is part of, in order, so that none is counted twice.
+pub type SumList = List<Size> where every i in 1..it.size { it[i - 1] < it[i] }
 
 pub data Member { link: Link, sums: SumList }
 
@@ -39,7 +36,7 @@ pub fn Ledger.new(take allowances: List<Width>) -> Ledger {
 
 // Adds a source that holds no width yet.
 pub fn Ledger.add(edit self, take sums: SumList, started: Moment) {
-  require sums.all(sum => sum < @allowances.size)
+  require if sums.last() is some(last) { last < @allowances.size }
 
   claim @allowances == old @allowances
   claim @members == old @members + [Member { link: Link.new(started), sums: old sums }]
@@ -51,6 +48,8 @@ pub fn Ledger.add(edit self, take sums: SumList, started: Moment) {
 
 // The part of a sum's allowance that nobody holds.
 pub fn Ledger.unheld(self, sum: Size) -> Width {
+  require sum < @allowances.size
+
   claim result == @allowances[sum] - total_held(@members, sum)
 
   Int(@allowances[sum] - @tallies[sum].held)
@@ -58,6 +57,8 @@ pub fn Ledger.unheld(self, sum: Size) -> Width {
 
 // The widest band, up to `wanted`, that all of a source's sums can afford now.
 pub fn Ledger.affordable(self, source: Size, wanted: Width) -> Width {
+  require source < @members.size
+
   spec member = @members[source]
 
   claim min(wanted, member.link.held) <= result <= wanted
@@ -72,6 +73,8 @@ pub fn Ledger.affordable(self, source: Size, wanted: Width) -> Width {
 
 // Gives a source as much of `wanted` as is affordable, and returns whether that changed its width.
 pub fn Ledger.assign(edit self, source: Size, wanted: Width) -> Bool {
+  require source < @members.size
+
   claim @allowances == old @allowances
   claim @members[source].link.assigned == (old self).affordable(source, wanted)
   claim @members[source].link.held >= (old @members)[source].link.held
@@ -88,8 +91,16 @@ pub fn Ledger.assign(edit self, source: Size, wanted: Width) -> Bool {
 
 // Takes in a source's report, and returns false if it's no newer than one that came before.
 pub fn Ledger.receive(edit self, source: Size, report: Report) -> Bool fails NotAssigned {
+  require source < @members.size
+
   claim @allowances == old @allowances
   claim only_link_changed(old @members, @members, source)
+
+  // Width comes free only when its holder acknowledges the narrower band.
+  claim if @members[source].link.held != (old @members)[source].link.held {
+    report.acknowledges == @members[source].link.stamp
+      and @members[source].link.held == report.width
+  }
 
   edit member = @members[source]
   before = tally_of(member.link)
@@ -100,6 +111,8 @@ pub fn Ledger.receive(edit self, source: Size, report: Report) -> Bool fails Not
 
 // Adds up the bands of a sum's sources, or returns none if any of them is unknown.
 pub fn Ledger.range(self, sum: Size) -> Range? {
+  require sum < @allowances.size
+
   claim (result is none) == @members.any(each => each.sums.has(sum) and each.link.band() is none)
   claim if result is some(range) {
     range.low == total_low(@members, sum) and range.high == total_high(@members, sum)
@@ -158,11 +171,11 @@ pub spec fn total_high(members: [Member], sum: Int) -> Int {
   members.sum(each => if each.sums.has(sum) { high_of(each.link) } else { 0 })
 }
 
-pub spec fn low_of(link: Link) -> Int {
+spec fn low_of(link: Link) -> Int {
   if link.band() is some(band) { band.low } else { 0 }
 }
 
-pub spec fn high_of(link: Link) -> Int {
+spec fn high_of(link: Link) -> Int {
   if link.band() is some(band) { band.high } else { 0 }
 }
 
