@@ -1,6 +1,10 @@
 # Notes
 
 ## Open questions about the spec
+- **How strict is "periodically"?** Every narrower band has to be acknowledged, so an adjustment
+  costs about two messages for each source. In the demo, adjusting every minute sent more messages
+  than never adjusting. So by default a period is stretched until the average source has sent four
+  updates in it. `min_updates_per_source: 0` adjusts strictly by the clock.
 - **Restarts.** The spec doesn't mention them. Nothing is saved: a source or a coordinator that
   restarts gives a later start time, and the two sides catch up by messages. A new coordinator
   doesn't know what bands its predecessor gave out, so it starts from even shares, and answers no

@@ -12,9 +12,11 @@ pub data Sum { name: Text, sources: List<Text>, allowance: Width }
 pub type Interval = Duration where it > 0s
 
 pub data Options {
-  // How often the bands are adjusted. That takes about two messages for each source, so choose a
-  // time in which the average source sends many more than two updates.
+  // How often the bands are adjusted. That takes about two messages for each source.
   period: Interval = 1m,
+  // Stretches a period until its updates have cost as much as this many from every source would, so
+  // that a quiet system doesn't spend more on adjusting than on updates. At 0, none is stretched.
+  min_updates_per_source: u32 = 4,
   // How much of each band is taken to be shared out again. At 0, the bands never change.
   shrink_percent: Percent = 10,
   // How long to wait for an acknowledgment before sending a Resize again.
@@ -51,6 +53,8 @@ type Remote {
   updates_this_period: Size = 0,
   send_at: MonotonicTime = MonotonicTime.distant_past(),
 }
+
+fn Remote.spent(self) -> Weight { i128(@cost) * @updates_this_period }
 
 pub type Coordinator {
   options: Options,
@@ -142,15 +146,20 @@ pub fn Coordinator.receive(edit self, report: Report) fails CoordinatorError {
 pub fn Coordinator.tick(edit self, now: MonotonicTime) -> List<Resize> {
   match @period_ends {
     none => @period_ends = now + @options.period
-    some(end) => if now >= end { @begin_period(now) }
+    some(end) => if now >= end and @is_worth_adjusting() { @begin_period(now) }
   }
 
   @pursue_targets()
   @due_resizes(now)
 }
 
+fn Coordinator.is_worth_adjusting(self) -> Bool {
+  one_from_each = @remotes.sum(remote => i128(remote.cost))
+  @remotes.sum(remote => remote.spent()) >= one_from_each * @options.min_updates_per_source
+}
+
 fn Coordinator.begin_period(edit self, now: MonotonicTime) {
-  costs = @remotes.map(remote => Weight(i128(remote.cost) * remote.updates_this_period))
+  costs = @remotes.map(remote => remote.spent())
   @targets = next_targets(@ledger, costs, @options.shrink_percent)
   for edit remote in @remotes { remote.updates_this_period = 0 }
   @period_ends = now + @options.period

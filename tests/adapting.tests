@@ -3,7 +3,9 @@ import ./site { Site, started }
 
 const trio = Sum { name: "trio", sources: ["a", "b", "c"], allowance: 300 }
 
-fn settled(sums: [Sum], options: Options = Options {}) -> Site {
+const punctual = Options { min_updates_per_source: 0 }
+
+fn settled(sums: [Sum], options: Options = punctual) -> Site {
   var site = Site.new(sums, options)
   site.settle()
   site
@@ -99,7 +101,7 @@ test "a source that stops answering keeps its width, and the rest go on adapting
 }
 
 test "a source whose band has shrunk to nothing gets width again when it stirs" {
-  var site = settled([trio], Options { shrink_percent: 100 })
+  var site = settled([trio], Options { ..punctual, shrink_percent: 100 })
   jolt(edit site, "a")
   site.settle(1m)
   expect site.widths() == [300, 0, 0]
@@ -118,6 +120,28 @@ test "a source grows only as far as its tightest sum allows, and takes no more f
   expect site.widths() == [20, 154, 126]
 }
 
+test "by default, a period is stretched until adjusting is worth its messages" {
+  var site = settled([trio], Options {})
+  jolt(edit site, "a", 11)
+  expect site.tick_after(1h).is_empty()
+  jolt(edit site, "a")
+  site.settle(1s)
+  expect site.widths() == [120, 90, 90]
+
+  // Plenty of updates don't cut the next period short.
+  jolt(edit site, "a", 100)
+  expect site.tick_after(59s).is_empty() and not site.tick_after(1s).is_empty()
+}
+
+test "a costly source's updates end a stretched period sooner" {
+  var site = settled([trio], Options {})
+  site.coordinator.set_cost("a", 10)
+  jolt(edit site, "a", 4)
+  expect site.tick_after(1m).is_empty()
+  jolt(edit site, "a")
+  expect not site.tick_after(1s).is_empty()
+}
+
 test "a long gap between ticks counts as one period" {
   var site = settled([trio])
   jolt(edit site, "a")
@@ -130,7 +154,7 @@ test "a long gap between ticks counts as one period" {
 test "the largest allowance and cost can be shared" {
   most = Int.max_value()
   sum = Sum { name: "huge", sources: ["a", "b"], allowance: most }
-  var site = settled([sum], Options { shrink_percent: 100 })
+  var site = settled([sum], Options { ..punctual, shrink_percent: 100 })
   site.coordinator.set_cost("a", 0xffff_ffff)
   for value in [most, Int.min_value(), most] { site.observe("a", value) }
   site.settle(1m)

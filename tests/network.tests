@@ -33,7 +33,7 @@ fn World.new(allowances: [Allowance; 3], shrink: Shrink) -> World {
     Sum { name: "right", sources: ["c", "d"], allowance: allowances[2] },
   ]
 
-  options = Options { period: 10s, shrink_percent: shrink, retry: 3s }
+  options = Options { period: 10s, min_updates_per_source: 0, shrink_percent: shrink, retry: 3s }
   World {
     coordinator: Coordinator.new(sums, started, options),
     sums,
