@@ -1,0 +1,28 @@
+// Two meters and a monitor in one process. In a real system, each message would cross a network.
+import tolerances { Coordinator, Source, Sum }
+
+fn main() {
+  sum = Sum { name: "load", sources: ["pump", "lamp"], allowance: 100 }
+  var coordinator = Coordinator.new([sum], Clock.now())
+
+  var meters = Map<Text, Source>()
+  for name in sum.sources {
+    meters[name] = Source.new(name, 500, Clock.now())
+    coordinator.receive(meters[name].latest_report)
+  }
+
+  start = Clock.monotonic()
+  for second in 0..600 {
+    // The pump is restless, and the lamp never changes.
+    if meters["pump"].observe(500 + 40 * (second % 2)) is some(report) {
+      coordinator.receive(report)
+    }
+
+    for resize in coordinator.tick(start + 1s * second) {
+      coordinator.receive(meters[resize.source].receive(resize))
+    }
+  }
+
+  if coordinator.range("load") is some(range) { Console.print("load: {range.low} to {range.high}") }
+  for name, meter in meters { Console.print("{name}: a band of {meter.band().width()}") }
+}
