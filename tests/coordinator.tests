@@ -1,4 +1,6 @@
-import tolerances { Coordinator, Range, Report, Source, Sum }
+import tolerances {
+  Coordinator, CoordinatorError, Range, Report, SetupError, Source, SourceError, Sum,
+}
 import ./site { Site, started }
 
 const pair = Sum { name: "pair", sources: ["a", "b"], allowance: 20 }
@@ -90,4 +92,14 @@ test "a source can't help itself to a wider band" {
   report = site.sources["a"].observe(50) else panic("50 is outside the band")
   expect site.coordinator.receive(Report { ..report, width: 11 }) fails :not_assigned("a")
   expect site.coordinator.range("pair") == Range { low: -10, high: 10 }
+}
+
+test "each failure says what went wrong" {
+  expect "{SetupError.repeated_sum("x")}" == "there are two sums called x"
+  expect "{SetupError.repeated_source("x", "a")}" == "the sum x lists the source a twice"
+  expect "{CoordinatorError.unknown_sum("x")}" == "there's no sum called x"
+  expect "{CoordinatorError.unknown_source("a")}" == "no sum has a source called a"
+  expect "{CoordinatorError.not_assigned("a")}".starts_with("a reported a band")
+  expect "{SourceError.meant_for("b")}" == "this resize is meant for the source b"
+  expect "{SourceError.superseded}".ends_with("started later")
 }

@@ -1,0 +1,61 @@
+// Adapts 50,000 sources in 1,501 overlapping sums, and checks every answer after each period. Each
+// source is in the total, a row and a column, and the first is in every sum.
+
+import tolerances { Coordinator, Options, Source, Sum }
+
+const rows = 500
+const columns = 1000
+const size = 50_000
+
+fn grid(names: [Text]) -> List<Sum> {
+  var groups = List<List<Text>>.filled(rows + columns, [names[0]])
+  for at in 1..names.size {
+    groups[at / (size / rows)].push(names[at])
+    groups[rows + at % columns].push(names[at])
+  }
+
+  var sums: List<Sum> = [Sum { name: "total", sources: names, allowance: 20 * size }]
+  for at, sources in groups {
+    sums.push(Sum { name: "group {at}", sources, allowance: (10 + at % 50) * sources.size })
+  }
+
+  sums
+}
+
+data Inaccurate { sum: Text }
+data DidNotAdapt {}
+
+fn main() {
+  names = List<Text>.filled_by(size, at => "source {at}")
+  sums = grid(names)
+  started = Clock.now()
+  var coordinator = Coordinator.new(sums, started, Options { min_updates_per_source: 0 })
+  var sources = Map.of(names, name => (name, Source.new(name, 0, started)))
+  var now = Clock.monotonic()
+  for period in 1..=5 {
+    for _ in 0..3 {
+      now += 20s
+      for resize in coordinator.tick(now) {
+        coordinator.receive(sources[resize.source].receive(resize))
+      }
+    }
+
+    // One source in seven jumps about, and the rest barely move.
+    for at, name in names {
+      value = if at % 7 == 1 { 1_000_000 * period } else { period % 2 }
+      if sources[name].observe(value) is some(report) { coordinator.receive(report) }
+    }
+
+    for sum in sums {
+      range = coordinator.range(sum.name) else fail Inaccurate { sum: sum.name }
+      total = sum.sources.sum(name => sources[name].value)
+      if not range.has(total) or range.width() > sum.allowance { fail Inaccurate { sum: sum.name } }
+    }
+  }
+
+  // With even bands, the restless sources would hold about a seventh of the width.
+  widths = sources.map((_, source) => source.band().width())
+  var restless: i128 = 0
+  for at in 1..size by 7 { restless += widths[at] }
+  if 4 * restless < widths.sum() { fail DidNotAdapt {} }
+}
