@@ -22,3 +22,20 @@
 5. Messages that are late, repeated or out of order break none of these rules, and nor does a
    source that restarts.
 6. Freed width goes to the sources whose updates cost the most.
+
+## Other rules that a user would notice
+- Freed width is shared in proportion to each source's cost times its updates in the last period.
+  Odd units go to the costliest, and then to the source that was named first.
+- Only a report that the value left an assigned band counts as an update. One that's repeated or
+  overtaken doesn't.
+- A shrink is rounded up, so a quiet source's band can reach no width at all.
+- Shrinking and growing make one Resize. Width that no costly source can use stays with its holder,
+  so a period with no updates changes nothing.
+- When only some of the width has been freed, the costliest source gets its part first.
+- A source that owes an acknowledgment keeps its width, gets no new one and sits out that period.
+  Its last band stays in the answers.
+- Every new band is centered on the value at that time. An odd width has its extra unit above.
+- The first period begins at the first tick, and a long gap between ticks counts as one period.
+- A source that restarts stays in its sums' answers, and is sent its width again at the next tick.
+- Two sums with one name are refused, and so is a source that's listed twice in a sum. A sum with no
+  sources is exactly 0.

@@ -2,3 +2,123 @@
 
 Shares an error allowance among many remote values, giving restless ones more slack so that totals
 stay accurate with fewer updates sent.
+
+A `Source` sits next to each value, and stays silent while the value is within its band. A
+`Coordinator` answers each sum as a range no wider than the allowance that you gave it. Each period
+it shrinks the bands, and gives the freed width to the sources whose updates cost the most. The
+package does no input or output: you pass in the time, and carry the messages.
+
+## Start here
+Add the package with `stet add PATH/TO/THIS/FOLDER acme/tolerances`, where `acme` is a scope of your
+choice. This program runs both sides in one process:
+
+```stet
+import acme/tolerances { Coordinator, Source, Sum }
+
+fn main() {
+  sum = Sum { name: "load", sources: ["pump", "lamp"], allowance: 100 }
+  var coordinator = Coordinator.new([sum], Clock.now())
+
+  var meters = Map<Text, Source>()
+  for name in sum.sources {
+    meters[name] = Source.new(name, 500, Clock.now())
+    coordinator.receive(meters[name].latest_report)
+  }
+
+  start = Clock.monotonic()
+  for second in 0..600 {
+    // The pump is restless, and the lamp never changes.
+    if meters["pump"].observe(500 + 40 * (second % 2)) is some(report) {
+      coordinator.receive(report)
+    }
+
+    for resize in coordinator.tick(start + 1s * second) {
+      coordinator.receive(meters[resize.source].receive(resize))
+    }
+  }
+
+  if coordinator.range("load") is some(range) { Console.print("load: {range.low} to {range.high}") }
+  for name, meter in meters { Console.print("{name}: a band of {meter.band().width()}") }
+}
+```
+```text
+load: 991 to 1091
+pump: a band of 81
+lamp: a band of 19
+```
+
+The demo counts every message for 2,000 simulated meters over two hours. Build and run it with
+`stet build demo/main.stet -o tmp/demo && tmp/demo`. It takes about a second, or a minute if you ask
+for 100,000 meters.
+
+```text
+Messages for 2,000 meters in two hours:
+every change       9,829,053
+even bands           381,569  (6,000 of them to set bands)
+adaptive bands       135,876  (45,488 of them to set bands)
+```
+
+## The calls
+Values and allowances are whole numbers, so pick a unit that's fine enough, such as milliwatts. An
+allowance is the whole width of the answer, so 100 means 50 either way. Sums may overlap. A `Range`
+includes its `low` and its `high`, which are `i128`s so that no sum overflows.
+
+| At a source | What it does |
+|-|-|
+| `Source.new(name, value, started)` | Starts with a band of no width. |
+| `latest_report` | The `Report` to send when it starts, and again if one may have been lost. |
+| `observe(value)` | Returns a `Report` to send if the value has left its band. |
+| `receive(resize)` | Takes a `Resize`, and returns the `Report` to send back. |
+| `band()` | The range that it's silent in. |
+
+| At the coordinator | What it does |
+|-|-|
+| `Coordinator.new(sums, started, options)` | Starts with each allowance shared evenly. |
+| `receive(report)` | Takes a `Report`. It fails for an unknown source, or a band that it didn't give. |
+| `tick(now)` | Returns the `Resize`s to send. Call it many times a period, such as once a second. |
+| `range(sum)` | Answers a sum, or returns none until all of its sources have their first bands. |
+| `waiting_for(sum)` | Names the sources that don't yet. |
+| `band(source)` | The band that a source last reported. |
+| `set_cost(source, cost)` | Says what one of its updates costs, compared with the default of 1. |
+
+| Option | Default | What it sets |
+|-|-|-|
+| `period` | `1m` | How often the bands are adjusted, which takes about two messages for each source. |
+| `min_updates_per_source` | `4` | Stretches a period until the average source, weighed by cost, has sent this many updates. |
+| `shrink_percent` | `10` | How much of each band is shared out again. |
+| `retry` | `5s` | How long to wait for an acknowledgment before repeating a `Resize`. |
+
+## What's up to you
+- **Carry the messages.** Both kinds work with `json.encode` and `bytes.encode`. They may be late,
+  repeated or out of order. The package doesn't check who sent them.
+- **Make up for lost reports.** The coordinator repeats a lost `Resize`, but it can't tell a lost
+  update or a dead source from a quiet one. Send `latest_report` again after reconnecting, or on a
+  timer if your network loses messages.
+- **Give a later `started` at each restart,** of a source or of the coordinator. A source that gives
+  an earlier or equal one has its reports taken for late ones. If a clock can't be trusted, count
+  restarts and pass `Moment.from_ms(count)`. Different machines' clocks needn't agree, unless one
+  takes over from another.
+- **To change the sums or their allowances,** start a new coordinator.
+
+## What's proved
+These hold for any widths that the policy asks for, however messages are delayed, repeated,
+reordered or lost, and however often sources restart. proved.stet joins real sources to the
+coordinator's ledger to show it. They cover one coordinator, and sources that had no other.
+- The band widths that a sum's sources are using never total more than its allowance.
+- A source's width counts against its sums until it acknowledges the narrower band.
+- Once the latest report of each of a sum's sources has arrived, any range that's reported has the
+  true sum in it. The latest report is never turned away.
+
+These hold of any call:
+- No answer is wider than the allowance that you gave for that sum.
+- A source is silent exactly when its value is within its band.
+
+## What's only tested
+- That the `Coordinator` puts each source in the sums that name it, and routes each message to the
+  right place in the ledger.
+- That freed width goes to the costliest sources, and that this saves messages.
+- That lost resizes are repeated, and that every sum is answered once the network works.
+- That a new coordinator takes over safely.
+- That messages read back from JSON and bytes.
+
+Indexes and overflow are checked at run time wherever the compiler couldn't rule out a fault.
