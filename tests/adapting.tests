@@ -63,6 +63,62 @@ test "when only some width has been freed, the costliest source gets it first" {
   expect orders(site.tick_after(1s)) == ["b=110"]
 }
 
+test "a source isn't given another width until it has acknowledged the last" {
+  var site = settled([trio])
+  jolt(edit site, "a")
+  narrowings = site.tick_after(1m)
+  site.deliver(narrowings[0])
+  grants = site.tick_after(1s)
+  site.deliver(narrowings[1])
+  expect site.tick_after(1s).is_empty()
+  expect site.tick_after(4s) == grants
+  site.deliver(grants[0])
+  expect orders(site.tick_after(1s)) == ["a=120"]
+}
+
+// Ends a period in which only a was restless, and returns b's Resize, which hasn't arrived.
+fn leave_b_owing(edit site: Site) -> Resize {
+  jolt(edit site, "a")
+  narrowings = site.tick_after(1m)
+  site.deliver(narrowings[1])
+  site.settle()
+  expect orders(narrowings) == ["b=90", "c=90"] and site.widths() == [110, 100, 90]
+  narrowings[0]
+}
+
+test "nobody is shrunk for a source that owes an acknowledgment, however costly it is" {
+  var site = settled([trio])
+  late = leave_b_owing(edit site)
+  jolt(edit site, "b", 50)
+  expect site.tick_after(1m) == [late]
+  site.deliver(late)
+  site.settle()
+  expect site.widths() == [110, 90, 90]
+}
+
+test "a source that owes an acknowledgment isn't shrunk again" {
+  var site = settled([trio])
+  late = leave_b_owing(edit site)
+  jolt(edit site, "a")
+  expect orders(site.tick_after(1m)) == ["b=90", "c=81"]
+  site.deliver(late)
+  site.settle(5s)
+  expect site.widths() == [119, 90, 81]
+}
+
+test "width that was freed too late for its period is shared out in the next" {
+  var site = settled([trio])
+  late = leave_b_owing(edit site)
+  _ = site.tick_after(1m)
+  site.deliver(late)
+  site.settle()
+  expect site.widths() == [110, 90, 90]
+
+  jolt(edit site, "c")
+  site.settle(1m)
+  expect site.widths() == [99, 81, 120]
+}
+
 test "nothing is sent in a period with no updates, or with equal ones" {
   var site = settled([trio])
   times = each(0, 3)
