@@ -10,8 +10,8 @@ pub type Link {
   // The widest band that the source may have. This is what counts against an allowance.
   pub readonly held: Width,
   pub readonly latest: Report?,
-  // Whether the source has ever acknowledged this coordinator. Until it does, its reports may be
-  // of a band that an earlier coordinator gave it.
+  // Whether the source has acknowledged this coordinator, and hasn't reported another's band since.
+  // One that restarts forgets whom it obeyed, so an earlier coordinator can still give it a band.
   pub readonly is_confirmed: Bool,
 }
   claim @assigned <= @held
@@ -64,6 +64,8 @@ pub fn Link.receive(edit self, report: Report) -> Bool fails NotAssigned {
   if report.acknowledges == @stamp {
     @held = @assigned
     @is_confirmed = true
+  } else if is_from_another(report, @stamp.started) {
+    @is_confirmed = false
   }
 
   true
@@ -72,5 +74,10 @@ pub fn Link.receive(edit self, report: Report) -> Bool fails NotAssigned {
 fn Link.could_have_caused(self, report: Report) -> Bool {
   if report.acknowledges == @stamp { return report.width == @assigned }
   if report.acknowledges is some(stamp) and stamp.is_after(@stamp) { return false }
-  not @is_confirmed or report.width <= @held
+  not @is_confirmed or is_from_another(report, @stamp.started) or report.width <= @held
+}
+
+// Whether a report's band came from a coordinator other than the one that started then.
+fn is_from_another(report: Report, started: Moment) -> Bool {
+  report.acknowledges is some(stamp) and stamp.started != started
 }

@@ -1,0 +1,56 @@
+// A new coordinator takes over while the old one is still running.
+
+import tolerances { Coordinator, Range, Report, Source, Sum }
+import ./site { Site, started }
+
+const loose = Sum { name: "load", sources: ["a"], allowance: 300 }
+
+// Returns the old coordinator, and a site whose source has since had a band of 100 from a new one.
+fn taken_over() -> (Coordinator, Site) {
+  var site = Site.new([loose])
+  site.settle()
+  successor = Coordinator.new([Sum { ..loose, allowance: 100 }], started + 1s)
+  predecessor = replace(edit site.coordinator, successor)
+  site.settle()
+  (predecessor, site)
+}
+
+// Restarts the source, which only the old coordinator hears of, and returns its answer to that one.
+fn restart_under(edit predecessor: Coordinator, edit site: Site, value: Int) -> Report {
+  site.sources["a"] = Source.new("a", value, started + 2s)
+  predecessor.receive(site.sources["a"].latest_report)
+  site.sources["a"].receive(predecessor.tick(site.now)[0])
+}
+
+test "a restarted source that obeys the old coordinator isn't answered for until it's won back" {
+  var (predecessor, site) = taken_over()
+  expect site.coordinator.range("load") == Range { low: -50, high: 50 }
+  report = restart_under(edit predecessor, edit site, 5000)
+  expect report.width == 300
+
+  site.coordinator.receive(report)
+  expect site.coordinator.range("load") is none and site.coordinator.band("a") is none
+  expect site.coordinator.waiting_for("load") == ["a"]
+  site.settle()
+  expect site.coordinator.range("load") == Range { low: 4950, high: 5050 }
+}
+
+test "it's won back too if the new coordinator heard of the restart, but its Resize was lost" {
+  var (predecessor, site) = taken_over()
+  site.coordinator.receive(Source.new("a", 5000, started + 2s).latest_report)
+  expect site.tick_after(1s).size == 1
+
+  site.coordinator.receive(restart_under(edit predecessor, edit site, 5000))
+  expect site.coordinator.range("load") is none
+  site.settle(5s)
+  expect site.coordinator.range("load") == Range { low: 4950, high: 5050 }
+}
+
+test "a late report of the old coordinator's band changes nothing" {
+  var (predecessor, site) = taken_over()
+  late = restart_under(edit predecessor, edit site, 5000)
+  site.coordinator.receive(late)
+  site.settle()
+  site.coordinator.receive(late)
+  expect site.coordinator.range("load") == Range { low: 4950, high: 5050 }
+}
