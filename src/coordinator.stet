@@ -127,11 +127,13 @@ pub fn Coordinator.set_cost(edit self, source: Str, cost: u32) fails Coordinator
   @remotes[at].cost = cost
 }
 
-// Takes in a report. One that's late or repeated changes nothing, and nor does one that's refused.
+// Takes in a report. One that's late or repeated changes nothing, and nor does one that's refused,
+// unless it shows that a later coordinator has the source. Then this one stops answering for it.
 pub fn Coordinator.receive(edit self, report: Report) fails CoordinatorError {
   at = @source_position(report.source)
   earlier_run = @ledger.members[at].link.latest?.stamp.started
   is_new = @ledger.receive(at, report) catch _ { fail :not_assigned(report.source) }
+  if @ledger.members[at].link.is_replaced_in(report) { fail :not_assigned(report.source) }
   if not is_new { return }
 
   // Until a source is given a band it reports every change, which says nothing of its needs.
@@ -181,7 +183,7 @@ fn Coordinator.due_resizes(edit self, now: MonotonicTime) -> List<Resize> {
   var due = List<Resize>()
   for at, edit remote in @remotes {
     link = @ledger.members[at].link
-    if link.is_settled() or now < remote.send_at { continue }
+    if not link.needs_resize() or now < remote.send_at { continue }
     due.push(link.resize(remote.name))
     remote.send_at = now + @options.retry
   }
@@ -189,7 +191,7 @@ fn Coordinator.due_resizes(edit self, now: MonotonicTime) -> List<Resize> {
   due
 }
 
-// Answers a sum, or returns none until each of its sources has acknowledged its first band.
+// Answers a sum, or returns none while any of its sources has no band from this coordinator.
 pub fn Coordinator.range(self, sum: Str) -> Range? fails CoordinatorError {
   // No answer is wider than the user allowed.
   claim if succeeds and result is some(range) {
@@ -210,7 +212,7 @@ pub fn Coordinator.waiting_for(self, sum: Str) -> List<Text> fails CoordinatorEr
   names
 }
 
-// The band that a source last reported, or none until it has acknowledged its first.
+// The band that a source last reported, or none while it has no band from this coordinator.
 pub fn Coordinator.band(self, source: Str) -> Range? fails CoordinatorError {
   @ledger.members[@source_position(source)].link.band()
 }

@@ -17,7 +17,7 @@ pub type Link {
   claim @assigned <= @held
   claim if @is_confirmed { @latest is some(report) and report.width <= @held }
 
-// A report that can't be a reply to anything that this coordinator sent.
+// A report that answers no other coordinator, and can't be a reply to anything that this one sent.
 pub data NotAssigned {}
 
 // `started` is when the coordinator started.
@@ -35,6 +35,16 @@ pub fn Link.band(self) -> Range? {
 
 // Whether the source has acknowledged the newest Resize. One that restarts has to do so again.
 pub fn Link.is_settled(self) -> Bool { @latest is some(report) and report.acknowledges == @stamp }
+
+// Whether a report is of a band that a later coordinator gave.
+pub fn Link.is_replaced_in(self, report: Report) -> Bool {
+  report.acknowledges is some(stamp) and stamp.started > @stamp.started
+}
+
+// A source that has gone over to a later coordinator would only ignore one.
+pub fn Link.needs_resize(self) -> Bool {
+  not @is_settled() and not (@latest is some(report) and @is_replaced_in(report))
+}
 
 pub fn Link.resize(self, source: Str) -> Resize {
   Resize { source, source_started: @latest?.stamp.started, stamp: @stamp, width: @assigned }
@@ -59,12 +69,15 @@ pub fn Link.receive(edit self, report: Report) -> Bool fails NotAssigned {
   claim @stamp == old @stamp and @assigned == old @assigned
 
   if @latest is some(latest) and not report.stamp.is_after(latest.stamp) { return false }
-  if not @could_have_caused(report) { fail NotAssigned {} }
+
+  // Another coordinator's band is never relied on, but it shows that the last one here is stale.
+  is_foreign = is_from_another(report, @stamp.started)
+  if not is_foreign and not @could_have_caused(report) { fail NotAssigned {} }
   @latest = report
   if report.acknowledges == @stamp {
     @held = @assigned
     @is_confirmed = true
-  } else if is_from_another(report, @stamp.started) {
+  } else if is_foreign {
     @is_confirmed = false
   }
 
@@ -74,7 +87,7 @@ pub fn Link.receive(edit self, report: Report) -> Bool fails NotAssigned {
 fn Link.could_have_caused(self, report: Report) -> Bool {
   if report.acknowledges == @stamp { return report.width == @assigned }
   if report.acknowledges is some(stamp) and stamp.is_after(@stamp) { return false }
-  not @is_confirmed or is_from_another(report, @stamp.started) or report.width <= @held
+  not @is_confirmed or report.width <= @held
 }
 
 // Whether a report's band came from a coordinator other than the one that started then.

@@ -54,3 +54,39 @@ test "a late report of the old coordinator's band changes nothing" {
   site.coordinator.receive(late)
   expect site.coordinator.range("load") == Range { low: 4950, high: 5050 }
 }
+
+test "the old coordinator refuses a report of the new one's band, and stops answering for it" {
+  var (predecessor, site) = taken_over()
+  site.observe("a", 5000)
+  for _ in 0..2 {
+    expect predecessor.receive(site.sources["a"].latest_report) fails :not_assigned("a")
+    expect predecessor.range("load") is none and predecessor.waiting_for("load") == ["a"]
+  }
+
+  expect predecessor.tick(site.now + 1h).is_empty()
+}
+
+test "a late acknowledgment doesn't give the old coordinator its source back" {
+  var site = Site.new([loose])
+  site.deliver(site.tick_after(0s)[0])
+  resize = site.tick_after(0s)[0]
+  late = site.sources["a"].receive(resize)
+  var predecessor = replace(edit site.coordinator, Coordinator.new([loose], started + 1s))
+  site.settle()
+
+  expect predecessor.receive(site.sources["a"].latest_report) fails :not_assigned("a")
+  predecessor.receive(late)
+  expect predecessor.range("load") is none
+}
+
+test "a coordinator that started too early is refused until the source restarts" {
+  var site = Site.new([loose])
+  site.settle()
+  site.coordinator = Coordinator.new([loose], started - 1s)
+  expect site.settle() fails :not_assigned("a")
+
+  site.sources["a"] = Source.new("a", 0, started + 1s)
+  site.coordinator.receive(site.sources["a"].latest_report)
+  site.settle()
+  expect site.coordinator.range("load") == Range { low: -150, high: 150 }
+}
