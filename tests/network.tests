@@ -1,4 +1,4 @@
-// Checks the rules from outside, while the sources and the coordinator all act at once over a
+// Checks the rules from outside, while the sources and coordinators all act at once over a
 // network that delays, repeats, reorders and loses their messages.
 
 import random
@@ -10,37 +10,41 @@ const names: List<Text> = ["a", "b", "c", "d", "e"]
 type Allowance = Int where 0 <= it <= 200
 type Shrink = Int where 0 <= it <= 100
 
-data World {
+// A running coordinator, and what's known of it from the messages alone: each source's newest
+// report that has arrived, and the resizes sent since the one that the source last acknowledged.
+data Monitor {
   sums: List<Sum>,
-  options: Options,
+  started: Moment,
   coordinator: Coordinator,
+  arrived: Map<Text, Report> = Map(),
+  open_offers: Map<Text, List<Resize>> = Map(),
+}
+
+data World {
+  allowances: [Allowance; 3],
+  options: Options,
+  // How many coordinators may run at once. The last one in `monitors` is the newest.
+  most_running: Int,
+  monitors: List<Monitor> = [],
   sources: List<Source>,
   now: MonotonicTime,
   restarts: Int = 0,
   // Every message ever sent, since a copy of any of them may still turn up.
   reports: List<Report> = [],
   resizes: List<Resize> = [],
-  // What's known from the messages alone: each source's newest report that has arrived, and the
-  // resizes that this coordinator has sent since the one that the source last acknowledged.
-  arrived: Map<Text, Report> = Map(),
-  open_offers: Map<Text, List<Resize>> = Map(),
 }
 
-fn World.new(allowances: [Allowance; 3], shrink: Shrink) -> World {
-  sums: List<Sum> = [
-    Sum { name: "all", sources: names, allowance: allowances[0] },
-    Sum { name: "left", sources: ["a", "b", "c"], allowance: allowances[1] },
-    Sum { name: "right", sources: ["c", "d"], allowance: allowances[2] },
-  ]
-
-  options = Options { period: 10s, min_updates_per_source: 0, shrink_percent: shrink, retry: 3s }
-  World {
-    coordinator: Coordinator.new(sums, started, options),
-    sums,
-    options,
+fn World.new(allowances: [Allowance; 3], shrink: Shrink, most_running: Int) -> World {
+  var world = World {
+    allowances,
+    options: Options { period: 10s, min_updates_per_source: 0, shrink_percent: shrink, retry: 3s },
+    most_running,
     sources: names.map(name => Source.new(name, 0, started)),
     now: Clock.monotonic(),
   }
+
+  world.start_coordinator()
+  world
 }
 
 fn position(name: Str) -> Int {
@@ -56,10 +60,11 @@ fn World.move(edit self, at: Int, change: Int) {
   if report is some(sent) { @reports.push(sent) }
 }
 
-fn World.tick(edit self) {
+fn World.tick(edit self, at: Int) {
   @now += 1s
-  for resize in @coordinator.tick(@now) {
-    @open_offers.get_or_insert(resize.source, []).push_unique(resize)
+  edit monitor = @monitors[at]
+  for resize in monitor.coordinator.tick(@now) {
+    monitor.open_offers.get_or_insert(resize.source, []).push_unique(resize)
     @resizes.push(resize)
   }
 }
@@ -68,8 +73,13 @@ fn World.deliver_resize(edit self, resize: Resize) {
   @reports.push(@sources[position(resize.source)].receive(resize))
 }
 
-fn World.deliver_report(edit self, report: Report) {
-  @coordinator.receive(report)
+fn Monitor.deliver(edit self, report: Report) {
+  if report.acknowledges is some(stamp) and stamp.started > @started {
+    expect @coordinator.receive(report) fails :not_assigned(_)
+  } else {
+    @coordinator.receive(report)
+  }
+
   if @arrived.get(report.source) is some(newest) and not report.stamp.is_after(newest.stamp) {
     return
   }
@@ -90,11 +100,18 @@ fn World.restart_source(edit self, at: Int, value: Int) {
   @reports.push(@sources[at].latest_report)
 }
 
-fn World.restart_coordinator(edit self) {
+// Each one has other allowances, so that its predecessor's bands may be too wide for it.
+fn World.start_coordinator(edit self) {
   start = @next_start()
-  @coordinator = Coordinator.new(@sums, start, @options)
-  @arrived.clear()
-  @open_offers.clear()
+  sums: List<Sum> = [
+    Sum { name: "all", sources: names, allowance: @allowances[@restarts % 3] },
+    Sum { name: "left", sources: ["a", "b", "c"], allowance: @allowances[(@restarts + 1) % 3] },
+    Sum { name: "right", sources: ["c", "d"], allowance: @allowances[(@restarts + 2) % 3] },
+  ]
+
+  coordinator = Coordinator.new(sums, start, @options)
+  @monitors.push(Monitor { sums, started: start, coordinator })
+  if @monitors.size > @most_running { _ = @monitors.remove(0) }
 }
 
 // Picks one of the last few messages, or now and then one from long ago.
@@ -104,37 +121,51 @@ fn pick(edit rng: random.Rng, count: Int) -> Int {
 
 fn World.step(edit self, edit rng: random.Rng) {
   at = rng.below(names.size)
+  monitor = rng.below(@monitors.size)
   match rng.below(1000) {
-    0 => @restart_coordinator()
+    0 => @start_coordinator()
     1..=5 => @restart_source(at, rng.between(-500, 500))
-    6..=99 => @tick()
+    6..=99 => @tick(monitor)
     100..=249 => @move(at, rng.between(-10 * at, 10 * at))
     250..=499 => if not @resizes.is_empty() {
       @deliver_resize(@resizes[pick(edit rng, @resizes.size)])
     }
-    else => if not @reports.is_empty() { @deliver_report(@reports[pick(edit rng, @reports.size)]) }
+    else => if not @reports.is_empty() {
+      @monitors[monitor].deliver(@reports[pick(edit rng, @reports.size)])
+    }
   }
 }
 
-fn World.check(self, sum: Sum) {
+fn World.check(self) {
+  for monitor in @monitors {
+    for sum in monitor.sums { @check_sum(monitor, sum) }
+  }
+}
+
+fn World.check_sum(self, monitor: Monitor, sum: Sum) {
   // Count each source at the widest that it has been offered and hasn't given up.
   var offered = 0
   for name in sum.sources {
-    if @open_offers.get(name) is some(offers) {
+    if monitor.open_offers.get(name) is some(offers) {
       offered += offers.map(each => each.width).max() else 0
     }
   }
 
   expect offered <= sum.allowance
 
-  range = @coordinator.range(sum.name) else return
   members = sum.sources.map(name => @sources[position(name)].latest_report)
-  expect members.sum(report => report.width) <= sum.allowance
+  given = members.filter(report => report.acknowledges?.started == monitor.started)
+  expect given.sum(report => report.width) <= sum.allowance
+
+  range = monitor.coordinator.range(sum.name) else return
   expect range.width() <= sum.allowance
 
-  bands = sum.sources.map(name => @arrived[name].band())
+  // Only a coordinator that's running beside this one can give a band that it doesn't know of.
+  if @most_running == 1 { expect members.sum(report => report.width) <= sum.allowance }
+
+  bands = sum.sources.map(name => monitor.arrived[name].band())
   expect range.low == bands.sum(band => band.low) and range.high == bands.sum(band => band.high)
-  if members.all(report => @arrived[report.source] == report) {
+  if members.all(report => monitor.arrived[report.source] == report) {
     expect range.low <= @true_total(sum) <= range.high
   }
 }
@@ -147,10 +178,29 @@ fn World.true_total(self, sum: Sum) -> Int {
 fn World.heal(edit self) {
   for _ in 0..30 {
     delivered = @resizes.size
-    @tick()
+    for at in 0..@monitors.size { @tick(at) }
     for at in delivered..@resizes.size { @deliver_resize(@resizes[at]) }
-    for at in 0..names.size { @deliver_report(@sources[at].latest_report) }
+    for edit monitor in @monitors {
+      for source in @sources { monitor.deliver(source.latest_report) }
+    }
   }
+}
+
+fn World.run(edit self, seed: Int) {
+  var rng = random.new(seed)
+  for _ in 0..1500 {
+    @step(edit rng)
+    @check()
+  }
+
+  @heal()
+  @check()
+  newest = @monitors.last() else panic("one is always running")
+  for sum in newest.sums {
+    expect newest.coordinator.range(sum.name) is some(range) and range.has(@true_total(sum))
+  }
+
+  for edit monitor in @monitors { expect monitor.coordinator.tick(@now + 1h).is_empty() }
 }
 
 test "the rules hold at every step, and every sum is answered once the network heals" (
@@ -159,17 +209,17 @@ test "the rules hold at every step, and every sum is answered once the network h
   shrink: Shrink,
 ) {
   set_time_limit(120s)
-  var world = World.new(allowances, shrink), rng = random.new(seed)
-  for _ in 0..1500 {
-    world.step(edit rng)
-    for sum in world.sums { world.check(sum) }
-  }
+  var world = World.new(allowances, shrink, 1)
+  world.run(seed)
+}
 
-  world.heal()
-  for sum in world.sums {
-    world.check(sum)
-    expect world.coordinator.range(sum.name) is some(range) and range.has(world.true_total(sum))
-  }
-
-  expect world.coordinator.tick(world.now + 1h).is_empty()
+test "they hold for each of three coordinators that run at once, and the newest wins" (
+  seed: Int,
+  allowances: [Allowance; 3],
+  shrink: Shrink,
+) {
+  set_time_limit(120s)
+  var world = World.new(allowances, shrink, 3)
+  for _ in 0..2 { world.start_coordinator() }
+  world.run(seed)
 }
