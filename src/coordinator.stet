@@ -1,6 +1,9 @@
 // The side that hears from the sources, gives them their bands and answers the sums.
 
-import ./ledger { Ledger }
+part proofs/coordinator
+
+import ./ledger { Ledger, Member, high_of, low_of, total_held, total_high, total_low }
+import ./link { Link }
 import ./messages { Range, Report, Resize, Width }
 import ./policy { Percent, Target, even_shares, next_targets }
 import ./sharing { Weight }
@@ -48,7 +51,6 @@ CoordinatorError is Shown {
 
 // What's known of a source, apart from its link. None of it bears on whether an answer is right.
 type Remote {
-  name: Text,
   cost: u32 = 1,
   updates_this_period: Size = 0,
   send_at: MonotonicTime = MonotonicTime.distant_past(),
@@ -57,20 +59,35 @@ type Remote {
 fn Remote.spent(self) -> Weight { i128(@cost) * @updates_this_period }
 
 pub type Coordinator {
+  // What the user asked for, which the claims are stated in terms of.
+  pub readonly sums: ProofOnly<List<Sum>>,
   options: Options,
   ledger: Ledger,
   sum_positions: Map<Text, Size>,
   source_positions: Map<Text, Size>,
   // These are in the same order as the ledger's members.
+  names: List<Text>,
   remotes: List<Remote>,
   // The widths that are yet to be assigned in full, with the costliest source's first.
   targets: List<Target> = [],
   // The first period begins at the first tick.
   period_ends: MonotonicTime? = none,
 }
-  // A sum's allowance never changes.
+  claim @names.size == @ledger.members.size and @remotes.size == @names.size
+  claim is_index_of(@source_positions, @names)
+
+  // The ledger has each sum that the user asked for, with its allowance and just its sources.
+  claim @ledger.allowances.size == @sums.size
+  claim every at, sum in @sums {
+    @sum_positions.get(sum.name) == at and @ledger.allowances[at] == sum.allowance
+  }
+  claim every at, sum in @sums { is_sum_of(sum.sources, at, @names, @ledger.members) }
+
+  // The sums and their allowances never change.
   claim every method {
-    @ledger.allowances == old @ledger.allowances and identical(@sum_positions, old @sum_positions)
+    @sums == old @sums
+      and @ledger.allowances == old @ledger.allowances
+      and identical(@sum_positions, old @sum_positions)
   }
 
 // Starts with each allowance shared evenly. `started` has to be later than that of any coordinator
@@ -81,17 +98,39 @@ pub fn Coordinator.new(sums: [Sum], started: Moment, options: Options = Options 
     every sum in sums { result.allowance(sum.name) == sum.allowance }
   }
 
+  claim if succeeds { result.sums == sums }
+
   sum_positions = positions_of(sums)
   var ledger = Ledger.new(sums.map(sum => sum.allowance))
-  var source_positions = Map<Text, Size>(), remotes = List<Remote>()
-  for name, memberships in memberships_of(sums) {
-    source_positions[name] = remotes.size
-    remotes.push(Remote { name })
-    ledger.add(memberships, started)
+  memberships = memberships_of(sums)
+  names = memberships.keys()
+  var source_positions = Map<Text, Size>()
+  for at, name in names {
+    invariant is_index_of(source_positions, names[..at])
+    invariant ledger.members.size == at
+    invariant every i, member in ledger.members { member.sums == memberships[names[i]] }
+
+    source_positions[name] = at
+    ledger.add(memberships[name], started)
   }
 
-  for at, width in even_shares(ledger) { _ = ledger.assign(at, width) }
-  Coordinator { options, ledger, sum_positions, source_positions, remotes }
+  for at, width in even_shares(ledger) {
+    invariant ledger.members.size == names.size
+    invariant every i, member in ledger.members { member.sums == memberships[names[i]] }
+
+    _ = ledger.assign(at, width)
+  }
+
+  remotes = List.filled(names.size, Remote {})
+  Coordinator {
+    sums: proof_only(sums),
+    options,
+    ledger,
+    sum_positions,
+    source_positions,
+    names,
+    remotes,
+  }
 }
 
 fn positions_of(sums: [Sum]) -> Map<Text, Size> fails SetupError {
@@ -109,9 +148,45 @@ fn positions_of(sums: [Sum]) -> Map<Text, Size> fails SetupError {
 
 // Lists the positions of each source's sums.
 fn memberships_of(sums: [Sum]) -> Map<Text, List<Size>> fails SetupError {
+  claim if succeeds {
+    every at, sum in sums {
+      is_distinct(sum.sources)
+        and every name: Text { is_listed(result, name, at) == sum.sources.has(name) }
+    }
+  }
+
   var memberships = Map<Text, List<Size>>()
   for at, sum in sums {
-    for source in sum.sources {
+    invariant every _, positions in memberships {
+      every each in positions { each < at }
+    }
+
+    invariant every done in 0..at {
+      is_distinct(sums[done].sources) and every name: Text {
+        is_listed(memberships, name, done) == sums[done].sources.has(name)
+      }
+    }
+
+    for count, source in sum.sources {
+      invariant every _, positions in memberships {
+        every each in positions { each <= at }
+      }
+
+      invariant every _, positions in memberships {
+        if positions.has(at) { positions.last() == at }
+      }
+
+      invariant every done in 0..at {
+        every name: Text {
+          is_listed(memberships, name, done) == sums[done].sources.has(name)
+        }
+      }
+
+      invariant is_distinct(sum.sources[..count])
+      invariant every name: Text {
+        is_listed(memberships, name, at) == sum.sources[..count].has(name)
+      }
+
       edit positions = memberships.get_or_insert(source, [])
       if positions.last() == at { fail :repeated_source(sum.name, source) }
       positions.push(at)
@@ -184,7 +259,7 @@ fn Coordinator.due_resizes(edit self, now: MonotonicTime) -> List<Resize> {
   for at, edit remote in @remotes {
     link = @ledger.members[at].link
     if not link.needs_resize() or now < remote.send_at { continue }
-    due.push(link.resize(remote.name))
+    due.push(link.resize(@names[at]))
     remote.send_at = now + @options.retry
   }
 
@@ -198,7 +273,35 @@ pub fn Coordinator.range(self, sum: Str) -> Range? fails CoordinatorError {
     @allowance(sum) is some(allowance) and range.high - range.low <= allowance
   }
 
-  @ledger.range(@sum_position(sum))
+  // It adds up the bands of just the sources that the user named for this sum, once each.
+  claim every asked in @sums {
+    if asked.name == sum {
+      succeeds
+        and (result is none) == asked.sources.any(name => link_to(self, name)?.band() is none)
+    }
+  }
+
+  claim every asked in @sums {
+    if asked.name == sum and succeeds and result is some(range) {
+      range.low == asked.sources.sum(name => @low(name))
+        and range.high == asked.sources.sum(name => @high(name))
+    }
+  }
+
+  position = @sum_position(sum)
+  prove every at, asked in @sums {
+    total_low(@ledger.members, at) == asked.sources.sum(name => @low(name))
+  } by {
+    sum_by_name(self, at, link => low_of(link), name => @low(name))
+  }
+
+  prove every at, asked in @sums {
+    total_high(@ledger.members, at) == asked.sources.sum(name => @high(name))
+  } by {
+    sum_by_name(self, at, link => high_of(link), name => @high(name))
+  }
+
+  @ledger.range(position)
 }
 
 // Names the sources that a sum can't be answered without.
@@ -206,7 +309,7 @@ pub fn Coordinator.waiting_for(self, sum: Str) -> List<Text> fails CoordinatorEr
   position = @sum_position(sum)
   var names = List<Text>()
   for at, member in @ledger.members {
-    if member.link.band() is none and member.sums.has(position) { names.push(@remotes[at].name) }
+    if member.link.band() is none and member.sums.has(position) { names.push(@names[at]) }
   }
 
   names
@@ -225,6 +328,59 @@ fn Coordinator.source_position(self, source: Str) -> Size fails CoordinatorError
   @source_positions.get(source) else fail :unknown_source(source)
 }
 
+// The claims are written in terms of these definitions.
+
 pub spec fn Coordinator.allowance(self, sum: Str) -> Width? {
   @ledger.allowances.get(try @sum_positions.get(sum))
+}
+
+// This isn't a method, so that links stay out of the package's interface.
+pub spec fn link_to(coordinator: Coordinator, source: Str) -> Link? {
+  (try coordinator.ledger.members.get(try coordinator.source_positions.get(source))).link
+}
+
+// The most width that a source may be using, or may yet be sent.
+pub spec fn Coordinator.held(self, source: Str) -> Int {
+  if link_to(self, source) is some(link) { link.held } else { 0 }
+}
+
+pub spec fn Coordinator.low(self, source: Str) -> Int {
+  if link_to(self, source) is some(link) { low_of(link) } else { 0 }
+}
+
+pub spec fn Coordinator.high(self, source: Str) -> Int {
+  if link_to(self, source) is some(link) { high_of(link) } else { 0 }
+}
+
+// The widths held by the sources that the user named for a sum never total more than its allowance.
+pub proof fn held_widths_fit(coordinator: Coordinator, at: Size) {
+  require at < coordinator.sums.size
+
+  spec sum = coordinator.sums[at]
+  claim sum.sources.sum(name => coordinator.held(name)) <= sum.allowance
+
+  sum_by_name(coordinator, at, link => link.held, name => coordinator.held(name))
+}
+
+spec fn is_distinct(names: [Text]) -> Bool {
+  every a in 0..names.size {
+    every b in 0..a { names[a] != names[b] }
+  }
+}
+
+spec fn is_index_of(positions: Map<Text, Size>, names: [Text]) -> Bool {
+  (every at, name in names { positions.get(name) == at })
+    and every name, at in positions { at < names.size and names[at] == name }
+}
+
+spec fn is_listed(memberships: Map<Text, List<Size>>, source: Str, sum: Int) -> Bool {
+  memberships.get(source) is some(sums) and sums.has(sum)
+}
+
+// The members that are in the sum at this position are exactly those with these names.
+spec fn is_sum_of(sources: [Text], sum: Int, names: [Text], members: [Member]) -> Bool {
+  is_distinct(sources)
+    and (every source in sources { names.has(source) })
+    and names.size == members.size
+    and every at, member in members { member.sums.has(sum) == sources.has(names[at]) }
 }

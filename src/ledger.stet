@@ -171,11 +171,11 @@ pub spec fn total_high(members: [Member], sum: Int) -> Int {
   members.sum(each => if each.sums.has(sum) { high_of(each.link) } else { 0 })
 }
 
-spec fn low_of(link: Link) -> Int {
+pub spec fn low_of(link: Link) -> Int {
   if link.band() is some(band) { band.low } else { 0 }
 }
 
-spec fn high_of(link: Link) -> Int {
+pub spec fn high_of(link: Link) -> Int {
   if link.band() is some(band) { band.high } else { 0 }
 }
 
