@@ -3,7 +3,7 @@
 part proofs/coordinator
 
 import ./ledger { Ledger, Member, high_of, low_of, total_held, total_high, total_low }
-import ./link { Link }
+import ./link { Link, after_report, is_reassigned }
 import ./messages { Range, Report, Resize, Width }
 import ./policy { Percent, Target, even_shares, next_targets }
 import ./sharing { Weight }
@@ -88,6 +88,11 @@ pub type Coordinator {
     @sums == old @sums
       and @ledger.allowances == old @ledger.allowances
       and identical(@sum_positions, old @sum_positions)
+  }
+
+  // Only a report can free any width.
+  claim every method except [receive] {
+    every name: Text { @held(name) >= (old self).held(name) }
   }
 
 // Starts with each allowance shared evenly. `started` has to be later than that of any coordinator
@@ -198,6 +203,8 @@ fn memberships_of(sums: [Sum]) -> Map<Text, List<Size>> fails SetupError {
 
 // Sets what one update from a source costs, compared with the others. Each starts at 1.
 pub fn Coordinator.set_cost(edit self, source: Str, cost: u32) fails CoordinatorError {
+  claim every name: Text { link_to(self, name) == link_to(old self, name) }
+
   at = @source_position(source)
   @remotes[at].cost = cost
 }
@@ -205,6 +212,25 @@ pub fn Coordinator.set_cost(edit self, source: Str, cost: u32) fails Coordinator
 // Takes in a report. One that's late or repeated changes nothing, and nor does one that's refused,
 // unless it shows that a later coordinator has the source. Then this one stops answering for it.
 pub fn Coordinator.receive(edit self, report: Report) fails CoordinatorError {
+  // It goes to the link of the source that it names, and to no other.
+  claim every name: Text {
+    if name == report.source and link_to(old self, name) is some(link) {
+      link_to(self, name) == after_report(link, report)
+    } else {
+      link_to(self, name) == link_to(old self, name)
+    }
+  }
+
+  // Width comes free only when its holder acknowledges the narrower band.
+  claim every name: Text {
+    if @held(name) < (old self).held(name) {
+      report.source == name
+        and link_to(self, name) is some(link)
+        and report.acknowledges == link.stamp
+        and report.width == link.held
+    }
+  }
+
   at = @source_position(report.source)
   earlier_run = @ledger.members[at].link.latest?.stamp.started
   is_new = @ledger.receive(at, report) catch _ { fail :not_assigned(report.source) }
@@ -221,6 +247,16 @@ pub fn Coordinator.receive(edit self, report: Report) fails CoordinatorError {
 // Adjusts the bands if a period has ended, hands over any width that has been freed, and returns
 // the messages to send. Call it many times in each period, such as once a second.
 pub fn Coordinator.tick(edit self, now: MonotonicTime) -> List<Resize> {
+  // A source gets at most one new width, and only if it has acknowledged the last.
+  claim every name: Text {
+    is_at_most_one_step(link_to(old self, name), link_to(self, name))
+  }
+
+  // Each Resize is the newest one of the source that it names.
+  claim every resize in result {
+    link_to(self, resize.source)?.resize(resize.source) == resize
+  }
+
   match @period_ends {
     none => @period_ends = now + @options.period
     some(end) => if now >= end and @is_worth_adjusting() { @begin_period(now) }
@@ -246,6 +282,12 @@ fn Coordinator.begin_period(edit self, now: MonotonicTime) {
 // that was sent them faster than it could answer would never free any.
 fn Coordinator.pursue_targets(edit self) {
   for Target { source, width } in @targets {
+    invariant @ledger.members.size == @names.size
+    invariant every at, member in @ledger.members {
+      spec was = (old @ledger).members[at]
+      member.sums == was.sums and is_at_most_one_step(was.link, member.link)
+    }
+
     if @ledger.members[source].link.is_settled() and @ledger.assign(source, width) {
       @remotes[source].send_at = MonotonicTime.distant_past()
     }
@@ -360,6 +402,15 @@ pub proof fn held_widths_fit(coordinator: Coordinator, at: Size) {
   claim sum.sources.sum(name => coordinator.held(name)) <= sum.allowance
 
   sum_by_name(coordinator, at, link => link.held, name => coordinator.held(name))
+}
+
+pub spec fn is_at_most_one_step(was: Link?, now: Link?) -> Bool {
+  now == was
+    or (was is some(before)
+      and now is some(after)
+      and before.is_settled()
+      and is_reassigned(before, after)
+      and not after.is_settled())
 }
 
 spec fn is_distinct(names: [Text]) -> Bool {

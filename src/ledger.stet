@@ -1,7 +1,7 @@
 // The account of who holds each sum's allowance. Every change to a link goes through here, so no
 // policy can overspend. Sources and sums are known by their positions.
 
-import ./link { Link, NotAssigned }
+import ./link { Link, NotAssigned, after_report, is_reassigned }
 import ./messages { Range, Report, Width }
 
 // The sums that a source is part of, in order, so that none is counted twice.
@@ -79,6 +79,12 @@ pub fn Ledger.assign(edit self, source: Size, wanted: Width) -> Bool {
   claim @members[source].link.assigned == (old self).affordable(source, wanted)
   claim @members[source].link.held >= (old @members)[source].link.held
   claim only_link_changed(old @members, @members, source)
+  claim if result {
+    is_reassigned((old @members)[source].link, @members[source].link)
+      and not @members[source].link.is_settled()
+  } else {
+    @members == old @members
+  }
 
   width = @affordable(source, wanted)
   edit member = @members[source]
@@ -95,6 +101,7 @@ pub fn Ledger.receive(edit self, source: Size, report: Report) -> Bool fails Not
 
   claim @allowances == old @allowances
   claim only_link_changed(old @members, @members, source)
+  claim @members[source].link == after_report((old @members)[source].link, report)
 
   // Width comes free only when its holder acknowledges the narrower band.
   claim if @members[source].link.held != (old @members)[source].link.held {

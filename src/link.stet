@@ -17,6 +17,11 @@ pub type Link {
   claim @assigned <= @held
   claim if @is_confirmed { @latest is some(report) and report.width <= @held }
 
+  // No report acknowledges a Resize that this coordinator has yet to make.
+  claim if @latest?.acknowledges is some(stamp) and stamp.started == @stamp.started {
+    stamp.number <= @stamp.number
+  }
+
 // A report that answers no other coordinator, and can't be a reply to anything that this one sent.
 pub data NotAssigned {}
 
@@ -54,6 +59,7 @@ pub fn Link.resize(self, source: Str) -> Resize {
 pub fn Link.assign(edit self, width: Width) {
   claim @assigned == width and @held == max(old @held, width)
   claim @band() == (old self).band()
+  claim is_reassigned(old self, self) and not @is_settled()
 
   @stamp = @stamp.next()
   @assigned = width
@@ -93,4 +99,22 @@ fn Link.could_have_caused(self, report: Report) -> Bool {
 // Whether a report's band came from a coordinator other than the one that started then.
 fn is_from_another(report: Report, started: Moment) -> Bool {
   report.acknowledges is some(stamp) and stamp.started != started
+}
+
+// The claims are written in terms of these definitions.
+
+// The link has made one new Resize, and has given up none of what it held.
+pub spec fn is_reassigned(was: Link, now: Link) -> Bool {
+  now.stamp.started == was.stamp.started
+    and now.stamp.number == was.stamp.number + 1
+    and now.held == max(was.held, now.assigned)
+    and now.latest == was.latest
+    and now.is_confirmed == was.is_confirmed
+}
+
+// What a link becomes when it's given a report, since a claim can't call a method that edits.
+pub fn after_report(link: Link, report: Report) -> Link {
+  var changed = copy link
+  _ = changed.receive(report) catch _ { false }
+  changed
 }
