@@ -1,133 +1,205 @@
 // This file is only here for its proofs, and the package's users can't import it.
 //
-// It joins real Sources to a real Ledger by the worst network there could be: any message that was
-// ever sent may arrive at any time, any number of times, or never. A Deployment's methods are all
-// that can happen, so its claims hold after any history, whatever widths a policy asks for.
+// It joins real Sources to a real Coordinator, through the calls that a user makes, by the worst
+// network there could be: any message that was ever sent may arrive anywhere, at any time, any
+// number of times, or never. Other coordinators, earlier or later, may send whatever they like. A
+// Deployment's methods are all that can happen, so its claims hold after any history.
 
-import ./src/ledger { Ledger, SumList }
+import ./src/coordinator { Coordinator, Options, Sum, held_widths_fit, link_to }
 import ./src/link { Link }
-import ./src/messages { Range, Report, Resize, Width }
+import ./src/messages { Range, Report, Resize }
 import ./src/source { Source }
 
-// A source, with every message that it has sent or been sent, in all of its runs.
-pub data Peer { source: Source, reports: List<Report>, resizes: List<Resize> }
-
-pub type Deployment { coordinator_started: Moment, ledger: Ledger, peers: List<Peer> }
-  claim @peers.size == @ledger.members.size
-  claim every at, peer in @peers { is_in_step(peer, @ledger.members[at].link) }
-
-pub fn Deployment.new(allowances: [Width], coordinator_started: Moment) -> Deployment {
-  Deployment { coordinator_started, ledger: Ledger.new(allowances), peers: [] }
+pub type Deployment {
+  started: Moment,
+  coordinator: Coordinator,
+  sources: Map<Text, Source>,
+  // Every message that was ever sent, and the reports that have been passed to the coordinator.
+  reports: List<Report>,
+  resizes: List<Resize> = [],
+  delivered: List<Report> = [],
+  has_rivals: Bool = false,
 }
-
-pub fn Deployment.add(edit self, take sums: SumList, name: Str, value: Int, started: Moment) {
-  source = Source.new(name, value, started)
-  @ledger.add(sums, @coordinator_started)
-  @peers.push(Peer { reports: [source.latest_report], source, resizes: [] })
-}
-
-pub fn Deployment.observe(edit self, at: Size, value: Int) {
-  require at < @peers.size
-
-  edit peer = @peers[at]
-  if peer.source.observe(value) is some(report) { peer.reports.push(report) }
-}
-
-pub fn Deployment.restart_source(edit self, at: Size, value: Int, started: Moment) {
-  require at < @peers.size and started > @peers[at].source.latest_report.stamp.started
-
-  edit peer = @peers[at]
-  peer.source = Source.new(peer.source.latest_report.source, value, started)
-  peer.reports.push(peer.source.latest_report)
-}
-
-pub fn Deployment.assign(edit self, at: Size, wanted: Width) {
-  require at < @peers.size
-
-  _ = @ledger.assign(at, wanted)
-}
-
-pub fn Deployment.send_resize(edit self, at: Size) {
-  require at < @peers.size
-
-  edit peer = @peers[at]
-  peer.resizes.push(@ledger.members[at].link.resize(peer.source.latest_report.source))
-}
-
-pub fn Deployment.deliver_resize(edit self, at: Size, pick: Size) {
-  require at < @peers.size and pick < @peers[at].resizes.size
-
-  edit peer = @peers[at]
-  answer = peer.source.receive(peer.resizes[pick]) catch _ { return }
-  peer.reports.push(answer)
-}
-
-pub fn Deployment.deliver_report(edit self, at: Size, pick: Size) {
-  require at < @peers.size and pick < @peers[at].reports.size
-
-  // A source's latest report is never turned away, and no older one displaces it.
-  claim if @peers[at].reports[pick] == @peers[at].source.latest_report { @has_arrived(at) }
-  claim if (old self).has_arrived(at) { @has_arrived(at) }
-
-  _ = @ledger.receive(at, @peers[at].reports[pick]) catch _ { return }
-}
-
-// The widths that a sum's sources are really using never total more than its allowance.
-pub proof fn widths_fit_the_allowance(deployment: Deployment, sum: Size) {
-  require sum < deployment.ledger.allowances.size
-
-  claim deployment.true_width(sum) <= deployment.ledger.allowances[sum]
-}
-
-// Once the latest report of each of a sum's sources has arrived, the true sum is within the answer.
-pub fn Deployment.answer(self, sum: Size) -> Range? {
-  require sum < @ledger.allowances.size
-
-  claim if result is some(range) and @is_up_to_date(sum) {
-    range.low <= @true_total(sum) <= range.high
+  claim every sum in @coordinator.sums {
+    every name in sum.sources { @sources.has(name) }
   }
 
-  @ledger.range(sum)
+  // Why the protocol works: what stays true between the sources, their links and their messages.
+  claim every name: Text {
+    if link_to(@coordinator, name) is some(link) { link.stamp.started == @started }
+  }
+  claim every name, source in @sources {
+    source.latest_report.source == name
+      and link_to(@coordinator, name) is some(link)
+      and is_covered(source.latest_report, link)
+      and (if link.latest is some(heard) { is_in_past(heard, source.latest_report) })
+      and (if @delivered.has(source.latest_report) { link.latest == source.latest_report })
+      and (@has_rivals or not obeys_rival(source.latest_report, @started))
+  }
+  claim every report in @reports { was_sent(report, @sources) }
+  claim every report in @delivered { was_sent(report, @sources) }
+  claim every resize in @resizes {
+    if resize.stamp.started == @started and @sources.get(resize.source) is some(source) {
+      link_to(@coordinator, resize.source) is some(link)
+        and is_harmless(resize, source.latest_report, link)
+    }
+  }
+  claim @has_rivals or every resize in @resizes { resize.stamp.started == @started }
+
+// A source that starts later, or with another value, is one that restarts before it's heard from.
+pub fn Deployment.new(
+  sums: [Sum],
+  options: Options,
+  started: Moment,
+  sources_started: Moment,
+) -> Deployment {
+  claim if succeeds { result.coordinator.sums == sums }
+
+  coordinator = Coordinator.new(sums, started, options)
+  var sources = Map<Text, Source>()
+  for at, sum in sums {
+    invariant every name, source in sources { source == Source.new(name, 0, sources_started) }
+    invariant every done in sums[..at] {
+      every name in done.sources { sources.has(name) }
+    }
+
+    invariant every name, _ in sources { link_to(coordinator, name) is not none }
+
+    for count, name in sum.sources {
+      invariant every each, source in sources { source == Source.new(each, 0, sources_started) }
+      invariant every done in sums[..at] {
+        every each in done.sources { sources.has(each) }
+      }
+
+      invariant every each in sum.sources[..count] { sources.has(each) }
+      invariant every each, _ in sources { link_to(coordinator, each) is not none }
+
+      sources[name] = Source.new(name, 0, sources_started)
+    }
+  }
+
+  Deployment { started, coordinator, sources, reports: [] }
 }
 
-spec fn Deployment.is_in(self, at: Int, sum: Int) -> Bool {
-  @ledger.members.get(at) is some(member) and member.sums.has(sum)
+pub fn Deployment.observe(edit self, name: Str, value: Int) {
+  edit source = @sources.get(name) else return
+  if source.observe(value) is some(report) { @reports.push(report) }
 }
 
-spec fn Deployment.true_width(self, sum: Int) -> Int {
-  range_list(0, @peers.size)
-    .sum(at => if @is_in(at, sum) { @peers[at].source.latest_report.width } else { 0 })
+pub fn Deployment.restart_source(edit self, name: Str, value: Int, started: Moment) {
+  edit source = @sources.get(name) else return
+  if started > source.latest_report.stamp.started { source = Source.new(name, value, started) }
 }
 
-spec fn Deployment.true_total(self, sum: Int) -> Int {
-  range_list(0, @peers.size).sum(at => if @is_in(at, sum) { @peers[at].source.value } else { 0 })
+pub fn Deployment.send_latest_report(edit self, name: Str) {
+  source = @sources.get(name) else return
+  @reports.push(source.latest_report)
 }
 
-spec fn Deployment.has_arrived(self, at: Int) -> Bool {
-  @ledger.members[at].link.latest == @peers[at].source.latest_report
+pub fn Deployment.set_cost(edit self, name: Str, cost: u32) { @coordinator.set_cost(name, cost) }
+
+pub fn Deployment.tick(edit self, now: MonotonicTime) { @resizes.append(@coordinator.tick(now)) }
+
+pub fn Deployment.send_rival_resize(edit self, resize: Resize) {
+  require resize.stamp.started != @started
+
+  @has_rivals = true
+  @resizes.push(resize)
 }
 
-spec fn Deployment.is_up_to_date(self, sum: Int) -> Bool {
-  every at in 0..@peers.size {
-    if @is_in(at, sum) { @has_arrived(at) }
+pub fn Deployment.deliver_resize(edit self, name: Str, pick: Size) {
+  require pick < @resizes.size
+
+  edit source = @sources.get(name) else return
+  answer = source.receive(@resizes[pick]) catch _ { return }
+  @reports.push(answer)
+}
+
+pub fn Deployment.deliver_report(edit self, pick: Size) {
+  require pick < @reports.size
+
+  // A source's latest report is turned away only if a later coordinator has that source.
+  spec report = (old @reports)[pick]
+  claim if @sources.get(report.source)?.latest_report == report {
+    fails == (report.acknowledges is some(stamp) and stamp.started > @started)
+  }
+
+  @delivered.push(@reports[pick])
+  @coordinator.receive(@reports[pick])
+}
+
+// The widths that a sum's sources are really using never total more than its allowance, leaving out
+// any that another coordinator gave.
+pub proof fn widths_fit_the_allowance(deployment: Deployment, at: Size) {
+  require at < deployment.coordinator.sums.size
+
+  spec sum = deployment.coordinator.sums[at]
+  claim sum.sources.sum(name => deployment.given_width(name)) <= sum.allowance
+  claim deployment.has_rivals
+    or sum.sources.sum(name => deployment.true_width(name)) <= sum.allowance
+
+  held_widths_fit(deployment.coordinator, at)
+  prove every name in sum.sources {
+    deployment.given_width(name) <= deployment.coordinator.held(name)
   }
 }
 
-// Why the protocol works: what stays true between a source, its link and their messages.
-spec fn is_in_step(peer: Peer, link: Link) -> Bool {
-  latest = peer.source.latest_report
-  is_covered(latest, link)
-    and (if link.latest is some(heard) { is_in_past(heard, latest) })
-    and (every report in peer.reports { is_in_past(report, latest) })
-    and every resize in peer.resizes { is_harmless(resize, latest, link) }
+pub fn Deployment.answer(self, name: Str) -> Range? {
+  // Once the latest report of each of a sum's sources has arrived, the true sum is in the answer.
+  claim every sum in @coordinator.sums {
+    if sum.name == name and succeeds and result is some(range) and @is_up_to_date(sum) {
+      range.low <= sum.sources.sum(each => @true_value(each)) <= range.high
+    }
+  }
+
+  // There is an answer then, if each of those reports acknowledges the newest Resize.
+  claim every sum in @coordinator.sums {
+    if sum.name == name and @is_up_to_date(sum) and sum.sources.all(each => @has_obeyed(each)) {
+      succeeds and result is not none
+    }
+  }
+
+  @coordinator.range(name)
 }
 
-// The link holds at least the width that the source is using.
+spec fn Deployment.true_value(self, name: Str) -> Int { @sources.get(name)?.value else 0 }
+
+spec fn Deployment.true_width(self, name: Str) -> Int {
+  @sources.get(name)?.latest_report.width else 0
+}
+
+spec fn Deployment.given_width(self, name: Str) -> Int {
+  source = @sources.get(name) else return 0
+  if obeys_rival(source.latest_report, @started) { 0 } else { source.latest_report.width }
+}
+
+spec fn Deployment.is_up_to_date(self, sum: Sum) -> Bool {
+  every name in sum.sources {
+    @sources.get(name) is some(source) and @delivered.has(source.latest_report)
+  }
+}
+
+spec fn Deployment.has_obeyed(self, name: Str) -> Bool {
+  @sources.get(name) is some(source)
+    and link_to(@coordinator, name) is some(link)
+    and source.latest_report.acknowledges == link.stamp
+}
+
+spec fn obeys_rival(report: Report, started: Moment) -> Bool {
+  report.acknowledges is some(stamp) and stamp.started != started
+}
+
+// The link holds at least the width that the source is using, unless a rival gave it.
 spec fn is_covered(latest: Report, link: Link) -> Bool {
+  if obeys_rival(latest, link.stamp.started) { return true }
   latest.width <= link.held
     and (latest.width == 0 or has_heard_of(link, latest.stamp.started))
     and (if latest.acknowledges is some(stamp) { not stamp.is_after(link.stamp) })
     and (if latest.acknowledges == link.stamp { latest.width == link.assigned })
+}
+
+spec fn was_sent(report: Report, sources: Map<Text, Source>) -> Bool {
+  sources.get(report.source) is some(source) and is_in_past(report, source.latest_report)
 }
 
 // The report is the source's latest, or one that it sent before that.

@@ -104,6 +104,13 @@ pub fn Coordinator.new(sums: [Sum], started: Moment, options: Options = Options 
   }
 
   claim if succeeds { result.sums == sums }
+  claim if succeeds {
+    every name: Text {
+      if link_to(result, name) is some(link) {
+        link.stamp.started == started and link.latest is none
+      }
+    }
+  }
 
   sum_positions = positions_of(sums)
   var ledger = Ledger.new(sums.map(sum => sum.allowance))
@@ -114,6 +121,9 @@ pub fn Coordinator.new(sums: [Sum], started: Moment, options: Options = Options 
     invariant is_index_of(source_positions, names[..at])
     invariant ledger.members.size == at
     invariant every i, member in ledger.members { member.sums == memberships[names[i]] }
+    invariant every member in ledger.members {
+      member.link.stamp.started == started and member.link.latest is none
+    }
 
     source_positions[name] = at
     ledger.add(memberships[name], started)
@@ -122,6 +132,9 @@ pub fn Coordinator.new(sums: [Sum], started: Moment, options: Options = Options 
   for at, width in even_shares(ledger) {
     invariant ledger.members.size == names.size
     invariant every i, member in ledger.members { member.sums == memberships[names[i]] }
+    invariant every member in ledger.members {
+      member.link.stamp.started == started and member.link.latest is none
+    }
 
     _ = ledger.assign(at, width)
   }

@@ -16,6 +16,7 @@ pub type Link {
 }
   claim @assigned <= @held
   claim if @is_confirmed { @latest is some(report) and report.width <= @held }
+  claim if @latest?.acknowledges == @stamp { @is_confirmed and @held == @assigned }
 
   // No report acknowledges a Resize that this coordinator has yet to make.
   claim if @latest?.acknowledges is some(stamp) and stamp.started == @stamp.started {
