@@ -34,11 +34,14 @@ pub fn share_out(edit free: [Width], bidders: [Bidder]) -> List<Width> {
       continue
     }
 
+    // A part never grows along the queue. Otherwise whatever earlier bidders were too short to take
+    // would pile up for the last and lightest.
+    var part: Width = Int.max_value()
     for at in replace(edit queues[sum].bidders, []) {
       if is_served[at] { continue }
       bidder = bidders[at]
-      shares[at] =
-        draw(edit free, bidder.sums, part_of(free[sum], bidder.weight, queues[sum].weight))
+      part = min(part, part_of(free[sum], bidder.weight, queues[sum].weight))
+      shares[at] = draw(edit free, bidder.sums, part)
       is_served[at] = true
       for each in bidder.sums { queues[each].weight -= bidder.weight }
     }

@@ -71,3 +71,18 @@ test "a unit that rounding strands goes to a bidder that can use it" {
   one: (List<Size>, Weight) = ([0], 1)
   expect shares([12, 8], [both, both, both, both, one, one, one, both]) == [2, 2, 2, 2, 2, 1, 1, 0]
 }
+
+// Each trio has two sums of one unit, which rounding gives to the bidder that's in both. So a trio
+// takes one unit of sum 0 where its fair part is one and a half.
+test "what rounding leaves over doesn't all go to the last and lightest bidder" {
+  var free: List<Width> = [31], rows: List<(List<Size>, Weight)> = [([0], 2)]
+  for _ in 0..20 {
+    left = free.size
+    free.extend([1, 1])
+    rows.extend([([0, left, left + 1], 1), ([0, left], 1), ([0, left + 1], 1)])
+  }
+
+  rows.push(([0], 1))
+  given = shares(free, rows)
+  expect (given[0], given.last()) == (10, 1)
+}
