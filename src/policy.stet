@@ -6,9 +6,12 @@
 // each unit of its width. That's the cheapest split, if all of their costs fall with width by the
 // same power law, as those of random walks do.
 
-import ./ledger { Ledger }
+import ./ledger { Ledger, Member, total_held }
 import ./messages { Width }
-import ./sharing { Bidder, Weight, draw, heaviest_first, part_of, share_out }
+import ./sharing {
+  Bidder, Weight, give, heaviest_first, is_ascending, is_in_order_of_weight, is_moved, is_sated,
+  part_of, share_out, total_share,
+}
 
 pub type Percent = Int where 0 <= it <= 100
 
@@ -29,31 +32,182 @@ pub fn even_shares(ledger: Ledger) -> List<Width> {
 pub fn next_targets(ledger: Ledger, costs: [Weight], shrink: Percent) -> List<Target> {
   require costs.size == ledger.members.size
 
-  var free = List<Width>.filled_by(ledger.allowances.size, sum => ledger.unheld(sum))
-  var bidders = List<Bidder>(), kept = List<Width>()
+  spec members = ledger.members
+
+  // A source that owes an acknowledgment is left alone, and no other gets two targets.
+  claim every target in result {
+    target.source < members.size and members[target.source].link.is_settled()
+  }
+
+  claim result.all_distinct(target => target.source)
+  claim is_costliest_first(result, costs)
+
+  // No band loses more than its cut, and only one whose updates cost something grows.
+  claim every at, member in members {
+    gain(members, result, shrink, at) >= 0
+      and (costs[at] > 0 or planned(members, result, at) <= member.link.held)
+  }
+
+  // Of two answering sources in the same sums, the costlier gets at least as much of the freed
+  // width.
+  claim every a in 0..members.size {
+    every b in 0..members.size {
+      if members[a].link.is_settled()
+          and members[a].sums == members[b].sums
+          and costs[a] > costs[b] {
+        gain(members, result, shrink, a) >= gain(members, result, shrink, b)
+      }
+    }
+  }
+
+  // Every target can be met. No width is left idle that a costly source could use, or that a source
+  // was shrunk to free.
+  claim every sum, allowance in ledger.allowances {
+    total_planned(members, result, sum) <= allowance
+  }
+
+  claim every at, member in members {
+    if (member.link.is_settled() and costs[at] > 0)
+        or planned(members, result, at) < member.link.held {
+      member.sums.is_empty() or any sum in member.sums {
+        total_planned(members, result, sum) == ledger.allowances[sum]
+      }
+    }
+  }
+
+  var bidders = List<Bidder>(), cuts = List<Width>()
   for at, member in ledger.members {
+    invariant bidders.size == at and cuts.size == at
+    invariant every i in 0..at {
+      bidders[i].sums == members[i].sums
+        and cuts[i] == cut_of(members[i], shrink)
+        and bidders[i].weight == if members[i].link.is_settled() { costs[i] } else { 0 }
+    }
+
     // A source that owes an answer sits this period out. It may be gone, so width that's promised
     // from it may never come, and width that's given to it may never come back.
     is_answering = member.link.is_settled()
-    cut = if is_answering { part_of(member.link.assigned, shrink, 100) } else { 0 }
-    for sum in member.sums { free[sum] += cut }
-    kept.push(member.link.assigned - cut)
+    cuts.push(if is_answering { part_of(member.link.assigned, shrink, 100) } else { 0 })
     bidders.push(Bidder { sums: member.sums, weight: if is_answering { costs[at] } else { 0 } })
   }
 
-  shares = share_out(edit free, bidders)
+  var free = List<Width>.filled_by(ledger.allowances.size, sum => ledger.unheld(sum))
+  shares = share_cuts(edit free, bidders, cuts)
   var targets = List<Target>()
-  for source in heaviest_first(bidders) {
-    member = ledger.members[source]
-    var width = kept[source] + shares[source]
-
-    // Width that no costly source can use stays with its holder.
-    if width < member.link.assigned {
-      width += draw(edit free, member.sums, member.link.assigned - width)
+  order = heaviest_first(bidders)
+  for count, source in order {
+    invariant every target in targets {
+      order[..count].has(target.source)
+        and shares[target.source] != cuts[target.source]
+        and target.width
+          == members[target.source].link.held - cuts[target.source] + shares[target.source]
     }
 
-    if width != member.link.assigned { targets.push(Target { source, width }) }
+    invariant every done in order[..count] {
+      shares[done] == cuts[done] or targets.any(target => target.source == done)
+    }
+
+    invariant targets.all_distinct(target => target.source)
+    invariant is_costliest_first(targets, costs)
+
+    change = shares[source] - cuts[source]
+    if change != 0 {
+      targets.push(Target { source, width: ledger.members[source].link.assigned + change })
+    }
+  }
+
+  prove every at, member in members {
+    planned(members, targets, at) == member.link.held - cuts[at] + shares[at]
+  }
+
+  prove every sum in 0..free.size {
+    total_planned(members, targets, sum)
+      == total_held(members, sum)
+        - total_share(bidders, cuts, sum)
+        + total_share(bidders, shares, sum)
   }
 
   targets
+}
+
+// Adds each bidder's cut to the free width, and returns how much of the whole each of them gets.
+fn share_cuts(edit free: [Width], bidders: [Bidder], cuts: [Width]) -> List<Width> {
+  proved require cuts.size == bidders.size and every bidder in bidders { is_ascending(bidder.sums) }
+
+  claim result.size == bidders.size and is_moved(old free, free, bidders, cuts, result)
+  claim every at, bidder in bidders {
+    (if bidder.weight == 0 { result[at] <= cuts[at] })
+      and if bidder.weight > 0 or result[at] < cuts[at] { is_sated(bidder, result[at], free) }
+  }
+
+  claim is_in_order_of_weight(bidders, result)
+
+  for at, bidder in bidders {
+    invariant free.size == (old free).size
+    invariant every sum, left in free {
+      left
+        == (old free)[sum]
+          + range_list(0, at).sum(i => if bidders[i].sums.has(sum) { cuts[i] } else { 0 })
+    }
+
+    spec before = free
+    for done, sum in bidder.sums {
+      invariant free.size == before.size
+      invariant every other, left in free {
+        left == before[other] + if bidder.sums[..done].has(other) { cuts[at] } else { 0 }
+      }
+
+      free[sum] += cuts[at]
+    }
+  }
+
+  // Width that no costly source can use stays with its holder.
+  var shares = share_out(edit free, bidders)
+  for at, cut in cuts {
+    invariant shares.size == bidders.size and is_moved(old free, free, bidders, cuts, shares)
+    invariant every i, bidder in bidders {
+      (if bidder.weight == 0 { shares[i] <= cuts[i] })
+        and if bidder.weight > 0 or (i < at and shares[i] < cuts[i]) {
+          is_sated(bidder, shares[i], free)
+        }
+    }
+
+    invariant is_in_order_of_weight(bidders, shares)
+
+    if shares[at] < cut { give(edit free, bidders, edit shares, at, cut - shares[at]) }
+  }
+
+  shares
+}
+
+// The claims are written in terms of these definitions.
+
+// What a source will hold once it has acknowledged its target, if it has one.
+spec fn planned(members: [Member], targets: [Target], at: Int) -> Int {
+  if targets.first_where(target => target.source == at) is some(target) { return target.width }
+  members.get(at)?.link.held else 0
+}
+
+spec fn total_planned(members: [Member], targets: [Target], sum: Size) -> Int {
+  range_list(0, members.size)
+    .sum(at => if members[at].sums.has(sum) { planned(members, targets, at) } else { 0 })
+}
+
+// The width that's taken from a source to be shared out again.
+spec fn cut_of(member: Member, shrink: Int) -> Int {
+  if member.link.is_settled() { (member.link.held * shrink + 99) / 100 } else { 0 }
+}
+
+// How much of the freed width a source gets, including any of its own.
+spec fn gain(members: [Member], targets: [Target], shrink: Int, at: Int) -> Int {
+  member = members.get(at) else return 0
+  planned(members, targets, at) - (member.link.held - cut_of(member, shrink))
+}
+
+spec fn is_costliest_first(targets: [Target], costs: [Weight]) -> Bool {
+  (every target in targets { target.source < costs.size }) and every later in 0..targets.size {
+    every earlier in 0..later {
+      costs[targets[earlier].source] >= costs[targets[later].source]
+    }
+  }
 }

@@ -122,7 +122,7 @@ fn serve(
 }
 
 // Adds as much of `wanted` to a bidder's share as all of its sums have free.
-fn give(edit free: [Width], bidders: [Bidder], edit shares: [Width], at: Size, wanted: Width) {
+pub fn give(edit free: [Width], bidders: [Bidder], edit shares: [Width], at: Size, wanted: Width) {
   proved require at < bidders.size
     and shares.size == bidders.size
     and is_ascending(bidders[at].sums)
@@ -143,7 +143,7 @@ fn give(edit free: [Width], bidders: [Bidder], edit shares: [Width], at: Size, w
 }
 
 // Takes as much of `wanted` as all of the sums have free, and returns how much that was.
-pub fn draw(edit free: [Width], sums: [Size], wanted: Width) -> Width {
+fn draw(edit free: [Width], sums: [Size], wanted: Width) -> Width {
   proved require is_ascending(sums)
 
   claim result <= wanted and (result == wanted or is_blocked(sums, free))
@@ -239,7 +239,7 @@ pub spec fn is_taken_from(was: [Width], now: [Width], bidders: [Bidder], shares:
     and every sum, left in now { left == was[sum] - total_share(bidders, shares, sum) }
 }
 
-spec fn is_moved(
+pub spec fn is_moved(
   was: [Width],
   now: [Width],
   bidders: [Bidder],
