@@ -104,6 +104,8 @@ pub fn Coordinator.new(sums: [Sum], started: Moment, options: Options = Options 
   }
 
   claim if succeeds { result.sums == sums }
+  claim succeeds
+    == (sums.all_distinct(sum => sum.name) and sums.all(sum => is_distinct(sum.sources)))
   claim if succeeds {
     every name: Text {
       if link_to(result, name) is some(link) {
@@ -152,12 +154,15 @@ pub fn Coordinator.new(sums: [Sum], started: Moment, options: Options = Options 
 }
 
 fn positions_of(sums: [Sum]) -> Map<Text, Size> fails SetupError {
+  claim succeeds == sums.all_distinct(sum => sum.name)
   claim if succeeds {
     every at, sum in sums { result.get(sum.name) == at }
   }
 
   var positions = Map<Text, Size>()
   for at, sum in sums {
+    invariant is_index_of(positions, sums[..at].map(each => each.name))
+
     if positions.put(sum.name, at) is not none { fail :repeated_sum(sum.name) }
   }
 
@@ -166,6 +171,7 @@ fn positions_of(sums: [Sum]) -> Map<Text, Size> fails SetupError {
 
 // Lists the positions of each source's sums.
 fn memberships_of(sums: [Sum]) -> Map<Text, List<Size>> fails SetupError {
+  claim if fails { sums.any(sum => not is_distinct(sum.sources)) }
   claim if succeeds {
     every at, sum in sums {
       is_distinct(sum.sources)
@@ -361,9 +367,25 @@ pub fn Coordinator.range(self, sum: Str) -> Range? fails CoordinatorError {
 
 // Names the sources that a sum can't be answered without.
 pub fn Coordinator.waiting_for(self, sum: Str) -> List<Text> fails CoordinatorError {
+  claim every asked in @sums {
+    if asked.name == sum {
+      succeeds and every name: Text {
+        result.has(name) == (asked.sources.has(name) and link_to(self, name)?.band() is none)
+      }
+    }
+  }
+
   position = @sum_position(sum)
   var names = List<Text>()
   for at, member in @ledger.members {
+    invariant every name: Text {
+      names.has(name)
+        == (@source_positions.get(name) is some(i)
+          and i < at
+          and @ledger.members[i].link.band() is none
+          and @ledger.members[i].sums.has(position))
+    }
+
     if member.link.band() is none and member.sums.has(position) { names.push(@names[at]) }
   }
 
@@ -372,6 +394,8 @@ pub fn Coordinator.waiting_for(self, sum: Str) -> List<Text> fails CoordinatorEr
 
 // The band that a source last reported, or none while it has no band from this coordinator.
 pub fn Coordinator.band(self, source: Str) -> Range? fails CoordinatorError {
+  claim if link_to(self, source) is some(link) { succeeds and result == link.band() } else { fails }
+
   @ledger.members[@source_position(source)].link.band()
 }
 
