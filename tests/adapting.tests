@@ -1,4 +1,4 @@
-import tolerances { Options, Resize, Source, Sum }
+import tolerances { Options, Percent, Resize, Source, Sum }
 import ./site { Site, started }
 
 const trio = Sum { name: "trio", sources: ["a", "b", "c"], allowance: 300 }
@@ -216,4 +216,45 @@ test "the largest allowance and cost can be shared" {
   site.settle(1m)
   expect site.widths() == [i128(most), 0]
   expect site.coordinator.range("huge") is some(range) and range.has(most) and range.width() == most
+}
+
+// Every band has to be narrow enough for a jolt to leave it.
+type Allowance = Int where 0 <= it <= 10_000
+type Few = Int where 0 <= it <= 5
+data Activity { cost: u8, updates: Few }
+
+// Works out one sum's next widths from NOTES.md alone.
+fn expected_widths(widths: [i128], spent: [Int], shrink: Percent) -> List<i128> {
+  if spent.sum() == 0 { return widths }
+  var next = widths.map(width => width * (100 - shrink) / 100)
+  var free = widths.sum() - next.sum(), unserved = spent.sum()
+  for at in List<Int>.filled_by(spent.size, at => at).sorted_by(at => -spent[at]) {
+    if unserved == 0 { break }
+    share = (free * spent[at] + unserved - 1) / unserved
+    next[at] += share
+    free -= share
+    unserved -= spent[at]
+  }
+
+  next
+}
+
+test "period after period, one sum's widths follow each source's cost times its updates" (
+  allowance: Allowance,
+  shrink: Percent,
+  periods: List<[Activity; 3]>,
+) {
+  sum = Sum { ..trio, allowance }
+  var site = settled([sum], Options { ..punctual, shrink_percent: shrink })
+  for period in periods {
+    for at, name in trio.sources {
+      site.coordinator.set_cost(name, period[at].cost)
+      jolt(edit site, name, period[at].updates)
+    }
+
+    expected =
+      expected_widths(site.widths(), period.map(each => Int(each.cost) * each.updates), shrink)
+    site.settle(1m)
+    expect site.widths() == expected and expected.sum() == sum.allowance
+  }
 }

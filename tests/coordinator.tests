@@ -51,6 +51,14 @@ test "a resize is sent again until it's acknowledged" {
   expect site.tick_after(5s).is_empty()
 }
 
+test "an update doesn't bring a repeat forward" {
+  var site = Site.new([pair])
+  for _, source in site.sources { site.coordinator.receive(source.latest_report) }
+  sent = site.tick_after(0s)
+  site.observe("a", 1)
+  expect site.tick_after(4s).is_empty() and site.tick_after(1s) == sent
+}
+
 test "a source that restarts gets its band back at the next tick" {
   var site = Site.new([pair])
   site.settle()
