@@ -94,7 +94,7 @@ pub fn Link.receive(edit self, report: Report) -> Bool fails NotAssigned {
 fn Link.could_have_caused(self, report: Report) -> Bool {
   if report.acknowledges == @stamp { return report.width == @assigned }
   if report.acknowledges is some(stamp) and stamp.is_after(@stamp) { return false }
-  not @is_confirmed or report.width <= @held
+  report.width <= @held
 }
 
 // Whether a report's band came from a coordinator other than the one that started then.

@@ -81,3 +81,10 @@ test "a report of a band that was never assigned is refused" {
 
   expect link.receive(forged) fails NotAssigned {}
 }
+
+test "it's refused before the first acknowledgment too" {
+  var link = Link.new(started)
+  link.assign(10)
+  forged = Report { ..Source.new("a", 100, started).latest_report, width: 11 }
+  expect link.receive(forged) fails NotAssigned {}
+}
