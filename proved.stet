@@ -65,13 +65,12 @@ pub fn Deployment.new(
 
     invariant every name, _ in sources { link_to(coordinator, name) is not none }
 
-    for count, name in sum.sources {
+    for name in sum.sources {
       invariant every each, source in sources { source == Source.new(each, 0, sources_started) }
       invariant every done in sums[..at] {
         every each in done.sources { sources.has(each) }
       }
 
-      invariant every each in sum.sources[..count] { sources.has(each) }
       invariant every each, _ in sources { link_to(coordinator, each) is not none }
 
       sources[name] = Source.new(name, 0, sources_started)

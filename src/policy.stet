@@ -108,7 +108,6 @@ pub fn next_targets(ledger: Ledger, costs: [Weight], shrink: Percent) -> List<Ta
     }
 
     invariant targets.all_distinct(target => target.source)
-    invariant is_costliest_first(targets, costs)
 
     change = shares[source] - cuts[source]
     if change != 0 {
@@ -143,7 +142,6 @@ fn share_cuts(edit free: [Width], bidders: [Bidder], cuts: [Width]) -> List<Widt
   claim is_in_order_of_weight(bidders, result)
 
   for at, bidder in bidders {
-    invariant free.size == (old free).size
     invariant every sum, left in free {
       left
         == (old free)[sum]
@@ -152,7 +150,6 @@ fn share_cuts(edit free: [Width], bidders: [Bidder], cuts: [Width]) -> List<Widt
 
     spec before = free
     for done, sum in bidder.sums {
-      invariant free.size == before.size
       invariant every other, left in free {
         left == before[other] + if bidder.sums[..done].has(other) { cuts[at] } else { 0 }
       }
@@ -164,15 +161,12 @@ fn share_cuts(edit free: [Width], bidders: [Bidder], cuts: [Width]) -> List<Widt
   // Width that no costly source can use stays with its holder.
   var shares = share_out(edit free, bidders)
   for at, cut in cuts {
-    invariant shares.size == bidders.size and is_moved(old free, free, bidders, cuts, shares)
     invariant every i, bidder in bidders {
       (if bidder.weight == 0 { shares[i] <= cuts[i] })
         and if bidder.weight > 0 or (i < at and shares[i] < cuts[i]) {
           is_sated(bidder, shares[i], free)
         }
     }
-
-    invariant is_in_order_of_weight(bidders, shares)
 
     if shares[at] < cut { give(edit free, bidders, edit shares, at, cut - shares[at]) }
   }

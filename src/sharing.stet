@@ -97,8 +97,6 @@ fn serve(
   waiting = replace(edit queues[sum].bidders, [])
   prove is_queue(waiting, bidders)
   for count, at in waiting {
-    invariant every queue in queues { is_queue(queue.bidders, bidders) }
-    invariant is_moved(old free, free, bidders, old shares, shares)
     invariant is_in_order_of_weight(bidders, shares)
     invariant every i, each in bidders {
       if waiting[..count].has(i) and not (old is_served)[i] {
@@ -110,6 +108,8 @@ fn serve(
 
     if is_served[at] { continue }
     bidder = bidders[at]
+
+    // Whoever outbids it came earlier in this queue, and got at least `part` or ran a sum dry.
     prove every i, each in bidders {
       if outbids(each, bidder) { waiting[..count].has(i) and not (old is_served)[i] }
     }
@@ -203,7 +203,6 @@ fn queues_of(sum_count: Size, bidders: [Bidder], order: [Size]) -> List<Queue> {
     bidder = bidders[at]
     spec before = queues
     for done, sum in bidder.sums {
-      invariant queues.size == before.size
       invariant every other, queue in queues {
         queue.bidders
           == if bidder.sums[..done].has(other) {
@@ -239,6 +238,7 @@ pub spec fn is_taken_from(was: [Width], now: [Width], bidders: [Bidder], shares:
     and every sum, left in now { left == was[sum] - total_share(bidders, shares, sum) }
 }
 
+// Width has only moved between each sum's free width and its bidders' shares.
 pub spec fn is_moved(
   was: [Width],
   now: [Width],
@@ -261,6 +261,7 @@ pub spec fn is_blocked(sums: [Size], free: [Width]) -> Bool {
   any sum in sums { sum < free.size and free[sum] == 0 }
 }
 
+// The bidder can't be given any more.
 pub spec fn is_sated(bidder: Bidder, share: Int, free: [Width]) -> Bool {
   share == Int.max_value() or is_blocked(bidder.sums, free)
 }

@@ -18,17 +18,6 @@ proof fn sum_by_name(
 
   spec sources = coordinator.sums[sum].sources
   sum_of_subset(sources, coordinator.names, of_name)
-  sum_in_step(
-    members,
-    coordinator.names,
-    each => if each.sums.has(sum) { of_link(each.link) } else { 0 },
-    name => if sources.has(name) { of_name(name) } else { 0 },
-  )
-}
-
-proof fn sum_in_step<A: Exact, B: Exact>(a: [A], b: [B], f: fn(A) -> Int, g: fn(B) -> Int) {
-  require a.size == b.size, every at in 0..a.size { f(a[at]) == g(b[at]) }
-  claim a.sum(f) == b.sum(g)
 }
 
 proof fn sum_of_subset(part: [Text], all: [Text], f: fn(Text) -> Int) {
