@@ -25,6 +25,8 @@ SourceError is Shown {
 // `started` has to be later each time that a source with this name starts. Its band has no width
 // until the coordinator gives it some.
 pub fn Source.new(name: Str, value: Int, started: Moment) -> Source {
+  claim result.value == value and result.band().width() == 0
+
   stamp = Stamp { started, number: 0 }
   Source {
     value,
