@@ -10,6 +10,11 @@
   doesn't know what bands its predecessor gave out, so it starts from even shares, and answers no
   sum until all of that sum's sources have acknowledged theirs. Until then a source may still have
   its old band, and rules 1 and 2 only cover the bands that the new coordinator gave.
+- **Two coordinators at once.** A source obeys the latest coordinator that it has heard from, but
+  forgets which that was when it restarts. So an old one that's still running can give it a band
+  that's too wide for the new one's allowance, and only saving something at the source could prevent
+  that. A coordinator that hears of another's band has no answer for that source's sums, until the
+  source acknowledges it again. That puts rule 3 ahead of always having an answer.
 - **Fractions.** Values are whole numbers in a unit that the user picks, so that rounding can never
   put the true sum outside its range.
 
@@ -20,12 +25,13 @@
 3. Once sent updates have arrived, the true sum lies within the range reported.
 4. A source stays silent while its value is within its band, and reports as soon as it leaves.
 5. Messages that are late, repeated or out of order break none of these rules, and nor does a
-   source that restarts.
+   source that restarts. Another coordinator can't break rule 3, or make an answer too wide.
 6. Freed width goes to the sources whose updates cost the most.
 
 ## Other rules that a user would notice
 - Freed width is shared in proportion to each source's cost times its updates in the last period.
-  Odd units go to the costliest, and then to the source that was named first.
+  Odd units go to the costliest, and then to the source that was named first. So does width that
+  rounding leaves over where sums overlap.
 - Only a report that the value left an assigned band counts as an update. One that's repeated or
   overtaken doesn't.
 - A shrink is rounded up, so a quiet source's band can reach no width at all.
@@ -36,6 +42,11 @@
   Its last band stays in the answers.
 - Every new band is centered on the value at that time. An odd width has its extra unit above.
 - The first period begins at the first tick, and a long gap between ticks counts as one period.
-- A source that restarts stays in its sums' answers, and is sent its width again at the next tick.
+- A source that restarts stays in its sums' answers, unless it then obeys another coordinator, and
+  is sent its width again at the next tick.
+- A report of an earlier coordinator's band is accepted, and the source is sent Resizes until it's
+  won back. One of a later coordinator's band fails with `not_assigned`, and the source is sent no
+  more until it restarts.
+- Width that's freed too late for its period is shared out in the next.
 - Two sums with one name are refused, and so is a source that's listed twice in a sum. A sum with no
   sources is exactly 0.

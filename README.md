@@ -74,11 +74,11 @@ includes its `low` and its `high`, which are `i128`s so that no sum overflows.
 | At the coordinator | What it does |
 |-|-|
 | `Coordinator.new(sums, started, options)` | Starts with each allowance shared evenly. |
-| `receive(report)` | Takes a `Report`. It fails for an unknown source, or a band that it didn't give. |
+| `receive(report)` | Takes a `Report`. It fails for an unknown source, a band that it can't have given, or one from a later coordinator. |
 | `tick(now)` | Returns the `Resize`s to send. Call it many times a period, such as once a second. |
-| `range(sum)` | Answers a sum, or returns none until all of its sources have their first bands. |
-| `waiting_for(sum)` | Names the sources that don't yet. |
-| `band(source)` | The band that a source last reported. |
+| `range(sum)` | Answers a sum, or returns none while any of its sources has no band from this coordinator. |
+| `waiting_for(sum)` | Names those sources. |
+| `band(source)` | The band that a source last reported, or none if it's one of those. |
 | `set_cost(source, cost)` | Says what one of its updates costs, compared with the default of 1. |
 
 | Option | Default | What it sets |
@@ -98,27 +98,48 @@ includes its `low` and its `high`, which are `i128`s so that no sum overflows.
   an earlier or equal one has its reports taken for late ones. If a clock can't be trusted, count
   restarts and pass `Moment.from_ms(count)`. Different machines' clocks needn't agree, unless one
   takes over from another.
-- **To change the sums or their allowances,** start a new coordinator.
+- **To change the sums or their allowances,** start a new coordinator. The old one may run on for a
+  while, but once a source has gone over to the new one, the old one's answers are stale until it
+  hears of that. Then it has none for that source's sums.
 
 ## What's proved
-These hold for any widths that the policy asks for, however messages are delayed, repeated,
-reordered or lost, and however often sources restart. proved.stet joins real sources to the
-coordinator's ledger to show it. They cover one coordinator, and sources that had no other.
-- The band widths that a sum's sources are using never total more than its allowance.
+**End to end.** proved.stet joins real `Source`s to a real `Coordinator`, by the calls above and the
+names that you gave. These hold however messages are delayed, repeated, reordered, lost or sent to
+the wrong source, however often sources restart, and whatever other coordinators send them. They
+assume that every report came from a real source, and that each restart gave a later `started`.
+- The band widths that a sum's sources are using never total more than its allowance. That leaves
+  out any band that another coordinator gave.
 - A source's width counts against its sums until it acknowledges the narrower band.
-- Once the latest report of each of a sum's sources has arrived, any range that's reported has the
-  true sum in it. The latest report is never turned away.
+- Once the latest report of each of a sum's sources has been passed to `receive`, any range that's
+  reported has the true sum in it. There is a range, if each of those reports acknowledges that
+  source's newest `Resize`.
+- A source's latest report is refused exactly when its band came from a later coordinator.
 
-These hold of any call:
-- No answer is wider than the allowance that you gave for that sum.
+**Of any call,** whatever reports were received:
+- `Coordinator.new` fails exactly when two sums have one name, or a sum lists a source twice.
+- `range` adds up the bands of just the sources that you named for that sum, once each, and no
+  answer is wider than its allowance. `waiting_for` names just those of them that have no band.
+- A report changes the band and width of no source but the one that it names.
+- A tick gives a source at most one new width, and only if it has acknowledged the last.
 - A source is silent exactly when its value is within its band.
 
+**Of the widths that are planned for a period,** given what each source's updates cost:
+- A source that owes an acknowledgment is neither shrunk nor widened.
+- No band loses more than `shrink_percent` of its width, rounded up, and only a source whose updates
+  cost something grows.
+- Of two sources that owe no acknowledgment and are in exactly the same sums, the costlier gets at
+  least as much of the freed width.
+- The plan fits every allowance, and wastes no width. Each source that's shrunk, or that has a cost
+  and owes no acknowledgment, is in a sum whose whole allowance is planned.
+
 ## What's only tested
-- That the `Coordinator` puts each source in the sums that name it, and routes each message to the
-  right place in the ledger.
-- That freed width goes to the costliest sources, and that this saves messages.
-- That lost resizes are repeated, and that every sum is answered once the network works.
-- That a new coordinator takes over safely.
+- Counting each source's updates and their cost, ending a period on time, and carrying out its plan,
+  costliest source first. The proofs would allow a `tick` that never sent anything.
+- That shares are in proportion to cost, and how they compare between sources in different sums.
+- That adapting saves messages.
+- That lost resizes are repeated, that every sum is answered once the network works, and that the
+  newest coordinator then has every source.
 - That messages read back from JSON and bytes.
 
-Indexes and overflow are checked at run time wherever the compiler couldn't rule out a fault.
+The proofs cover calls that return. Indexes and overflow are checked at run time wherever the
+compiler couldn't rule out a fault.
