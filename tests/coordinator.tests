@@ -22,6 +22,18 @@ test "overlapping sums start as evenly as the tighter one allows" {
   expect site.widths() == [18, 2, 2]
 }
 
+test "meters in a total and in its districts start within a unit of each other" {
+  names = List<Text>.filled_by(1000, at => "meter {at}")
+  var sums: List<Sum> = [Sum { name: "total", sources: names, allowance: 10_500 }]
+  for district in names.chunks(100) {
+    sums.push(Sum { name: "district {sums.size}", sources: district, allowance: 1060 })
+  }
+
+  var site = Site.new(sums)
+  site.settle()
+  expect (site.widths().min(), site.widths().max()) == (10, 11)
+}
+
 test "an allowance of 0 gives an exact answer, and a sum of nothing is 0" {
   var site =
     Site.new([Sum { ..pair, allowance: 0 }, Sum { name: "empty", sources: [], allowance: 9 }])
