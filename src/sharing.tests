@@ -1,3 +1,5 @@
+import random
+
 // Each row is a bidder's sums and its weight.
 fn shares(free: [Width], rows: [(List<Size>, Weight)]) -> List<Width> {
   var left = copy free
@@ -62,6 +64,64 @@ test "in one sum, a heavier bidder never gets less" (free: Width, weights: List<
   given = shares([free], bids)
   for a in 0..weights.size {
     for b in 0..weights.size { expect weights[a] <= weights[b] or given[a] >= given[b] }
+  }
+}
+
+// The shares if width could be divided exactly. All of them rise together, each at the pace of its
+// weight, and each stops when one of its sums is full.
+fn exact_shares(free: [Width], rows: [(List<Size>, Weight)]) -> List<F64> {
+  var exact = List.filled(rows.size, 0.0), left = free.map(width => F64(width))
+  var rising = List<Size>.filled_by(rows.size, at => at).filter(at => rows[at].1 > 0)
+  while not rising.is_empty() {
+    var pace = List.filled(free.size, 0.0)
+    for at in rising {
+      for sum in rows[at].0 { pace[sum] += F64(rows[at].1) }
+    }
+
+    filling = List<Size>.filled_by(free.size, sum => sum).filter(sum => pace[sum] > 0.0)
+    full = filling.min_by(sum => left[sum] / pace[sum]) else panic("each bidder is in a sum")
+    time = left[full] / pace[full]
+    for at in rising { exact[at] += time * F64(rows[at].1) }
+    for sum in filling { left[sum] -= time * pace[sum] }
+    rising.retain(at => not rows[at].0.has(full))
+  }
+
+  exact
+}
+
+// Up to 80 bidders in up to 6 sums. The sums are about as tight as each other, which is when one's
+// rounding is most likely to eat into another.
+fn crowd(seed: Int) -> (List<Width>, List<(List<Size>, Weight)>) {
+  var rng = random.new(seed), rows = List<(List<Size>, Weight)>()
+  all = List<Size>.filled_by(rng.between(1, 6), sum => sum)
+  heaviest = rng.choice([1, 3, 20]) else panic("there are three")
+  for _ in 0..rng.between(1, 80) {
+    home = rng.below(all.size)
+    rows.push((all.filter(sum => sum == home or rng.chance(0.3)), rng.between(0, heaviest)))
+  }
+
+  tenths = rng.between(1, 100)
+  free = all.map(sum => {
+    weight = rows.sum(((sums, each)) => if sums.has(sum) { Int(each) } else { 0 })
+    Width(weight * (tenths + rng.below(4)) / 10)
+  })
+
+  (free, rows)
+}
+
+test "rounding costs no bidder more than a unit, however the sums overlap" (seed: Int) {
+  (free, rows) = crowd(seed)
+  given = shares(free, rows)
+
+  // The model's floats are a little inexact themselves.
+  for at, exact in exact_shares(free, rows) { expect exact - F64(given[at]) < 1.000_001 }
+}
+
+test "bidders with the same sums and weight get within a unit of each other" (seed: Int) {
+  (free, rows) = crowd(seed)
+  given = shares(free, rows)
+  for a, row in rows {
+    for b in 0..a { expect rows[b] != row or given[b] - given[a] is 0 | 1 }
   }
 }
 
