@@ -30,8 +30,9 @@
 
 ## Other rules that a user would notice
 - Freed width is shared in proportion to each source's cost times its updates in the last period.
-  Odd units go to the costliest, and then to the source that was named first. So does width that
-  rounding leaves over where sums overlap.
+  Each share is rounded down, and then up while odd units last: the costliest source's first, and in
+  a tie, that of the one that was named first. Width that rounding leaves over where sums overlap is
+  shared again in the same way.
 - Only a report that the value left an assigned band counts as an update. One that's repeated or
   overtaken doesn't.
 - A shrink is rounded up, so a quiet source's band can reach no width at all.

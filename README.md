@@ -55,7 +55,7 @@ for 100,000 meters.
 Messages for 2,000 meters in two hours:
 every change       9,829,053
 even bands           381,569  (6,000 of them to set bands)
-adaptive bands       135,876  (45,488 of them to set bands)
+adaptive bands       135,771  (45,370 of them to set bands)
 ```
 
 ## The calls

@@ -6,7 +6,7 @@ import ./ledger { Ledger, Member, high_of, low_of, total_held, total_high, total
 import ./link { Link, after_report, is_reassigned }
 import ./messages { Range, Report, Resize, Width }
 import ./policy { Percent, Target, even_shares, next_targets }
-import ./sharing { Weight }
+import ./quotas { Weight }
 
 // A total that the user wants, with the widest range that they'll accept as its answer. A source
 // may be in any number of sums.

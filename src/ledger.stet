@@ -4,8 +4,9 @@
 import ./link { Link, NotAssigned, after_report, is_reassigned }
 import ./messages { Range, Report, Width }
 
-// The sums that a source is part of, in order, so that none is counted twice.
-pub type SumList = List<Size> where every i in 1..it.size { it[i - 1] < it[i] }
+// The sums that a source is part of, in order, so that none is counted twice. There's always one.
+pub type SumList = List<Size>
+  where not it.is_empty() and every i in 1..it.size { it[i - 1] < it[i] }
 
 pub data Member { link: Link, sums: SumList }
 

@@ -8,9 +8,10 @@
 
 import ./ledger { Ledger, Member, total_held }
 import ./messages { Width }
+import ./quotas { Bidder, Weight }
 import ./sharing {
-  Bidder, Weight, give, heaviest_first, is_ascending, is_in_order_of_weight, is_moved, is_sated,
-  part_of, share_out, total_share,
+  give, heaviest_first, is_ascending, is_blocked, is_in_order_of_weight, is_moved, share_out,
+  total_share,
 }
 
 pub type Percent = Int where 0 <= it <= 100
@@ -69,7 +70,7 @@ pub fn next_targets(ledger: Ledger, costs: [Weight], shrink: Percent) -> List<Ta
   claim every at, member in members {
     if (member.link.is_settled() and costs[at] > 0)
         or planned(members, result, at) < member.link.held {
-      member.sums.is_empty() or any sum in member.sums {
+      any sum in member.sums {
         total_planned(members, result, sum) == ledger.allowances[sum]
       }
     }
@@ -87,7 +88,7 @@ pub fn next_targets(ledger: Ledger, costs: [Weight], shrink: Percent) -> List<Ta
     // A source that owes an answer sits this period out. It may be gone, so width that's promised
     // from it may never come, and width that's given to it may never come back.
     is_answering = member.link.is_settled()
-    cuts.push(if is_answering { part_of(member.link.assigned, shrink, 100) } else { 0 })
+    cuts.push(if is_answering { percent_of(member.link.assigned, shrink) } else { 0 })
     bidders.push(Bidder { sums: member.sums, weight: if is_answering { costs[at] } else { 0 } })
   }
 
@@ -129,14 +130,20 @@ pub fn next_targets(ledger: Ledger, costs: [Weight], shrink: Percent) -> List<Ta
   targets
 }
 
+// Rounds up, so that a narrow band can shrink to nothing.
+fn percent_of(width: Width, percent: Percent) -> Width { Int((i128(width) * percent + 99) / 100) }
+
 // Adds each bidder's cut to the free width, and returns how much of the whole each of them gets.
 fn share_cuts(edit free: [Width], bidders: [Bidder], cuts: [Width]) -> List<Width> {
-  proved require cuts.size == bidders.size and every bidder in bidders { is_ascending(bidder.sums) }
+  proved require cuts.size == bidders.size
+  proved require every bidder in bidders {
+    not bidder.sums.is_empty() and is_ascending(bidder.sums)
+  }
 
   claim result.size == bidders.size and is_moved(old free, free, bidders, cuts, result)
   claim every at, bidder in bidders {
     (if bidder.weight == 0 { result[at] <= cuts[at] })
-      and if bidder.weight > 0 or result[at] < cuts[at] { is_sated(bidder, result[at], free) }
+      and if bidder.weight > 0 or result[at] < cuts[at] { is_blocked(bidder.sums, free) }
   }
 
   claim is_in_order_of_weight(bidders, result)
@@ -164,7 +171,7 @@ fn share_cuts(edit free: [Width], bidders: [Bidder], cuts: [Width]) -> List<Widt
     invariant every i, bidder in bidders {
       (if bidder.weight == 0 { shares[i] <= cuts[i] })
         and if bidder.weight > 0 or (i < at and shares[i] < cuts[i]) {
-          is_sated(bidder, shares[i], free)
+          is_blocked(bidder.sums, free)
         }
     }
 

@@ -1,4 +1,5 @@
 import random
+import ./quotas { Weight }
 
 // Each row is a bidder's sums and its weight.
 fn shares(free: [Width], rows: [(List<Size>, Weight)]) -> List<Width> {
@@ -125,16 +126,16 @@ test "bidders with the same sums and weight get within a unit of each other" (se
   }
 }
 
-// Rounding up for the first four empties sum 1, so the last bidder can't take its unit of sum 0.
-test "a unit that rounding strands goes to a bidder that can use it" {
+// Each is due one and a half. The first three odd units empty sum 1, so the fourth can't have one.
+test "an odd unit that one bidder can't take goes to a bidder that can use it" {
   both: (List<Size>, Weight) = ([0, 1], 1)
   one: (List<Size>, Weight) = ([0], 1)
-  expect shares([12, 8], [both, both, both, both, one, one, one, both]) == [2, 2, 2, 2, 2, 1, 1, 0]
+  expect shares([12, 8], [both, both, both, both, one, one, one, both]) == [2, 2, 2, 1, 2, 1, 1, 1]
 }
 
 // Each trio has two sums of one unit, which rounding gives to the bidder that's in both. So a trio
 // takes one unit of sum 0 where its fair part is one and a half.
-test "what rounding leaves over doesn't all go to the last and lightest bidder" {
+test "what rounding leaves over is shared in proportion too" {
   var free: List<Width> = [31], rows: List<(List<Size>, Weight)> = [([0], 2)]
   for _ in 0..20 {
     left = free.size
@@ -144,5 +145,5 @@ test "what rounding leaves over doesn't all go to the last and lightest bidder" 
 
   rows.push(([0], 1))
   given = shares(free, rows)
-  expect (given[0], given.last()) == (10, 1)
+  expect (given[0], given.last()) == (7, 4)
 }

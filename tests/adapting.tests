@@ -227,13 +227,11 @@ data Activity { cost: u8, updates: Few }
 fn expected_widths(widths: [i128], spent: [Int], shrink: Percent) -> List<i128> {
   if spent.sum() == 0 { return widths }
   var next = widths.map(width => width * (100 - shrink) / 100)
-  var free = widths.sum() - next.sum(), unserved = spent.sum()
+  freed = widths.sum() - next.sum()
+  for at, cost in spent { next[at] += freed * cost / spent.sum() }
   for at in List<Int>.filled_by(spent.size, at => at).sorted_by(at => -spent[at]) {
-    if unserved == 0 { break }
-    share = (free * spent[at] + unserved - 1) / unserved
-    next[at] += share
-    free -= share
-    unserved -= spent[at]
+    has_fraction = freed * spent[at] % spent.sum() > 0
+    if has_fraction and next.sum() < widths.sum() { next[at] += 1 }
   }
 
   next
