@@ -1,4 +1,4 @@
-import tolerances { Options, Percent, Resize, Source, Sum }
+import tolerances { Options, Percent, Report, Resize, Source, Sum }
 import ./site { Site, started }
 
 const trio = Sum { name: "trio", sources: ["a", "b", "c"], allowance: 300 }
@@ -14,6 +14,17 @@ fn settled(sums: [Sum], options: Options = punctual) -> Site {
 // Makes a source leave its band, however wide that is.
 fn jolt(edit site: Site, name: Str, times: Int = 1) {
   for _ in 0..times { site.observe(name, site.sources[name].value + 10_000) }
+}
+
+// Does the same, and returns the reports without delivering them.
+fn jolt_unheard(edit site: Site, name: Str, times: Int) -> List<Report> {
+  edit source = site.sources[name]
+  var sent = List<Report>()
+  for _ in 0..times {
+    sent.push(source.observe(source.value + 10_000) else panic("a jolt leaves any band"))
+  }
+
+  sent
 }
 
 fn orders(resizes: [Resize]) -> List<Text> { resizes.map(each => "{each.source}={each.width}") }
@@ -132,6 +143,15 @@ test "acknowledgments, repeats and earlier periods don't count as updates" {
   site.settle(1m)
   site.coordinator.receive(site.sources["a"].latest_report)
   expect site.tick_after(1m).is_empty()
+}
+
+test "updates that were overtaken still count" {
+  var site = settled([trio])
+  sent = jolt_unheard(edit site, "a", 5)
+  for report in reverse sent { site.coordinator.receive(report) }
+  jolt(edit site, "b", 2)
+  site.settle(1m)
+  expect site.widths() == [112, 98, 90]
 }
 
 test "what a restarted source sends before it has a band doesn't count" {
