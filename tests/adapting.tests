@@ -1,3 +1,4 @@
+import random
 import tolerances { Options, Percent, Report, Resize, Source, Sum }
 import ./site { Site, started }
 
@@ -274,5 +275,55 @@ test "period after period, one sum's widths follow each source's cost times its 
       expected_widths(site.widths(), period.map(each => Int(each.cost) * each.updates), shrink)
     site.settle(1m)
     expect site.widths() == expected and expected.sum() == sum.allowance
+  }
+}
+
+// How many updates a source sends before it obeys any Resize that it's been sent, and after.
+data Burst { before: Few, after: Few }
+
+// Begins a period, and returns each source's reports in it, in the order that they were sent.
+fn reports_in_period(edit site: Site, bursts: [Burst; 3]) -> List<List<Report>> {
+  resizes = site.tick_after(1m)
+  var reports = List<List<Report>>()
+  for at, name in trio.sources {
+    var sent = jolt_unheard(edit site, name, bursts[at].before)
+    for resize in resizes {
+      if resize.source == name { sent.push(site.sources[name].receive(resize)) }
+    }
+
+    reports.push(sent + jolt_unheard(edit site, name, bursts[at].after))
+  }
+
+  reports
+}
+
+// Loses, repeats and reorders reports, though the newest always arrives.
+fn garbled(sent: [Report], edit rng: random.Rng) -> List<Report> {
+  var arriving = copy sent.last_items(1)
+  for report in sent {
+    for _ in 0..rng.below(3) { arriving.push(report) }
+  }
+
+  rng.shuffle(edit arriving)
+  arriving
+}
+
+test "widths follow the updates that were sent, however the network delivers them" (
+  seed: Int,
+  periods: List<[Burst; 3]>,
+) {
+  var tidy = settled([trio]), messy = settled([trio]), rng = random.new(seed)
+  for bursts in periods {
+    for sent in reports_in_period(edit tidy, bursts) {
+      for report in sent { tidy.coordinator.receive(report) }
+    }
+
+    for sent in reports_in_period(edit messy, bursts) {
+      for report in garbled(sent, edit rng) { messy.coordinator.receive(report) }
+    }
+
+    tidy.settle()
+    messy.settle()
+    expect messy.widths() == tidy.widths()
   }
 }
