@@ -33,8 +33,9 @@
   Each share is rounded down, and then up while odd units last: the costliest source's first, and in
   a tie, that of the one that was named first. Width that rounding leaves over where sums overlap is
   shared again in the same way.
-- Only a report that the value left an assigned band counts as an update. One that's repeated or
-  overtaken doesn't.
+- Only a report that the value left an assigned band counts as an update. Each counts once, even if
+  it's repeated, overtaken or lost, as soon as it or a later one arrives. The exception is one that
+  goes missing before a coordinator first hears that this run of the source has its band.
 - A shrink is rounded up, so a quiet source's band can reach no width at all.
 - Shrinking and growing make one Resize. Width that no costly source can use stays with its holder,
   so a period with no updates changes nothing.

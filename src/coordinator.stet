@@ -252,12 +252,11 @@ pub fn Coordinator.receive(edit self, report: Report) fails CoordinatorError {
 
   at = @source_position(report.source)
   earlier_run = @ledger.members[at].link.latest?.stamp.started
+  updates = @ledger.members[at].link.updates_in(report)
   is_new = @ledger.receive(at, report) catch _ { fail :not_assigned(report.source) }
   if @ledger.members[at].link.is_replaced_in(report) { fail :not_assigned(report.source) }
   if not is_new { return }
-
-  // Until a source is given a band it reports every change, which says nothing of its needs.
-  if report.is_update and report.acknowledges is not none { @remotes[at].updates_this_period += 1 }
+  @remotes[at].updates_this_period.add_capped(updates)
 
   // What was sent before this run was heard from wasn't addressed to it.
   if earlier_run != report.stamp.started { @remotes[at].send_at = MonotonicTime.distant_past() }

@@ -52,6 +52,22 @@ pub fn Link.needs_resize(self) -> Bool {
   not @is_settled() and not (@latest is some(report) and @is_replaced_in(report))
 }
 
+// How many updates a report shows that the source has sent since the latest. Its number tells of
+// those that were lost or overtaken too.
+pub fn Link.updates_in(self, report: Report) -> Size {
+  if @latest is some(latest)
+      and latest.stamp.started == report.stamp.started
+      and latest.acknowledges?.started == @stamp.started {
+    // A source is sent one Resize at a time, so at most one of those reports was an answer.
+    answers = if report.acknowledges == latest.acknowledges { 0 } else { 1 }
+    return max(report.stamp.number - latest.stamp.number - answers, 0)
+  }
+
+  // There's no telling when it got its band. Until then it reports every change, which says nothing
+  // of its needs.
+  if report.is_update and report.acknowledges is not none { 1 } else { 0 }
+}
+
 pub fn Link.resize(self, source: Str) -> Resize {
   Resize { source, source_started: @latest?.stamp.started, stamp: @stamp, width: @assigned }
 }

@@ -1,5 +1,5 @@
 import random
-import tolerances { Options, Percent, Report, Resize, Source, Sum }
+import tolerances { Coordinator, Options, Percent, Report, Resize, Source, Stamp, Sum }
 import ./site { Site, started }
 
 const trio = Sum { name: "trio", sources: ["a", "b", "c"], allowance: 300 }
@@ -161,6 +161,30 @@ test "what a restarted source sends before it has a band doesn't count" {
   jolt(edit site, "a", 9)
   site.settle()
   expect site.tick_after(1m).is_empty()
+}
+
+test "a new coordinator doesn't count what was sent under the old one" {
+  var site = settled([trio])
+  late = site.sources["a"].latest_report
+  jolt(edit site, "a", 9)
+  site.coordinator = Coordinator.new([trio], started + 1s, punctual)
+  site.coordinator.receive(late)
+  site.settle()
+  expect site.tick_after(1m).is_empty()
+}
+
+test "reports with the largest numbers can be counted" {
+  var site = settled([trio])
+  site.coordinator.set_cost("a", 0xffff_ffff)
+  var report = copy site.sources["a"].latest_report
+  for run in 1..=3 {
+    for number in [1, Size.largest()] {
+      report.stamp = Stamp { started: started + 1s * run, number }
+      site.coordinator.receive(report)
+    }
+  }
+
+  expect orders(site.tick_after(1m)) == ["b=90", "c=90"]
 }
 
 test "a source that stops answering keeps its width, and the rest go on adapting" {
