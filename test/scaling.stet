@@ -1,6 +1,7 @@
-// A call about one small sum shouldn't take longer because the coordinator has many others.
+// A call about one source, or one small sum, shouldn't take longer because the coordinator has many
+// others.
 
-import tolerances { Coordinator, Sum }
+import tolerances { Coordinator, Source, Sum }
 
 const few = 200
 const many = 100_000
@@ -21,16 +22,24 @@ fn paired(size: Size) -> Coordinator {
   Coordinator.new(sums, Clock.now())
 }
 
+// Makes every such call. Only `tick` has to look at all of the sources.
+fn ask_about_one_pair(edit coordinator: Coordinator, edit source: Source) {
+  coordinator.receive(source.observe(source.value + 1) else panic("its band has no width"))
+  coordinator.set_cost("source 0", 2)
+  is_unanswered = coordinator.band("source 0") is none
+    and coordinator.range("pair 1") is none
+    and coordinator.waiting_for("pair 1").size == 2
+
+  if not is_unanswered { panic("neither source has a band yet") }
+}
+
 // Takes the best of several tries, since the machine may be busy.
 fn time_taken(size: Size) -> Duration {
-  coordinator = paired(size)
+  var coordinator = paired(size), source = Source.new("source 0", 0, Clock.now())
   var best = 1h
   for _ in 0..10 {
     start = Clock.monotonic()
-    for _ in 0..2000 {
-      if coordinator.waiting_for("pair 50").size != 2 { panic("neither has been heard from") }
-    }
-
+    for _ in 0..2000 { ask_about_one_pair(edit coordinator, edit source) }
     best = min(best, Clock.monotonic() - start)
   }
 
