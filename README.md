@@ -77,7 +77,7 @@ includes its `low` and its `high`, which are `i128`s so that no sum overflows.
 | `receive(report)` | Takes a `Report`. It fails for an unknown source, a band that it can't have given, or one from a later coordinator. |
 | `tick(now)` | Returns the `Resize`s to send. Call it many times a period, such as once a second. |
 | `range(sum)` | Answers a sum, or returns none while any of its sources has no band from this coordinator. |
-| `waiting_for(sum)` | Names those sources. |
+| `waiting_for(sum)` | Names those sources, in the sum's order. |
 | `band(source)` | The band that a source last reported, or none if it's one of those. |
 | `set_cost(source, cost)` | Says what one of its updates costs, compared with the default of 1. |
 

@@ -59,8 +59,8 @@ type Remote {
 fn Remote.spent(self) -> Weight { i128(@cost) * @updates_this_period }
 
 pub type Coordinator {
-  // What the user asked for, which the claims are stated in terms of.
-  pub readonly sums: ProofOnly<List<Sum>>,
+  // What the user asked for.
+  pub readonly sums: List<Sum>,
   options: Options,
   ledger: Ledger,
   sum_positions: Map<Text, Size>,
@@ -142,15 +142,7 @@ pub fn Coordinator.new(sums: [Sum], started: Moment, options: Options = Options 
   }
 
   remotes = List.filled(names.size, Remote {})
-  Coordinator {
-    sums: proof_only(sums),
-    options,
-    ledger,
-    sum_positions,
-    source_positions,
-    names,
-    remotes,
-  }
+  Coordinator { sums, options, ledger, sum_positions, source_positions, names, remotes }
 }
 
 fn positions_of(sums: [Sum]) -> Map<Text, Size> fails SetupError {
@@ -374,21 +366,8 @@ pub fn Coordinator.waiting_for(self, sum: Str) -> List<Text> fails CoordinatorEr
     }
   }
 
-  position = @sum_position(sum)
-  var names = List<Text>()
-  for at, member in @ledger.members {
-    invariant every name: Text {
-      names.has(name)
-        == (@source_positions.get(name) is some(i)
-          and i < at
-          and @ledger.members[i].link.band() is none
-          and @ledger.members[i].sums.has(position))
-    }
-
-    if member.link.band() is none and member.sums.has(position) { names.push(@names[at]) }
-  }
-
-  names
+  sources = @sums[@sum_position(sum)].sources
+  sources.filter(name => @ledger.members[@source_positions[name]].link.band() is none)
 }
 
 // The band that a source last reported, or none while it has no band from this coordinator.

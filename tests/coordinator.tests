@@ -52,6 +52,11 @@ test "a sum waits for all of its sources, and says which are missing" {
   expect site.coordinator.waiting_for("single").is_empty()
 }
 
+test "the missing sources are named in the sum's own order" {
+  backward = Sum { ..pair, name: "backward", sources: ["b", "a"] }
+  expect Coordinator.new([pair, backward], started).waiting_for("backward") == ["b", "a"]
+}
+
 test "a resize is sent again until it's acknowledged" {
   var site = Site.new([pair])
   for _, source in site.sources { site.coordinator.receive(source.latest_report) }
