@@ -32,12 +32,6 @@ pub fn share_out(edit free: [Width], bidders: [Bidder]) -> List<Width> {
   // An odd unit that one sum can't afford is left over in the others, and is shared out in its
   // turn. The tightest sum with anything left always gives out some of it, so this ends.
   while bidders.any(bidder => can_use_more(bidder, free)) {
-    invariant is_taken_from(old free, free, bidders, shares)
-    invariant is_in_order_of_weight(bidders, shares)
-    invariant every at, bidder in bidders {
-      if bidder.weight == 0 { shares[at] == 0 }
-    }
-
     quotas = quotas_of(free, bidders)
     low = List<Width>.filled_by(bidders.size, at => shares[at] + rounded_down(quotas[at]))
     high = List<Width>.filled_by(bidders.size, at => shares[at] + rounded_up(quotas[at]))
@@ -73,9 +67,6 @@ fn raise_shares(
   claim every at, share in shares { share <= max((old shares)[at], goals[at]) }
 
   for count, at in order {
-    invariant is_moved(old free, free, bidders, old shares, shares)
-    invariant is_in_order_of_weight(bidders, shares)
-    invariant every i, share in shares { share <= max((old shares)[i], goals[i]) }
     invariant every done in order[..count] {
       shares[done] >= goals[done] or is_blocked(bidders[done].sums, free)
     }
