@@ -30,9 +30,9 @@
 
 ## Other rules that a user would notice
 - Freed width is shared in proportion to each source's cost times its updates in the last period.
-  Each share is rounded down, and then up while odd units last: the costliest source's first, and in
-  a tie, that of the one that was named first. Width that rounding leaves over where sums overlap is
-  shared again in the same way.
+  Each share is rounded down. Odd units go first to those that lost half a unit or more by that,
+  then to the costliest, and then to the source that was named first. Width that rounding leaves
+  over where sums overlap is shared again in the same way.
 - Only a report that the value left an assigned band counts as an update. Each counts once, even if
   it's repeated, overtaken or lost, as soon as it or a later one arrives. The exception is one that
   goes missing before a coordinator first hears that this run of the source has its band.

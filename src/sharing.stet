@@ -33,10 +33,14 @@ pub fn share_out(edit free: [Width], bidders: [Bidder]) -> List<Width> {
   // turn. The tightest sum with anything left always gives out some of it, so this ends.
   while bidders.any(bidder => can_use_more(bidder, free)) {
     quotas = quotas_of(free, bidders)
-    low = List<Width>.filled_by(bidders.size, at => shares[at] + rounded_down(quotas[at]))
-    high = List<Width>.filled_by(bidders.size, at => shares[at] + rounded_up(quotas[at]))
-    raise_shares(edit free, bidders, edit shares, order, low)
-    raise_shares(edit free, bidders, edit shares, order, high)
+    earlier = copy shares
+
+    // Round down, then to the nearest, and then up, for as long as there's width.
+    for extra in [0, unit / 2, unit - 1] {
+      goals =
+        List<Width>.filled_by(bidders.size, at => earlier[at] + whole_units(quotas[at] + extra))
+      raise_shares(edit free, bidders, edit shares, order, goals)
+    }
   }
 
   shares
@@ -46,9 +50,7 @@ fn can_use_more(bidder: Bidder, free: [Width]) -> Bool {
   bidder.weight > 0 and bidder.sums.all(sum => free[sum] > 0)
 }
 
-fn rounded_down(width: FineWidth) -> Width { Int(width / unit) }
-
-fn rounded_up(width: FineWidth) -> Width { Int((width + unit - 1) / unit) }
+fn whole_units(width: FineWidth) -> Width { Int(width / unit) }
 
 // Brings each share as near to its goal as the sums can afford, in the order that's given.
 fn raise_shares(

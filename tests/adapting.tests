@@ -138,6 +138,12 @@ test "nothing is sent in a period with no updates, or with equal ones" {
   expect site.tick_after(1m).is_empty()
 }
 
+test "narrow bands aren't traded over a slight difference in cost" {
+  var site = settled([Sum { ..trio, allowance: 12 }])
+  for at, name in trio.sources { jolt(edit site, name, 9 + at) }
+  expect site.tick_after(1m).is_empty()
+}
+
 test "acknowledgments, repeats and earlier periods don't count as updates" {
   var site = settled([trio])
   jolt(edit site, "a")
@@ -152,7 +158,7 @@ test "updates that were overtaken still count" {
   for report in reverse sent { site.coordinator.receive(report) }
   jolt(edit site, "b", 2)
   site.settle(1m)
-  expect site.widths() == [112, 98, 90]
+  expect site.widths() == [111, 99, 90]
 }
 
 test "what a restarted source sends before it has a band doesn't count" {
@@ -274,9 +280,12 @@ fn expected_widths(widths: [i128], spent: [Int], shrink: Percent) -> List<i128> 
   var next = widths.map(width => width * (100 - shrink) / 100)
   freed = widths.sum() - next.sum()
   for at, cost in spent { next[at] += freed * cost / spent.sum() }
-  for at in List<Int>.filled_by(spent.size, at => at).sorted_by(at => -spent[at]) {
-    has_fraction = freed * spent[at] % spent.sum() > 0
-    if has_fraction and next.sum() < widths.sum() { next[at] += 1 }
+  fractions = spent.map(cost => freed * cost % spent.sum())
+  in_turn = List<Int>
+    .filled_by(spent.size, at => at)
+    .sorted_by(at => (2 * fractions[at] < spent.sum(), -spent[at]))
+  for at in in_turn {
+    if fractions[at] > 0 and next.sum() < widths.sum() { next[at] += 1 }
   }
 
   next
