@@ -1,15 +1,26 @@
 # Notes
 
 ## Open questions about the spec
+- **What if a source's clock goes back?** If it restarts with an earlier `started`, each report is
+  taken for a late one, so its sums are answered wrongly with no warning. The source only finds out,
+  by `superseded`, if it happens to be sent a Resize. The coordinator could send one whenever it
+  hears from an earlier run, but only a later `started` or a new coordinator mends the answers.
 - **How strict is "periodically"?** Every narrower band has to be acknowledged, so an adjustment
   costs about two messages for each source. In the demo, adjusting every minute sent more messages
   than never adjusting. So by default a period is stretched until the average source has sent four
   updates in it. `min_updates_per_source: 0` adjusts strictly by the clock.
+  - All sums share one period, so quiet ones hold up the rest. README.md's pump sends 478 updates in
+    a day alone, and 86,399 beside an unrelated sum of 10,000 still meters. Should sums that share
+    no source have periods of their own?
+  - Sources that are all alike are adjusted too, on noise. That took up to 40% more messages than
+    even bands. Should a period be skipped when the costs differ by no more than chance?
 - **Restarts.** The spec doesn't mention them. Nothing is saved: a source or a coordinator that
   restarts gives a later start time, and the two sides catch up by messages. A new coordinator
   doesn't know what bands its predecessor gave out, so it starts from even shares, and answers no
   sum until all of that sum's sources have acknowledged theirs. Until then a source may still have
-  its old band, and rules 1 and 2 only cover the bands that the new coordinator gave.
+  its old band, and rules 1 and 2 only cover the bands that the new coordinator gave. So bands of 300, 0
+  and 0 can become 300, 100 and 100 for a while, in an allowance of 300. It could widen none until
+  all have answered, but then one dead source would keep the others narrow.
 - **Two coordinators at once.** A source obeys the latest coordinator that it has heard from, but
   forgets which that was when it restarts. So an old one that's still running can give it a band
   that's too wide for the new one's allowance, and only saving something at the source could prevent
@@ -25,7 +36,8 @@
 3. Once sent updates have arrived, the true sum lies within the range reported.
 4. A source stays silent while its value is within its band, and reports as soon as it leaves.
 5. Messages that are late, repeated or out of order break none of these rules, and nor does a
-   source that restarts. Another coordinator can't break rule 3, or make an answer too wide.
+   source that restarts with a later `started`. Another coordinator can't break rule 3, or make an
+   answer too wide.
 6. Freed width goes to the sources whose updates cost the most.
 
 ## Other rules that a user would notice
@@ -39,7 +51,8 @@
 - A shrink is rounded up, so a quiet source's band can reach no width at all.
 - Shrinking and growing make one Resize. Width that no costly source can use stays with its holder,
   so a period with no updates changes nothing.
-- When only some of the width has been freed, the costliest source gets its part first.
+- When only some of the width has been freed, the costliest source gets its part first. While it
+  owes an acknowledgment of that, width that comes free goes to the next costliest.
 - A source that owes an acknowledgment keeps its width, gets no new one and sits out that period.
   Its last band stays in the answers.
 - Every new band is centered on the value at that time. An odd width has its extra unit above.

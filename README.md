@@ -95,9 +95,12 @@ includes its `low` and its `high`, which are `i128`s so that no sum overflows.
   update or a dead source from a quiet one. Send `latest_report` again after reconnecting, or on a
   timer if your network loses messages.
 - **Give a later `started` at each restart,** of a source or of the coordinator. A source that gives
-  an earlier or equal one has its reports taken for late ones. If a clock can't be trusted, count
-  restarts and pass `Moment.from_ms(count)`. Different machines' clocks needn't agree, unless one
-  takes over from another.
+  an earlier or equal one has its reports taken for late ones, so its sums are answered wrongly with
+  no warning. If a clock can't be trusted, count restarts and pass `Moment.from_ms(count)`.
+  Different machines' clocks needn't agree, unless one takes over from another.
+- **Give sums that share no source a coordinator each.** A coordinator has one period, which many
+  quiet sources can stretch to hours.
+- **Set `shrink_percent: 0` if your sources are all alike.** Adjusting them only adds messages.
 - **To change the sums or their allowances,** start a new coordinator. The old one may run on for a
   while, but once a source has gone over to the new one, the old one's answers are stale until it
   hears of that. Then it has none for that source's sums.
@@ -133,10 +136,14 @@ assume that every report came from a real source, and that each restart gave a l
   and owes no acknowledgment, is in a sum whose whole allowance is planned.
 
 ## What's only tested
-- Counting each source's updates and their cost, ending a period on time, and carrying out its plan,
-  costliest source first. The proofs would allow a `tick` that never sent anything.
-- That shares are in proportion to cost, and how they compare between sources in different sums.
-- That adapting saves messages.
+- Counting each source's updates and their cost, even those that are lost or overtaken.
+- Ending a period on time, planning it with your options, and carrying out the plan, costliest
+  source first. The proofs would allow a `tick` that never sent anything, or a source that never
+  obeyed a `Resize`.
+- That shares are in proportion to cost, and that rounding costs no source more than a unit of its
+  share, however the sums overlap.
+- That adapting saves messages, when a few sources are much more restless than the rest.
+- That a call about one source or one sum is no slower when there are many others.
 - That lost resizes are repeated, that every sum is answered once the network works, and that the
   newest coordinator then has every source.
 - That messages read back from JSON and bytes.
