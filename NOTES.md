@@ -5,29 +5,9 @@
   taken for a late one, so its sums are answered wrongly with no warning. The source only finds out,
   by `superseded`, if it happens to be sent a Resize. The coordinator could send one whenever it
   hears from an earlier run, but only a later `started` or a new coordinator mends the answers.
-- **How strict is "periodically"?** Every narrower band has to be acknowledged, so an adjustment
-  costs about two messages for each source. In the demo, adjusting every minute sent more messages
-  than never adjusting. So by default a period is stretched until the average source has sent four
-  updates in it. `min_updates_per_source: 0` adjusts strictly by the clock.
-  - All sums share one period, so quiet ones hold up the rest. README.md's pump sends 478 updates in
-    a day alone, and 86,399 beside an unrelated sum of 10,000 still meters. Should sums that share
-    no source have periods of their own?
-  - Sources that are all alike are adjusted too, on noise. That took up to 40% more messages than
-    even bands. Should a period be skipped when the costs differ by no more than chance?
-- **Restarts.** The spec doesn't mention them. Nothing is saved: a source or a coordinator that
-  restarts gives a later start time, and the two sides catch up by messages. A new coordinator
-  doesn't know what bands its predecessor gave out, so it starts from even shares, and answers no
-  sum until all of that sum's sources have acknowledged theirs. Until then a source may still have
-  its old band, and rules 1 and 2 only cover the bands that the new coordinator gave. So bands of 300, 0
-  and 0 can become 300, 100 and 100 for a while, in an allowance of 300. It could widen none until
-  all have answered, but then one dead source would keep the others narrow.
-- **Two coordinators at once.** A source obeys the latest coordinator that it has heard from, but
-  forgets which that was when it restarts. So an old one that's still running can give it a band
-  that's too wide for the new one's allowance, and only saving something at the source could prevent
-  that. A coordinator that hears of another's band has no answer for that source's sums, until the
-  source acknowledges it again. That puts rule 3 ahead of always having an answer.
-- **Fractions.** Values are whole numbers in a unit that the user picks, so that rounding can never
-  put the true sum outside its range.
+- **Should sums that share no source have periods of their own?** All sums share one period, so
+  quiet ones hold up the rest. README.md's pump sends 478 updates in a day alone, and 86,399 beside
+  an unrelated sum of 10,000 still meters.
 
 ## Rules that always hold
 1. The band widths behind a sum never total more than its allowance, so no answer is wider than I
@@ -41,6 +21,13 @@
 6. Freed width goes to the sources whose updates cost the most.
 
 ## Other rules that a user would notice
+- Values are whole numbers in a unit that the user picks, so that rounding can never put the true
+  sum outside its range.
+- By default a period is stretched until the average source has sent four updates in it, since an
+  adjustment costs about two messages for each source. `min_updates_per_source: 0` adjusts strictly
+  by the clock.
+- No period is skipped because the costs look alike. So sources that are all alike are adjusted on
+  noise, which has taken up to 40% more messages than even bands.
 - Freed width is shared in proportion to each source's cost times its updates in the last period.
   Each share is rounded down. Odd units go first to those that lost half a unit or more by that,
   then to the costliest, and then to the source that was named first. Width that rounding leaves
@@ -59,6 +46,15 @@
 - The first period begins at the first tick, and a long gap between ticks counts as one period.
 - A source that restarts stays in its sums' answers, unless it then obeys another coordinator, and
   is sent its width again at the next tick.
+- Nothing is saved, at a source or at a coordinator. One that restarts gives a later `started`, and
+  the two sides catch up by messages.
+- A new coordinator starts from even shares, and rules 1 and 2 cover only the bands that it gave.
+  While it takes over, old and new bands may total more than an allowance, such as 300, 100 and 100
+  of 300. It gives no answer for that sum until all of its sources have acknowledged their new ones.
+- A source obeys the latest coordinator that it has heard from, but forgets which that was when it
+  restarts. So an old one may give it a band, even one that's too wide for the new one's allowance,
+  until the new one wins it back. A coordinator that hears of another's band has no answer for that
+  source's sums until then.
 - A report of an earlier coordinator's band is accepted, and the source is sent Resizes until it's
   won back. One of a later coordinator's band fails with `not_assigned`, and the source is sent no
   more until it restarts.
