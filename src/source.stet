@@ -10,14 +10,15 @@ pub type Source {
   // The value is always within the band that was last reported.
   claim @latest_report.band().has(@value)
 
-// Why a source refused a Resize.
-pub type SourceError = meant_for(source: Text) | superseded
+// Why a source refused a Resize. One that's superseded has to start again, later than the `started`
+// that the coordinator has heard.
+pub type SourceError = meant_for(source: Text) | superseded(started: Moment)
 
 SourceError is Shown {
   fn text(self) -> Text {
     match self {
       :meant_for(source) => "this resize is meant for the source {source}"
-      :superseded => "the coordinator has heard from a source with this name that started later"
+      :superseded(_) => "the coordinator has heard from a source with this name that started later"
     }
   }
 }
@@ -68,7 +69,7 @@ pub fn Source.receive(edit self, resize: Resize) -> Report fails SourceError {
 
   if resize.source != @latest_report.source { fail :meant_for(resize.source) }
   if resize.source_started is some(started) and started > @latest_report.stamp.started {
-    fail :superseded
+    fail :superseded(started)
   }
 
   if is_new_to(resize, @latest_report) {

@@ -54,5 +54,6 @@ test "a coordinator that started later is obeyed" {
 test "a resize for another source, or for a later run, is refused" {
   var source = Source.new("a", 100, started)
   expect source.receive(Resize { ..resize(1, 4), source: "b" }) fails :meant_for("b")
-  expect source.receive(Resize { ..resize(1, 4), source_started: started + 1s }) fails :superseded
+  later = Resize { ..resize(1, 4), source_started: started + 1s }
+  expect source.receive(later) fails :superseded(heard) and heard == started + 1s
 }

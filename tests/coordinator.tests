@@ -126,5 +126,5 @@ test "each failure says what went wrong" {
   expect "{CoordinatorError.unknown_source("a")}" == "no sum has a source called a"
   expect "{CoordinatorError.not_assigned("a")}".starts_with("a reported a band")
   expect "{SourceError.meant_for("b")}" == "this resize is meant for the source b"
-  expect "{SourceError.superseded}".ends_with("started later")
+  expect "{SourceError.superseded(started)}".ends_with("started later")
 }
