@@ -1,6 +1,6 @@
 import random
 import tolerances { Coordinator, Options, Percent, Report, Resize, Source, Stamp, Sum }
-import ./site { Site, started }
+import ./site { Site, orders, started }
 
 const trio = Sum { name: "trio", sources: ["a", "b", "c"], allowance: 300 }
 
@@ -27,8 +27,6 @@ fn jolt_unheard(edit site: Site, name: Str, times: Int) -> List<Report> {
 
   sent
 }
-
-fn orders(resizes: [Resize]) -> List<Text> { resizes.map(each => "{each.source}={each.width}") }
 
 test "bands shrink when the period ends, and the freed width goes by the number of updates" {
   var site = settled([trio])

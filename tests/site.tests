@@ -2,7 +2,7 @@
 
 import tolerances { Coordinator, Options, Resize, Source, Sum }
 
-pub const started = Moment.from_seconds(100)
+pub const started = Moment.from_ms(5000)
 
 pub data Site { coordinator: Coordinator, sources: Map<Text, Source>, now: MonotonicTime }
 
@@ -16,6 +16,14 @@ pub fn Site.new(sums: [Sum], options: Options = Options {}) -> Site {
   Site { coordinator: Coordinator.new(sums, started, options), sources, now: Clock.monotonic() }
 }
 
+// Every source's first report has arrived, and it has acknowledged the band from the first tick.
+pub fn Site.connected(sums: [Sum]) -> Site {
+  var site = Site.new(sums)
+  for _, source in site.sources { site.coordinator.receive(source.latest_report) }
+  _ = site.exchange_after(0s)
+  site
+}
+
 // Returns what the coordinator sends after a while, without delivering it.
 pub fn Site.tick_after(edit self, wait: Duration) -> List<Resize> {
   @now += wait
@@ -25,6 +33,13 @@ pub fn Site.tick_after(edit self, wait: Duration) -> List<Resize> {
 // Delivers a Resize and its answer.
 pub fn Site.deliver(edit self, resize: Resize) {
   @coordinator.receive(@sources[resize.source].receive(resize))
+}
+
+// Ticks once after a while, delivers what that sends, and returns its orders.
+pub fn Site.exchange_after(edit self, wait: Duration) -> List<Text> {
+  resizes = @tick_after(wait)
+  for resize in resizes { @deliver(resize) }
+  orders(resizes)
 }
 
 // Waits, and then delivers messages until there are none left.
@@ -41,3 +56,5 @@ pub fn Site.observe(edit self, name: Str, value: Int) {
 }
 
 pub fn Site.widths(self) -> List<i128> { @sources.map((_, source) => source.band().width()) }
+
+pub fn orders(resizes: [Resize]) -> List<Text> { resizes.map(each => "{each.source}={each.width}") }
