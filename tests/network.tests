@@ -18,6 +18,9 @@ data Monitor {
   coordinator: Coordinator,
   arrived: Map<Text, Report> = Map(),
   open_offers: Map<Text, List<Resize>> = Map(),
+  // When each source was last sent a Resize, and those that an earlier run has reported for since.
+  last_sent: Map<Text, MonotonicTime> = Map(),
+  prompted: Set<Text> = Set(),
 }
 
 data World {
@@ -29,6 +32,9 @@ data World {
   sources: List<Source>,
   now: MonotonicTime,
   restarts: Int = 0,
+  // Whether a source may restart with its clock set back. No two runs start at the same moment.
+  has_bad_clocks: Bool = false,
+  source_starts: Set<Moment> = Set.of([started]),
   // Every message ever sent, since a copy of any of them may still turn up.
   reports: List<Report> = [],
   resizes: List<Resize> = [],
@@ -63,14 +69,40 @@ fn World.move(edit self, at: Int, change: Int) {
 fn World.tick(edit self, at: Int) {
   @now += 1s
   edit monitor = @monitors[at]
-  for resize in monitor.coordinator.tick(@now) {
+  sent = monitor.coordinator.tick(@now)
+  monitor.check_repeats(sent, @now - @options.retry)
+  for resize in sent {
     monitor.open_offers.get_or_insert(resize.source, []).push_unique(resize)
+    monitor.last_sent[resize.source] = @now
+    _ = monitor.prompted.swap_remove(resize.source)
     @resizes.push(resize)
   }
 }
 
+// A prompt is served as soon as it's due, and nothing else repeats a Resize that was acknowledged.
+fn Monitor.check_repeats(self, sent: [Resize], one_retry_ago: MonotonicTime) {
+  for name, newest in @arrived {
+    has_gone_over = newest.acknowledges is some(stamp) and stamp.started > @started
+    is_too_soon = @last_sent.get(name) is some(last) and last > one_retry_ago
+    is_owed = @prompted.has(name) and not is_too_soon and not has_gone_over
+    if sent.first_where(resize => resize.source == name) is some(resize) {
+      expect not has_gone_over and (is_owed or newest.acknowledges != resize.stamp)
+    } else {
+      expect not is_owed
+    }
+  }
+}
+
+// A source that's superseded starts again, just after the run that the coordinator has heard.
 fn World.deliver_resize(edit self, resize: Resize) {
-  @reports.push(@sources[position(resize.source)].receive(resize))
+  at = position(resize.source)
+  answer = @sources[at].receive(resize) catch :superseded(heard) {
+    expect @has_bad_clocks
+    @start_source(at, @sources[at].value, heard + 1ms)
+    return
+  }
+
+  @reports.push(answer)
 }
 
 fn Monitor.deliver(edit self, report: Report) {
@@ -78,6 +110,9 @@ fn Monitor.deliver(edit self, report: Report) {
     expect @coordinator.receive(report) fails :not_assigned(_)
   } else {
     @coordinator.receive(report)
+    if @arrived.get(report.source) is some(newest) and report.stamp.started < newest.stamp.started {
+      @prompted.add(report.source)
+    }
   }
 
   if @arrived.get(report.source) is some(newest) and not report.stamp.is_after(newest.stamp) {
@@ -95,8 +130,17 @@ fn World.next_start(edit self) -> Moment {
   started + 1s * @restarts
 }
 
-fn World.restart_source(edit self, at: Int, value: Int) {
-  @sources[at] = Source.new(names[at], value, @next_start())
+fn World.restart_source(edit self, at: Int, edit rng: random.Rng) {
+  value = rng.between(-500, 500)
+  set_back = if @has_bad_clocks { 1s * rng.below(10) } else { 0s }
+  @start_source(at, value, @next_start() - set_back)
+}
+
+fn World.start_source(edit self, at: Int, value: Int, clock: Moment) {
+  var start = clock
+  while @source_starts.has(start) { start += 1ms }
+  @source_starts.add(start)
+  @sources[at] = Source.new(names[at], value, start)
   @reports.push(@sources[at].latest_report)
 }
 
@@ -124,7 +168,7 @@ fn World.step(edit self, edit rng: random.Rng) {
   monitor = rng.below(@monitors.size)
   match rng.below(1000) {
     0 => @start_coordinator()
-    1..=5 => @restart_source(at, rng.between(-500, 500))
+    1..=5 => @restart_source(at, edit rng)
     6..=99 => @tick(monitor)
     100..=249 => @move(at, rng.between(-10 * at, 10 * at))
     250..=499 => if not @resizes.is_empty() {
@@ -221,5 +265,18 @@ test "they hold for each of three coordinators that run at once, and the newest 
   set_time_limit(120s)
   var world = World.new(allowances, shrink, 3)
   for _ in 0..2 { world.start_coordinator() }
+  world.run(seed)
+}
+
+test "they hold when clocks are set back, and every sum comes right once the network heals" (
+  seed: Int,
+  allowances: [Allowance; 3],
+  shrink: Shrink,
+  has_rivals: Bool,
+) {
+  set_time_limit(120s)
+  var world = World.new(allowances, shrink, if has_rivals { 3 } else { 1 })
+  world.has_bad_clocks = true
+  for _ in 1..world.most_running { world.start_coordinator() }
   world.run(seed)
 }
