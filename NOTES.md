@@ -1,10 +1,11 @@
 # Notes
 
 ## Open questions about the spec
-- **What if a source's clock goes back?** If it restarts with an earlier `started`, each report is
-  taken for a late one, so its sums are answered wrongly with no warning. The source only finds out,
-  by `superseded`, if it happens to be sent a Resize. The coordinator could send one whenever it
-  hears from an earlier run, but only a later `started` or a new coordinator mends the answers.
+- **What if a report is both from an earlier run and of a later coordinator's band?** The first
+  should prompt a repeat, but a source that has gone over is sent none. I let the second decide: the
+  report fails with `not_assigned`, like any other of such a band, and prompts nothing. So the old
+  coordinator's answer stays stale, with that failure as its warning. A repeat would let it restart
+  a source that's working well for the new one.
 - **Should sums that share no source have periods of their own?** All sums share one period, so
   quiet ones hold up the rest. README.md's pump sends 478 updates in a day alone, and 86,399 beside
   an unrelated sum of 10,000 still meters.
@@ -16,9 +17,12 @@
 3. Once sent updates have arrived, the true sum lies within the range reported.
 4. A source stays silent while its value is within its band, and reports as soon as it leaves.
 5. Messages that are late, repeated or out of order break none of these rules, and nor does a
-   source that restarts with a later `started`. Another coordinator can't break rule 3, or make an
-   answer too wide.
+   source that restarts with a later `started`. After an earlier one, its sums are stale until it
+   starts again with a later. Another coordinator can't break rule 3, or make an answer too wide.
 6. Freed width goes to the sources whose updates cost the most.
+7. A report from an earlier run never changes an answer or frees any width. If that run is alive
+   and the coordinator's messages reach it, it's told that it's superseded, unless its source has
+   gone over to a later coordinator.
 
 ## Other rules that a user would notice
 - Values are whole numbers in a unit that the user picks, so that rounding can never put the true
@@ -46,6 +50,10 @@
 - The first period begins at the first tick, and a long gap between ticks counts as one period.
 - A source that restarts stays in its sums' answers, unless it then obeys another coordinator, and
   is sent its width again at the next tick.
+- A report with an earlier `started` than the latest heard from its source is accepted, and changes
+  no band, width, count or answer. It prompts one repeat of that source's newest Resize, at the first
+  tick that's at least `retry` after the source was last sent one. Any Resize that it's sent serves
+  all the prompts before it. A late or repeated report of the latest run prompts nothing.
 - Nothing is saved, at a source or at a coordinator. One that restarts gives a later `started`, and
   the two sides catch up by messages.
 - A new coordinator starts from even shares, and rules 1 and 2 cover only the bands that it gave.

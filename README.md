@@ -68,7 +68,7 @@ includes its `low` and its `high`, which are `i128`s so that no sum overflows.
 | `Source.new(name, value, started)` | Starts with a band of no width. |
 | `latest_report` | The `Report` to send when it starts, and again if one may have been lost. |
 | `observe(value)` | Returns a `Report` to send if the value has left its band. |
-| `receive(resize)` | Takes a `Resize`, and returns the `Report` to send back. |
+| `receive(resize)` | Takes a `Resize`, and returns the `Report` to send back. It fails if that's meant for another source, or if this one is `superseded`. |
 | `band()` | The range that it's silent in. |
 
 | At the coordinator | What it does |
@@ -94,16 +94,36 @@ includes its `low` and its `high`, which are `i128`s so that no sum overflows.
 - **Make up for lost reports.** The coordinator repeats a lost `Resize`, but it can't tell a lost
   update or a dead source from a quiet one. Send `latest_report` again after reconnecting, or on a
   timer if your network loses messages.
-- **Give a later `started` at each restart,** of a source or of the coordinator. A source that gives
-  an earlier or equal one has its reports taken for late ones, so its sums are answered wrongly with
-  no warning. If a clock can't be trusted, count restarts and pass `Moment.from_ms(count)`.
-  Different machines' clocks needn't agree, unless one takes over from another.
+- **Give a later `started` at each restart,** of a source or of the coordinator, and start a source
+  again if it's `superseded`, as shown below. If a clock can't be trusted, you can count restarts
+  and pass `Moment.from_ms(count)`. Different machines' clocks needn't agree, unless one takes over
+  from another.
 - **Give sums that share no source a coordinator each.** A coordinator has one period, which many
   quiet sources can stretch to hours.
 - **Set `shrink_percent: 0` if your sources are all alike.** Adjusting them only adds messages.
 - **To change the sums or their allowances,** start a new coordinator. The old one may run on for a
   while, but once a source has gone over to the new one, the old one's answers are stale until it
   hears of that. Then it has none for that source's sums.
+
+## If a source's clock is set back
+A source that restarts with an earlier `started` has its reports taken for late ones. They change no
+answer, but they prompt the coordinator to repeat its newest `Resize`, at most once in each `retry`.
+That fails at the source with `superseded`, which carries the `started` that the coordinator has
+heard. Start the source again with a later one, and send its first report:
+
+```stet
+fn answer(edit meter: Source, resize: Resize) -> Report {
+  meter.receive(resize) catch :superseded(heard) {
+    meter = Source.new(resize.source, meter.value, heard + 1ms)
+    meter.latest_report
+  }
+}
+```
+
+- The source's sums are stale, with no sign of it, until that report arrives. If the repeat is lost,
+  it takes another report to prompt the next, such as `latest_report` on a timer.
+- An equal `started` goes unnoticed, so that source's sums can be wrong with no warning.
+- Two live sources with one name would keep superseding each other.
 
 ## What's proved
 **End to end.** proved.stet joins real `Source`s to a real `Coordinator`, by the calls above and the

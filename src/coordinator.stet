@@ -54,6 +54,8 @@ type Remote {
   cost: u32 = 1,
   updates_this_period: Size = 0,
   send_at: MonotonicTime = MonotonicTime.distant_past(),
+  // Whether an earlier run has reported since the source was last sent a Resize.
+  is_prompted: Bool = false,
 }
 
 fn Remote.spent(self) -> Weight { i128(@cost) * @updates_this_period }
@@ -220,8 +222,9 @@ pub fn Coordinator.set_cost(edit self, source: Str, cost: u32) fails Coordinator
   @remotes[at].cost = cost
 }
 
-// Takes in a report. One that's late or repeated changes nothing, and nor does one that's refused,
-// unless it shows that a later coordinator has the source. Then this one stops answering for it.
+// Takes in a report. One that's late or repeated changes no answer, and nor does one that's
+// refused, unless it shows that a later coordinator has the source. Then this one stops answering
+// for it. One from an earlier run of its source prompts a repeat of that source's newest Resize.
 pub fn Coordinator.receive(edit self, report: Report) fails CoordinatorError {
   // It goes to the link of the source that it names, and to no other.
   claim every name: Text {
@@ -243,15 +246,18 @@ pub fn Coordinator.receive(edit self, report: Report) fails CoordinatorError {
   }
 
   at = @source_position(report.source)
-  earlier_run = @ledger.members[at].link.latest?.stamp.started
+  heard_run = @ledger.members[at].link.latest?.stamp.started
   updates = @ledger.members[at].link.updates_in(report)
   is_new = @ledger.receive(at, report) catch _ { fail :not_assigned(report.source) }
   if @ledger.members[at].link.is_replaced_in(report) { fail :not_assigned(report.source) }
+
+  // That run may be alive, with its clock set back. If so, a Resize tells it that it's superseded.
+  if heard_run is some(heard) and report.stamp.started < heard { @remotes[at].is_prompted = true }
   if not is_new { return }
   @remotes[at].updates_this_period.add_capped(updates)
 
   // What was sent before this run was heard from wasn't addressed to it.
-  if earlier_run != report.stamp.started { @remotes[at].send_at = MonotonicTime.distant_past() }
+  if heard_run != report.stamp.started { @remotes[at].send_at = MonotonicTime.distant_past() }
 }
 
 // Adjusts the bands if a period has ended, hands over any width that has been freed, and returns
@@ -310,9 +316,11 @@ fn Coordinator.due_resizes(edit self, now: MonotonicTime) -> List<Resize> {
   var due = List<Resize>()
   for at, edit remote in @remotes {
     link = @ledger.members[at].link
-    if not link.needs_resize() or now < remote.send_at { continue }
+    needs_resize = remote.is_prompted or not link.is_settled()
+    if not needs_resize or link.is_replaced() or now < remote.send_at { continue }
     due.push(link.resize(@names[at]))
     remote.send_at = now + @options.retry
+    remote.is_prompted = false
   }
 
   due

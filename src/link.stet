@@ -47,10 +47,8 @@ pub fn Link.is_replaced_in(self, report: Report) -> Bool {
   report.acknowledges is some(stamp) and stamp.started > @stamp.started
 }
 
-// A source that has gone over to a later coordinator would only ignore one.
-pub fn Link.needs_resize(self) -> Bool {
-  not @is_settled() and not (@latest is some(report) and @is_replaced_in(report))
-}
+// Whether the source has gone over to a later coordinator, and so would ignore a Resize.
+pub fn Link.is_replaced(self) -> Bool { @latest is some(report) and @is_replaced_in(report) }
 
 // How many updates a report shows that the source has sent since the latest. Its number tells of
 // those that were lost or overtaken too.

@@ -1,13 +1,13 @@
 // A report arrives from an earlier run of its source. It may be late, or from a run that's alive,
 // and whose clock was set back.
 
-import tolerances { Range, Source, Sum }
-import ./site { Site, orders }
+import tolerances { Coordinator, Range, Report, Resize, Source, Sum }
+import ./site { Site, orders, started }
 
 const trio = Sum { name: "trio", sources: ["a", "b", "c"], allowance: 300 }
 
-fn restart_a(edit site: Site, value: Int, started: Moment) {
-  site.sources["a"] = Source.new("a", value, started)
+fn restart_a(edit site: Site, value: Int, clock: Moment) {
+  site.sources["a"] = Source.new("a", value, clock)
   site.coordinator.receive(site.sources["a"].latest_report)
 }
 
@@ -24,4 +24,96 @@ test "a source whose clock was set back is told so, and mends its sum by startin
   expect site.coordinator.range("trio") == Range { low: 8900, high: 9100 }
   _ = site.exchange_after(1s)
   expect site.coordinator.range("trio") == Range { low: 8850, high: 9150 }
+}
+
+// This is the recovery that README.md shows.
+fn answer(edit meter: Source, resize: Resize) -> Report {
+  meter.receive(resize) catch :superseded(heard) {
+    meter = Source.new(resize.source, meter.value, heard + 1ms)
+    meter.latest_report
+  }
+}
+
+test "it recovers from one power cut after another, though its clock always starts at 0" {
+  var site = Site.connected([trio])
+  for value in [9000, -400, 7] {
+    restart_a(edit site, value, Moment.from_ms(0))
+    for _ in 0..2 {
+      for resize in site.tick_after(5s) {
+        site.coordinator.receive(answer(edit site.sources["a"], resize))
+      }
+    }
+
+    expect site.coordinator.range("trio") == Range { low: value - 150, high: value + 150 }
+  }
+}
+
+test "one that doesn't start again is told once in each retry, for as long as it reports" {
+  var site = Site.connected([trio]), sent = List<Text>()
+  restart_a(edit site, 9000, Moment.from_ms(2000))
+  site.now += 9s
+  for second in 10..=99 {
+    if second <= 17 { site.observe("a", 9000 + second) }
+    for order in orders(site.tick_after(1s)) { sent.push("{order} at {second}") }
+  }
+
+  expect sent == ["a=100 at 10", "a=100 at 15", "a=100 at 20"]
+}
+
+test "a late report of an earlier run prompts one repeat, and one of the latest run prompts none" {
+  var site = Site.connected([trio])
+  of_first_run = site.sources["a"].latest_report
+  restart_a(edit site, 40, Moment.from_ms(6000))
+  of_latest_run = site.sources["a"].latest_report
+  _ = site.exchange_after(1s)
+  expect site.coordinator.range("trio") == Range { low: -110, high: 190 }
+
+  site.coordinator.receive(of_first_run)
+  expect orders(site.tick_after(9s)) == ["a=100"]
+  expect site.tick_after(10s).is_empty()
+  site.coordinator.receive(each(of_latest_run, site.sources["a"].latest_report))
+  expect site.tick_after(1h).is_empty()
+  expect site.coordinator.range("trio") == Range { low: -110, high: 190 }
+}
+
+test "an earlier run's updates aren't counted" {
+  var site = Site.connected([trio]), earlier = copy site.sources["a"]
+  restart_a(edit site, 0, Moment.from_ms(6000))
+  site.settle()
+  for step in 1..=20 {
+    site.coordinator.receive(earlier.observe(1000 * step) else panic("it has left its band"))
+  }
+
+  expect site.exchange_after(1m) == ["a=100"]
+}
+
+test "a new width serves a prompt, and doesn't wait for it" {
+  var site = Site.connected([trio])
+  late = Source.new("a", 0, Moment.from_ms(2000)).latest_report
+  site.coordinator.receive(late)
+  expect site.exchange_after(59s) == ["a=100"]
+
+  site.coordinator.receive(late)
+  for step in 1..=12 { site.observe("b", 1000 * step) }
+  expect site.exchange_after(1s) == ["a=90", "c=90"]
+  expect site.exchange_after(1m) == ["b=120"]
+}
+
+test "a source that has gone over to a later coordinator is sent no repeat" {
+  var site = Site.connected([trio])
+  var predecessor = replace(edit site.coordinator, Coordinator.new([trio], started + 1s))
+  site.settle()
+  expect predecessor.receive(site.sources["a"].latest_report) fails :not_assigned("a")
+
+  predecessor.receive(Source.new("a", 0, Moment.from_ms(2000)).latest_report)
+  expect predecessor.tick(site.now + 1h).is_empty()
+}
+
+test "nor is an earlier run that has gone over, whose report is refused" {
+  var site = Site.connected([trio])
+  var predecessor = replace(edit site.coordinator, Coordinator.new([trio], started + 1s))
+  restart_a(edit site, 9000, Moment.from_ms(2000))
+  site.settle()
+  expect predecessor.receive(site.sources["a"].latest_report) fails :not_assigned("a")
+  expect predecessor.tick(site.now + 1h).is_empty()
 }
