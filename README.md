@@ -143,6 +143,9 @@ assume that every report came from a real source, and that each restart gave a l
 - `range` adds up the bands of just the sources that you named for that sum, once each, and no
   answer is wider than its allowance. `waiting_for` names just those of them that have no band.
 - A report changes the band and width of no source but the one that it names.
+- A report from an earlier run than the latest heard changes no answer, and frees no width.
+- A source fails with `superseded` exactly when it's given a `Resize` for a later run of itself, and
+  the failure has that run's `started`.
 - A tick gives a source at most one new width, and only if it has acknowledged the last.
 - A source is silent exactly when its value is within its band.
 
@@ -166,6 +169,8 @@ assume that every report came from a real source, and that each restart gave a l
 - That a call about one source or one sum is no slower when there are many others.
 - That lost resizes are repeated, that every sum is answered once the network works, and that the
   newest coordinator then has every source.
+- That an earlier run's report prompts one repeat, on time, and that sums come right after a clock
+  is set back, if the source starts again when it's superseded.
 - That messages read back from JSON and bytes.
 
 The proofs cover calls that return. Indexes and overflow are checked at run time wherever the

@@ -245,6 +245,15 @@ pub fn Coordinator.receive(edit self, report: Report) fails CoordinatorError {
     }
   }
 
+  // One from an earlier run changes no link, and so no answer or width. It's accepted, unless its
+  // band came from a later coordinator.
+  claim if link_to(old self, report.source) is some(link)
+      and link.latest is some(heard)
+      and report.stamp.started < heard.stamp.started {
+    fails == link.is_replaced_in(report)
+      and every name: Text { link_to(self, name) == link_to(old self, name) }
+  }
+
   at = @source_position(report.source)
   heard_run = @ledger.members[at].link.latest?.stamp.started
   updates = @ledger.members[at].link.updates_in(report)

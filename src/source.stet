@@ -67,6 +67,16 @@ pub fn Source.receive(edit self, resize: Resize) -> Report fails SourceError {
   claim @value == old @value
   claim if succeeds { result == @latest_report } else { self == old self }
 
+  // It's superseded exactly when the Resize is for a later run of it, and learns when that started.
+  spec was = old @latest_report
+  claim if resize.source == was.source
+      and resize.source_started is some(heard)
+      and heard > was.stamp.started {
+    fails :superseded(told) and told == heard
+  } else {
+    never fails :superseded(_)
+  }
+
   if resize.source != @latest_report.source { fail :meant_for(resize.source) }
   if resize.source_started is some(started) and started > @latest_report.stamp.started {
     fail :superseded(started)
