@@ -1,6 +1,6 @@
 import random
 import tolerances { Coordinator, Options, Percent, Report, Resize, Source, Stamp, Sum }
-import ./site { Site, orders, started }
+import ./site { Site, jolt, orders, started }
 
 const trio = Sum { name: "trio", sources: ["a", "b", "c"], allowance: 300 }
 
@@ -10,11 +10,6 @@ fn settled(sums: [Sum], options: Options = punctual) -> Site {
   var site = Site.new(sums, options)
   site.settle()
   site
-}
-
-// Makes a source leave its band, however wide that is.
-fn jolt(edit site: Site, name: Str, times: Int = 1) {
-  for _ in 0..times { site.observe(name, site.sources[name].value + 10_000) }
 }
 
 // Does the same, and returns the reports without delivering them.

@@ -2,7 +2,7 @@
 // and whose clock was set back.
 
 import tolerances { Coordinator, Range, Report, Resize, Source, Sum }
-import ./site { Site, orders, started }
+import ./site { Site, jolt, orders, started }
 
 const trio = Sum { name: "trio", sources: ["a", "b", "c"], allowance: 300 }
 
@@ -94,7 +94,7 @@ test "a new width serves a prompt, and doesn't wait for it" {
   expect site.exchange_after(59s) == ["a=100"]
 
   site.coordinator.receive(late)
-  for step in 1..=12 { site.observe("b", 1000 * step) }
+  jolt(edit site, "b", 12)
   expect site.exchange_after(1s) == ["a=90", "c=90"]
   expect site.exchange_after(1m) == ["b=120"]
 }

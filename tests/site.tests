@@ -57,4 +57,9 @@ pub fn Site.observe(edit self, name: Str, value: Int) {
 
 pub fn Site.widths(self) -> List<i128> { @sources.map((_, source) => source.band().width()) }
 
+// Makes a source leave its band, however wide that is.
+pub fn jolt(edit site: Site, name: Str, times: Int = 1) {
+  for _ in 0..times { site.observe(name, site.sources[name].value + 10_000) }
+}
+
 pub fn orders(resizes: [Resize]) -> List<Text> { resizes.map(each => "{each.source}={each.width}") }
