@@ -2,6 +2,7 @@
 
 part proofs/coordinator
 
+import ./groups { groups_of }
 import ./ledger { Ledger, Member, high_of, low_of, total_held, total_high, total_low }
 import ./link { Link, after_report, is_reassigned }
 import ./messages { Range, Report, Resize, Width }
@@ -133,7 +134,8 @@ pub fn Coordinator.new(sums: [Sum], started: Moment, options: Options = Options 
     ledger.add(memberships[name], started)
   }
 
-  for at, width in even_shares(ledger) {
+  groups = groups_of(ledger)
+  for at, width in even_shares(ledger, groups) {
     invariant ledger.members.size == names.size
     invariant every i, member in ledger.members { member.sums == memberships[names[i]] }
     invariant every member in ledger.members {

@@ -6,6 +6,7 @@
 // each unit of its width. That's the cheapest split, if all of their costs fall with width by the
 // same power law, as those of random walks do.
 
+import ./groups { Group }
 import ./ledger { Ledger, Member, total_held }
 import ./messages { Width }
 import ./quotas { Bidder, Weight }
@@ -18,11 +19,18 @@ pub type Percent = Int where 0 <= it <= 100
 
 pub data Target { source: Size, width: Width }
 
-// The widths to start with, when no costs are known.
-pub fn even_shares(ledger: Ledger) -> List<Width> {
-  var free = copy ledger.allowances, bidders = List<Bidder>()
-  for member in ledger.members { bidders.push(Bidder { sums: member.sums, weight: 1 }) }
-  share_out(edit free, bidders)
+// Each source's width to start with, when no costs are known.
+pub fn even_shares(ledger: Ledger, groups: [Group]) -> List<Width> {
+  var widths = List<Width>.filled(ledger.members.size, 0)
+
+  // If groups were shared out together, one could affect how another's ties are broken.
+  for group in groups {
+    var free: List<Width> = group.sums.map(sum => ledger.allowances[sum]), bidders = List<Bidder>()
+    for sums in group.memberships { bidders.push(Bidder { sums, weight: 1 }) }
+    for at, share in share_out(edit free, bidders) { widths[group.sources[at]] = share }
+  }
+
+  widths
 }
 
 // Returns the widths that should change, with the costliest source's first. `costs` has what each

@@ -50,6 +50,11 @@ fn random_sums(edit rng: random.Rng) -> List<Sum> {
   sums
 }
 
+fn Trial.new(sums: [Sum], options: Options) -> Trial {
+  alone = plain_groups(sums).map(group => Coordinator.new(group, started, options))
+  Trial { site: Site.new(sums, options), alone }
+}
+
 fn Trial.own_coordinator(self, source: Str) -> edit Coordinator {
   @alone.first_where(each => has_source(each.sums, source)) else panic("a known source")
 }
@@ -102,6 +107,14 @@ fn Trial.carry_messages(edit self, edit rng: random.Rng) {
   }
 }
 
+test "a group starts with the same widths as it would alone" (seed: Int) {
+  var rng = random.new(seed)
+  for _ in 0..10 {
+    var trial = Trial.new(random_sums(edit rng), Options {})
+    trial.tick(0s)
+  }
+}
+
 test "a group gets the same Resizes and answers as it would from a coordinator of its own" (
   seed: Int,
 ) {
@@ -115,8 +128,7 @@ test "a group gets the same Resizes and answers as it would from a coordinator o
     retry: 3s,
   }
 
-  alone = plain_groups(sums).map(group => Coordinator.new(group, started, options))
-  var trial = Trial { site: Site.new(sums, options), alone }
+  var trial = Trial.new(sums, options)
   restlessness = trial.site.sources.map((name, _) => (name, rng.float().powi(2)))
   for _ in 0..60 {
     for (name, chance) in restlessness {
