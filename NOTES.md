@@ -6,9 +6,6 @@
   report fails with `not_assigned`, like any other of such a band, and prompts nothing. So the old
   coordinator's answer stays stale, with that failure as its warning. A repeat would let it restart
   a source that's working well for the new one.
-- **Should sums that share no source have periods of their own?** All sums share one period, so
-  quiet ones hold up the rest. README.md's pump sends 478 updates in a day alone, and 86,399 beside
-  an unrelated sum of 10,000 still meters.
 
 ## Rules that always hold
 1. The band widths behind a sum never total more than its allowance, so no answer is wider than I
@@ -23,13 +20,15 @@
 7. A report from an earlier run never changes an answer or frees any width. If that run is alive
    and the coordinator's messages reach it, it's told that it's superseded, unless its source has
    gone over to a later coordinator.
+8. A group gets the same Resizes, at the same ticks, and the same answers, as it would from a
+   coordinator of its own. Sums are in one group if they share a source, directly or through others.
 
 ## Other rules that a user would notice
 - Values are whole numbers in a unit that the user picks, so that rounding can never put the true
   sum outside its range.
-- By default a period is stretched until the average source has sent four updates in it, since an
-  adjustment costs about two messages for each source. `min_updates_per_source: 0` adjusts strictly
-  by the clock.
+- By default a group's period is stretched until its average source has sent four updates in it,
+  since an adjustment costs about two messages for each source. So quiet sources still hold up the
+  rest of their own group. `min_updates_per_source: 0` adjusts strictly by the clock.
 - No period is skipped because the costs look alike. So sources that are all alike are adjusted on
   noise, which has taken up to 40% more messages than even bands.
 - Freed width is shared in proportion to each source's cost times its updates in the last period.
@@ -47,7 +46,8 @@
 - A source that owes an acknowledgment keeps its width, gets no new one and sits out that period.
   Its last band stays in the answers.
 - Every new band is centered on the value at that time. An odd width has its extra unit above.
-- The first period begins at the first tick, and a long gap between ticks counts as one period.
+- Every group's first period begins at the first tick, and a long gap between ticks counts as one
+  period.
 - A source that restarts stays in its sums' answers, unless it then obeys another coordinator, and
   is sent its width again at the next tick.
 - A report with an earlier `started` than the latest heard from its source is accepted, and changes

@@ -81,10 +81,14 @@ includes its `low` and its `high`, which are `i128`s so that no sum overflows.
 | `band(source)` | The band that a source last reported, or none if it's one of those. |
 | `set_cost(source, cost)` | Says what one of its updates costs, compared with the default of 1. |
 
+Sums are in one *group* if they share a source, directly or through other sums. Each group has its
+own period, and gets the same `Resize`s and answers as it would from a coordinator of its own. The
+options are common to all groups.
+
 | Option | Default | What it sets |
 |-|-|-|
-| `period` | `1m` | How often the bands are adjusted, which takes about two messages for each source. |
-| `min_updates_per_source` | `4` | Stretches a period until the average source, weighed by cost, has sent this many updates. |
+| `period` | `1m` | How often a group's bands are adjusted, which takes about two messages for each source. |
+| `min_updates_per_source` | `4` | Stretches a group's period until its average source, weighed by cost, has sent this many updates. |
 | `shrink_percent` | `10` | How much of each band is shared out again. |
 | `retry` | `5s` | How long to wait for an acknowledgment before repeating a `Resize`. |
 
@@ -98,8 +102,6 @@ includes its `low` and its `high`, which are `i128`s so that no sum overflows.
   again if it's `superseded`, as shown below. If a clock can't be trusted, you can count restarts
   and pass `Moment.from_ms(count)`. Different machines' clocks needn't agree, unless one takes over
   from another.
-- **Give sums that share no source a coordinator each.** A coordinator has one period, which many
-  quiet sources can stretch to hours.
 - **Set `shrink_percent: 0` if your sources are all alike.** Adjusting them only adds messages.
 - **To change the sums or their allowances,** start a new coordinator. The old one may run on for a
   while, but once a source has gone over to the new one, the old one's answers are stale until it

@@ -2,7 +2,7 @@
 
 part proofs/coordinator
 
-import ./groups { groups_of }
+import ./groups { Group, groups_of }
 import ./ledger { Ledger, Member, high_of, low_of, total_held, total_high, total_low }
 import ./link { Link, after_report, is_reassigned }
 import ./messages { Range, Report, Resize, Width }
@@ -15,11 +15,14 @@ pub data Sum { name: Text, sources: List<Text>, allowance: Width }
 
 pub type Interval = Duration where it > 0s
 
+// Sums that share a source, directly or through other sums, are a group, and each group has its own
+// period. These options apply to all of them.
 pub data Options {
   // How often the bands are adjusted. That takes about two messages for each source.
   period: Interval = 1m,
-  // Stretches a period until its updates have cost as much as this many from every source would, so
-  // that a quiet system doesn't spend more on adjusting than on updates. At 0, none is stretched.
+  // Stretches a group's period until its updates have cost as much as this many from each of its
+  // sources would, so that it doesn't spend more on adjusting than on updates. At 0, none is
+  // stretched.
   min_updates_per_source: u32 = 4,
   // How much of each band is taken to be shared out again. At 0, the bands never change.
   shrink_percent: Percent = 10,
@@ -61,6 +64,14 @@ type Remote {
 
 fn Remote.spent(self) -> Weight { i128(@cost) * @updates_this_period }
 
+// Where one group is in adjusting its bands.
+type Period {
+  // The first period begins at the first tick.
+  ends: MonotonicTime? = none,
+  // The widths that are yet to be assigned in full, with the costliest source's first.
+  targets: List<Target> = [],
+}
+
 pub type Coordinator {
   // What the user asked for.
   pub readonly sums: List<Sum>,
@@ -71,10 +82,9 @@ pub type Coordinator {
   // These are in the same order as the ledger's members.
   names: List<Text>,
   remotes: List<Remote>,
-  // The widths that are yet to be assigned in full, with the costliest source's first.
-  targets: List<Target> = [],
-  // The first period begins at the first tick.
-  period_ends: MonotonicTime? = none,
+  // Each group has the period at its own position.
+  groups: List<Group>,
+  periods: List<Period>,
 }
   claim @names.size == @ledger.members.size and @remotes.size == @names.size
   claim is_index_of(@source_positions, @names)
@@ -146,7 +156,18 @@ pub fn Coordinator.new(sums: [Sum], started: Moment, options: Options = Options 
   }
 
   remotes = List.filled(names.size, Remote {})
-  Coordinator { sums, options, ledger, sum_positions, source_positions, names, remotes }
+  periods = List.filled(groups.size, Period {})
+  Coordinator {
+    sums,
+    options,
+    ledger,
+    sum_positions,
+    source_positions,
+    names,
+    remotes,
+    groups,
+    periods,
+  }
 }
 
 fn positions_of(sums: [Sum]) -> Map<Text, Size> fails SetupError {
@@ -271,8 +292,8 @@ pub fn Coordinator.receive(edit self, report: Report) fails CoordinatorError {
   if heard_run != report.stamp.started { @remotes[at].send_at = MonotonicTime.distant_past() }
 }
 
-// Adjusts the bands if a period has ended, hands over any width that has been freed, and returns
-// the messages to send. Call it many times in each period, such as once a second.
+// Adjusts the bands of each group whose period has ended, hands over any width that has been freed,
+// and returns the messages to send. Call it many times in each period, such as once a second.
 pub fn Coordinator.tick(edit self, now: MonotonicTime) -> List<Resize> {
   // A source gets at most one new width, and only if it has acknowledged the last.
   claim every name: Text {
@@ -284,43 +305,52 @@ pub fn Coordinator.tick(edit self, now: MonotonicTime) -> List<Resize> {
     link_to(self, resize.source)?.resize(resize.source) == resize
   }
 
-  match @period_ends {
-    none => @period_ends = now + @options.period
-    some(end) => if now >= end and @is_worth_adjusting() { @begin_period(now) }
+  for group in 0..@groups.size {
+    match @periods[group].ends {
+      none => @periods[group].ends = now + @options.period
+      some(end) => if now >= end and @is_worth_adjusting(group) { @begin_period(group, now) }
+    }
+
+    // Most groups have none at most ticks, and there may be very many groups.
+    if not @periods[group].targets.is_empty() { @pursue_targets(group) }
   }
 
-  @pursue_targets()
   @due_resizes(now)
 }
 
-fn Coordinator.is_worth_adjusting(self) -> Bool {
-  one_from_each = @remotes.sum(remote => i128(remote.cost))
-  @remotes.sum(remote => remote.spent()) >= one_from_each * @options.min_updates_per_source
+fn Coordinator.is_worth_adjusting(self, group: Size) -> Bool {
+  sources = @groups[group].sources
+  one_from_each = sources.sum(at => i128(@remotes[at].cost))
+  sources.sum(at => @remotes[at].spent()) >= one_from_each * @options.min_updates_per_source
 }
 
-fn Coordinator.begin_period(edit self, now: MonotonicTime) {
-  costs = @remotes.map(remote => remote.spent())
-  @targets = next_targets(@ledger, costs, @options.shrink_percent)
-  for edit remote in @remotes { remote.updates_this_period = 0 }
-  @period_ends = now + @options.period
+fn Coordinator.begin_period(edit self, group: Size, now: MonotonicTime) {
+  sources = @groups[group].sources
+  costs = sources.map(at => @remotes[at].spent())
+  targets = next_targets(@ledger, @groups[group], costs, @options.shrink_percent)
+  for at in sources { @remotes[at].updates_this_period = 0 }
+  @periods[group] = Period { ends: now + @options.period, targets }
 }
 
 // A source gets one Resize at a time. Only an answer to the newest one frees any width, so a source
 // that was sent them faster than it could answer would never free any.
-fn Coordinator.pursue_targets(edit self) {
-  for Target { source, width } in @targets {
+fn Coordinator.pursue_targets(edit self, group: Size) {
+  sources = @groups[group].sources
+  edit targets = @periods[group].targets
+  for target in targets {
     invariant @ledger.members.size == @names.size
     invariant every at, member in @ledger.members {
       spec was = (old @ledger).members[at]
       member.sums == was.sums and is_at_most_one_step(was.link, member.link)
     }
 
-    if @ledger.members[source].link.is_settled() and @ledger.assign(source, width) {
+    source = sources[target.source]
+    if @ledger.members[source].link.is_settled() and @ledger.assign(source, target.width) {
       @remotes[source].send_at = MonotonicTime.distant_past()
     }
   }
 
-  @targets.retain(target => @ledger.members[target.source].link.assigned != target.width)
+  targets.retain(target => @ledger.members[sources[target.source]].link.assigned != target.width)
 }
 
 fn Coordinator.due_resizes(edit self, now: MonotonicTime) -> List<Resize> {

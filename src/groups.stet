@@ -2,7 +2,7 @@
 // other sums. No width can pass between groups, so each is planned as if it were the only one.
 
 import graph { UnionFind }
-import ./ledger { Ledger, SumList }
+import ./ledger { Ledger, Member, SumList }
 
 pub data Group {
   // These are positions in the ledger, in its order.
@@ -38,4 +38,12 @@ fn first_sums(ledger: Ledger) -> List<Size> {
   }
 
   joined.labels(ledger.allowances.size)
+}
+
+// The claims are written in terms of these definitions.
+
+// The members that a ledger of just this group would have.
+pub spec fn members_of(group: Group, members: [Member]) -> [Member] {
+  range_list(0, group.sources.size)
+    .map(at => Member { link: members[group.sources[at]].link, sums: group.memberships[at] })
 }

@@ -6,7 +6,7 @@
 // each unit of its width. That's the cheapest split, if all of their costs fall with width by the
 // same power law, as those of random walks do.
 
-import ./groups { Group }
+import ./groups { Group, members_of }
 import ./ledger { Ledger, Member, total_held }
 import ./messages { Width }
 import ./quotas { Bidder, Weight }
@@ -17,6 +17,7 @@ import ./sharing {
 
 pub type Percent = Int where 0 <= it <= 100
 
+// The source is a position in its group.
 pub data Target { source: Size, width: Width }
 
 // Each source's width to start with, when no costs are known.
@@ -33,15 +34,20 @@ pub fn even_shares(ledger: Ledger, groups: [Group]) -> List<Width> {
   widths
 }
 
-// Returns the widths that should change, with the costliest source's first. `costs` has what each
-// source's updates cost in the last period.
+// Returns the widths in a group that should change, with the costliest source's first. `costs` has
+// what the updates of each of its sources cost in the last period.
 //
 // Shrinking and growing are worked out together, so a source needs one Resize for both, and none if
 // it would get back just what it gave up.
-pub fn next_targets(ledger: Ledger, costs: [Weight], shrink: Percent) -> List<Target> {
-  require costs.size == ledger.members.size
+pub fn next_targets(
+  ledger: Ledger,
+  group: Group,
+  costs: [Weight],
+  shrink: Percent,
+) -> List<Target> {
+  require costs.size == group.sources.size
 
-  spec members = ledger.members
+  spec members = members_of(group, ledger.members)
 
   // A source that owes an acknowledgment is left alone, and no other gets two targets.
   claim every target in result {
@@ -71,21 +77,21 @@ pub fn next_targets(ledger: Ledger, costs: [Weight], shrink: Percent) -> List<Ta
 
   // Every target can be met. No width is left idle that a costly source could use, or that a source
   // was shrunk to free.
-  claim every sum, allowance in ledger.allowances {
-    total_planned(members, result, sum) <= allowance
+  claim every sum in 0..group.sums.size {
+    total_planned(members, result, sum) <= ledger.allowances[group.sums[sum]]
   }
 
   claim every at, member in members {
     if (member.link.is_settled() and costs[at] > 0)
         or planned(members, result, at) < member.link.held {
       any sum in member.sums {
-        total_planned(members, result, sum) == ledger.allowances[sum]
+        total_planned(members, result, sum) == ledger.allowances[group.sums[sum]]
       }
     }
   }
 
   var bidders = List<Bidder>(), cuts = List<Width>()
-  for at, member in ledger.members {
+  for at, sums in group.memberships {
     invariant bidders.size == at and cuts.size == at
     invariant every i in 0..at {
       bidders[i].sums == members[i].sums
@@ -95,12 +101,13 @@ pub fn next_targets(ledger: Ledger, costs: [Weight], shrink: Percent) -> List<Ta
 
     // A source that owes an answer sits this period out. It may be gone, so width that's promised
     // from it may never come, and width that's given to it may never come back.
-    is_answering = member.link.is_settled()
-    cuts.push(if is_answering { percent_of(member.link.assigned, shrink) } else { 0 })
-    bidders.push(Bidder { sums: member.sums, weight: if is_answering { costs[at] } else { 0 } })
+    link = ledger.members[group.sources[at]].link
+    is_answering = link.is_settled()
+    cuts.push(if is_answering { percent_of(link.assigned, shrink) } else { 0 })
+    bidders.push(Bidder { sums, weight: if is_answering { costs[at] } else { 0 } })
   }
 
-  var free = List<Width>.filled_by(ledger.allowances.size, sum => ledger.unheld(sum))
+  var free = List<Width>.filled_by(group.sums.size, sum => ledger.unheld(group.sums[sum]))
   shares = share_cuts(edit free, bidders, cuts)
   var targets = List<Target>()
   order = heaviest_first(bidders)
@@ -120,7 +127,8 @@ pub fn next_targets(ledger: Ledger, costs: [Weight], shrink: Percent) -> List<Ta
 
     change = shares[source] - cuts[source]
     if change != 0 {
-      targets.push(Target { source, width: ledger.members[source].link.assigned + change })
+      width = ledger.members[group.sources[source]].link.assigned + change
+      targets.push(Target { source, width })
     }
   }
 
