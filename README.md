@@ -142,6 +142,7 @@ assume that every report came from a real source, and that each restart gave a l
 
 **Of any call,** whatever reports were received:
 - `Coordinator.new` fails exactly when two sums have one name, or a sum lists a source twice.
+- Every source is in a group, along with all of its sums and all of their sources.
 - `range` adds up the bands of just the sources that you named for that sum, once each, and no
   answer is wider than its allowance. `waiting_for` names just those of them that have no band.
 - A report changes the band and width of no source but the one that it names.
@@ -151,7 +152,7 @@ assume that every report came from a real source, and that each restart gave a l
 - A tick gives a source at most one new width, and only if it has acknowledged the last.
 - A source is silent exactly when its value is within its band.
 
-**Of the widths that are planned for a period,** given what each source's updates cost:
+**Of the widths that are planned for a group's period,** given what each of its sources' updates cost:
 - A source that owes an acknowledgment is neither shrunk nor widened.
 - No band loses more than `shrink_percent` of its width, rounded up, and only a source whose updates
   cost something grows.
@@ -165,10 +166,13 @@ assume that every report came from a real source, and that each restart gave a l
 - Ending a period on time, planning it with your options, and carrying out the plan, costliest
   source first. The proofs would allow a `tick` that never sent anything, or a source that never
   obeyed a `Resize`.
+- That sums with nothing in common are in different groups, and that a group gets the same `Resize`s
+  and answers as it would alone.
 - That shares are in proportion to cost, and that rounding costs no source more than a unit of its
   share, however the sums overlap.
 - That adapting saves messages, when a few sources are much more restless than the rest.
-- That a call about one source or one sum is no slower when there are many others.
+- That a call about one source or one sum is no slower when there are many others, and that many
+  groups don't make a tick slow.
 - That lost resizes are repeated, that every sum is answered once the network works, and that the
   newest coordinator then has every source.
 - That an earlier run's report prompts one repeat, on time, and that sums come right after a clock

@@ -2,11 +2,12 @@
 
 part proofs/coordinator
 
-import ./groups { Group, groups_of }
+import ./groups { Group, groups_of, is_group_of }
 import ./ledger { Ledger, Member, high_of, low_of, total_held, total_high, total_low }
 import ./link { Link, after_report, is_reassigned }
 import ./messages { Range, Report, Resize, Width }
 import ./policy { Percent, Target, even_shares, next_targets }
+import ./proofs/subsets { is_distinct, sum_of_subset }
 import ./quotas { Weight }
 
 // A total that the user wants, with the widest range that they'll accept as its answer. A source
@@ -88,6 +89,7 @@ pub type Coordinator {
 }
   claim @names.size == @ledger.members.size and @remotes.size == @names.size
   claim is_index_of(@source_positions, @names)
+  claim every group in @groups { is_group_of(group, @ledger) }
 
   // The ledger has each sum that the user asked for, with its allowance and just its sources.
   claim @ledger.allowances.size == @sums.size
@@ -475,12 +477,6 @@ pub spec fn is_at_most_one_step(was: Link?, now: Link?) -> Bool {
       and before.is_settled()
       and is_reassigned(before, after)
       and not after.is_settled())
-}
-
-spec fn is_distinct(names: [Text]) -> Bool {
-  every a in 0..names.size {
-    every b in 0..a { names[a] != names[b] }
-  }
 }
 
 spec fn is_index_of(positions: Map<Text, Size>, names: [Text]) -> Bool {

@@ -6,7 +6,7 @@
 // each unit of its width. That's the cheapest split, if all of their costs fall with width by the
 // same power law, as those of random walks do.
 
-import ./groups { Group, members_of }
+import ./groups { Group, holds_all_of_its_sums, is_group_of, members_of }
 import ./ledger { Ledger, Member, total_held }
 import ./messages { Width }
 import ./quotas { Bidder, Weight }
@@ -46,6 +46,7 @@ pub fn next_targets(
   shrink: Percent,
 ) -> List<Target> {
   require costs.size == group.sources.size
+  proved require is_group_of(group, ledger)
 
   spec members = members_of(group, ledger.members)
 
@@ -108,6 +109,12 @@ pub fn next_targets(
   }
 
   var free = List<Width>.filled_by(group.sums.size, sum => ledger.unheld(group.sums[sum]))
+  prove every sum in 0..free.size {
+    free[sum] == ledger.allowances[group.sums[sum]] - total_held(members, sum)
+  } by {
+    holds_all_of_its_sums(group, ledger, sum, group.sums[sum])
+  }
+
   shares = share_cuts(edit free, bidders, cuts)
   var targets = List<Target>()
   order = heaviest_first(bidders)

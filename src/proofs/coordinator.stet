@@ -19,19 +19,3 @@ proof fn sum_by_name(
   spec sources = coordinator.sums[sum].sources
   sum_of_subset(sources, coordinator.names, of_name)
 }
-
-proof fn sum_of_subset(part: [Text], all: [Text], f: fn(Text) -> Int) {
-  require is_distinct(part), is_distinct(all), every name in part { all.has(name) }
-  claim part.sum(f) == all.sum(name => if part.has(name) { f(name) } else { 0 })
-
-  if part.last() is some(last) and all.find_where(name => name == last) is some(at) {
-    spec rest = part[..part.size - 1]
-    sum_of_subset(rest, all, f)
-    sum_differs_at(
-      all,
-      at,
-      name => if part.has(name) { f(name) } else { 0 },
-      name => if rest.has(name) { f(name) } else { 0 },
-    )
-  }
-}
