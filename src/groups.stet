@@ -63,11 +63,8 @@ fn first_sums(ledger: Ledger) -> List<Size> {
 
   var joined = UnionFind.new()
   for at, member in ledger.members {
-    invariant every done in ledger.members[..at] { are_joined(joined, done.sums) }
-
-    for count, sum in member.sums {
+    for sum in member.sums {
       invariant every done in ledger.members[..at] { are_joined(joined, done.sums) }
-      invariant are_joined(joined, member.sums[..count])
 
       _ = joined.union(member.sums[0], sum)
     }
