@@ -48,12 +48,12 @@
 - Every new band is centered on the value at that time. An odd width has its extra unit above.
 - Every group's first period begins at the first tick, and a long gap between ticks counts as one
   period.
-- A source that restarts stays in its sums' answers, unless it then obeys another coordinator, and
-  is sent its width again at the next tick.
+- A source that restarts with a later `started` stays in its sums' answers, unless it then obeys
+  another coordinator, and is sent its width again at the next tick.
 - A report with an earlier `started` than the latest heard from its source is accepted, and changes
-  no band, width, count or answer. It prompts one repeat of that source's newest Resize, at the first
-  tick that's at least `retry` after the source was last sent one. Any Resize that it's sent serves
-  all the prompts before it. A late or repeated report of the latest run prompts nothing.
+  no band, width, count or answer. It prompts one repeat of that source's newest Resize, at the
+  first tick that's at least `retry` after the source was last sent one. Any Resize that it's sent
+  serves all the prompts before it. A late or repeated report of the latest run prompts nothing.
 - Nothing is saved, at a source or at a coordinator. One that restarts gives a later `started`, and
   the two sides catch up by messages.
 - A new coordinator starts from even shares, and rules 1 and 2 cover only the bands that it gave.
@@ -65,7 +65,7 @@
   source's sums until then.
 - A report of an earlier coordinator's band is accepted, and the source is sent Resizes until it's
   won back. One of a later coordinator's band fails with `not_assigned`, and the source is sent no
-  more until it restarts.
+  more until it restarts with a later `started`.
 - Width that's freed too late for its period is shared out in the next.
 - Two sums with one name are refused, and so is a source that's listed twice in a sum. A sum with no
   sources is exactly 0.

@@ -152,7 +152,7 @@ assume that every report came from a real source, and that each restart gave a l
 - A tick gives a source at most one new width, and only if it has acknowledged the last.
 - A source is silent exactly when its value is within its band.
 
-**Of the widths that are planned for a group's period,** given what each of its sources' updates cost:
+**Of the widths that are planned for a group's period,** given what each source's updates cost:
 - A source that owes an acknowledgment is neither shrunk nor widened.
 - No band loses more than `shrink_percent` of its width, rounded up, and only a source whose updates
   cost something grows.

@@ -83,13 +83,14 @@ pub type Coordinator {
   // These are in the same order as the ledger's members.
   names: List<Text>,
   remotes: List<Remote>,
-  // Each group has the period at its own position.
+  // Each group's period is at the same position.
   groups: List<Group>,
   periods: List<Period>,
 }
   claim @names.size == @ledger.members.size and @remotes.size == @names.size
   claim is_index_of(@source_positions, @names)
   claim every group in @groups { is_group_of(group, @ledger) }
+  claim every source in 0..@names.size { @groups.any(group => group.sources.has(source)) }
 
   // The ledger has each sum that the user asked for, with its allowance and just its sources.
   claim @ledger.allowances.size == @sums.size
@@ -313,7 +314,7 @@ pub fn Coordinator.tick(edit self, now: MonotonicTime) -> List<Resize> {
       some(end) => if now >= end and @is_worth_adjusting(group) { @begin_period(group, now) }
     }
 
-    // Most groups have none at most ticks, and there may be very many groups.
+    // There may be very many groups, and most ticks find no targets in them.
     if not @periods[group].targets.is_empty() { @pursue_targets(group) }
   }
 
