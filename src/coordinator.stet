@@ -309,6 +309,8 @@ pub fn Coordinator.tick(edit self, now: MonotonicTime) -> List<Resize> {
   }
 
   for group in 0..@groups.size {
+    invariant are_within_one_step((old @ledger).members, @ledger.members)
+
     match @periods[group].ends {
       none => @periods[group].ends = now + @options.period
       some(end) => if now >= end and @is_worth_adjusting(group) { @begin_period(group, now) }
@@ -338,14 +340,12 @@ fn Coordinator.begin_period(edit self, group: Size, now: MonotonicTime) {
 // A source gets one Resize at a time. Only an answer to the newest one frees any width, so a source
 // that was sent them faster than it could answer would never free any.
 fn Coordinator.pursue_targets(edit self, group: Size) {
+  claim are_within_one_step((old @ledger).members, @ledger.members)
+
   sources = @groups[group].sources
   edit targets = @periods[group].targets
   for target in targets {
-    invariant @ledger.members.size == @names.size
-    invariant every at, member in @ledger.members {
-      spec was = (old @ledger).members[at]
-      member.sums == was.sums and is_at_most_one_step(was.link, member.link)
-    }
+    invariant are_within_one_step((old @ledger).members, @ledger.members)
 
     source = sources[target.source]
     if @ledger.members[source].link.is_settled() and @ledger.assign(source, target.width) {
@@ -478,6 +478,12 @@ pub spec fn is_at_most_one_step(was: Link?, now: Link?) -> Bool {
       and before.is_settled()
       and is_reassigned(before, after)
       and not after.is_settled())
+}
+
+spec fn are_within_one_step(was: [Member], now: [Member]) -> Bool {
+  now.size == was.size and every at, member in now {
+    member.sums == was[at].sums and is_at_most_one_step(was[at].link, member.link)
+  }
 }
 
 spec fn is_index_of(positions: Map<Text, Size>, names: [Text]) -> Bool {
