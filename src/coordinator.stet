@@ -309,6 +309,7 @@ pub fn Coordinator.tick(edit self, now: MonotonicTime) -> List<Resize> {
   }
 
   for group in 0..@groups.size {
+    // A source that has been given a width owes an acknowledgment, so it can't be given a second.
     invariant are_within_one_step((old @ledger).members, @ledger.members)
 
     match @periods[group].ends {
@@ -345,8 +346,6 @@ fn Coordinator.pursue_targets(edit self, group: Size) {
   sources = @groups[group].sources
   edit targets = @periods[group].targets
   for target in targets {
-    invariant are_within_one_step((old @ledger).members, @ledger.members)
-
     source = sources[target.source]
     if @ledger.members[source].link.is_settled() and @ledger.assign(source, target.width) {
       @remotes[source].send_at = MonotonicTime.distant_past()
