@@ -1,17 +1,22 @@
 # Notes
 
 ## Open questions about the spec
-- **What if a report is both from an earlier run and of a later coordinator's band?** The first
-  should prompt a repeat, but a source that has gone over is sent none. I let the second decide: the
-  report fails with `not_assigned`, like any other of such a band, and prompts nothing. So the old
-  coordinator's answer stays stale, with that failure as its warning. A repeat would let it restart
-  a source that's working well for the new one.
+- **Should a period end before a newcomer has its planned width?** The ticket says that a period's
+  end replaces any unfinished plan, and I followed it. So a source that joins a full sum just as its
+  period ends has no width, and reports every change, until the next period ends.
+- **Is a source still a newcomer at a second change?** I plan it as one that stays, so it may be
+  narrowed. But it still gets freed width first, until its group's period ends.
+- **Does putting a group's sums or sources in another order leave it as it was?** I took it as a
+  change to who's named first. No width, period or answer changes, but later ties go by the new list.
 
 ## Rules that always hold
-1. The band widths behind a sum never total more than its allowance, so no answer is wider than I
-   asked for.
-2. Width is given away only after its previous holder acknowledges the narrower band.
-3. Once sent updates have arrived, the true sum lies within the range reported.
+1. A sum is answered only while the band widths behind it fit the allowance that it has now, so no
+   answer is wider than I asked for. A sum is *in force* as soon as the widths that its sources hold
+   fit, and stays so until I change that sum.
+2. Width is given away only after its previous holder acknowledges the narrower band, or leaves the
+   sum.
+3. Once sent updates have arrived, the true sum of the sources now listed lies within the range
+   reported.
 4. A source stays silent while its value is within its band, and reports as soon as it leaves.
 5. Messages that are late, repeated or out of order break none of these rules, and nor does a
    source that restarts with a later `started`. After an earlier one, its sums are stale until it
@@ -22,6 +27,12 @@
    gone over to a later coordinator.
 8. A group gets the same Resizes, at the same ticks, and the same answers, as it would from a
    coordinator of its own. Sums are in one group if they share a source, directly or through others.
+9. A group that a change leaves as it was gets the same widths, at the same ticks, and the same
+   answers, as without that change. A list that's refused changes nothing.
+10. While a sum isn't in force, none of its sources is given more width than it holds, and its
+    group's period doesn't end.
+11. Once the network works and its sources are alive, every sum is answered.
+12. A source that's left in no sum is retired. It's sent nothing more, and nothing is kept for it.
 
 ## Other rules that a user would notice
 - Values are whole numbers in a unit that the user picks, so that rounding can never put the true
@@ -46,8 +57,9 @@
 - A source that owes an acknowledgment keeps its width, gets no new one and sits out that period.
   Its last band stays in the answers.
 - Every new band is centered on the value at that time. An odd width has its extra unit above.
-- Every group's first period begins at the first tick, and a long gap between ticks counts as one
-  period.
+- A group of only newcomers, as each is at the start, begins its first period at the next tick. After
+  a change, any other's is due when the earliest of its sources' periods was. A long gap between
+  ticks counts as one period.
 - A source that restarts with a later `started` stays in its sums' answers, unless it then obeys
   another coordinator, and is sent its width again at the next tick.
 - A report with an earlier `started` than the latest heard from its source is accepted, and changes
@@ -66,6 +78,23 @@
 - A report of an earlier coordinator's band is accepted, and the source is sent Resizes until it's
   won back. One of a later coordinator's band fails with `not_assigned`, and the source is sent no
   more until it restarts with a later `started`.
-- Width that's freed too late for its period is shared out in the next.
+- Spare width, as from a raised allowance, a source that left or a late acknowledgment, is shared out
+  when the period ends. That replaces any unfinished plan.
 - Two sums with one name are refused, and so is a source that's listed twice in a sum. A sum with no
   sources is exactly 0.
+- A change matches sums and sources by name. A source that stays keeps its band, cost, count of
+  updates and planned width, which is the one that it has or is still to be given.
+- A newcomer, which was in no sum, has a cost of 1, and is planned the width that a new coordinator
+  would start it with. Its first Resize has as much of that as is free at the next tick, even none,
+  and even if that tick ends the period. It holds nothing until then, and nor do a new coordinator's
+  sources.
+- Newcomers get freed width first, in the order that they're named. The rest follow by what they
+  cost in their last period, even if they were in different groups then.
+- Where a sum's plan would pass its allowance, its newcomers keep theirs, and the others share the
+  rest in proportion to their planned widths. That's rounded like freed width, with the widest for
+  the costliest, and the first named in the whole new list. Each sum is worked out separately, and a
+  source gets the narrowest of its results.
+- A sum that isn't in force waits for the sources that hold more than their planned width, as well as
+  for those with no band.
+- A retired source is unknown, as a dropped sum is. It may return as a newcomer, restarted or not,
+  and reports of its old bands are then treated like those of an earlier coordinator's.
