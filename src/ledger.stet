@@ -2,7 +2,7 @@
 // policy can overspend. Sources and sums are known by their positions.
 
 import ./link { Link, NotAssigned, after_report, is_reassigned }
-import ./messages { Range, Report, Width }
+import ./messages { Range, Report, Stamp, Width }
 
 // The sums that a source is part of, in order, so that none is counted twice. There's always one.
 pub type SumList = List<Size>
@@ -40,9 +40,10 @@ pub fn Ledger.add(edit self, take sums: SumList, started: Moment) {
   require if sums.last() is some(last) { last < @allowances.size }
 
   claim @allowances == old @allowances
-  claim @members == old @members + [Member { link: Link.new(started), sums: old sums }]
+  claim @members
+    == old @members + [Member { link: Link.new(Stamp { started, number: 0 }), sums: old sums }]
 
-  link = Link.new(started)
+  link = Link.new(Stamp { started, number: 0 })
   retally(edit @tallies, sums, Tally {}, tally_of(link))
   @members.push(Member { link, sums })
 }

@@ -4,6 +4,8 @@
 import ./messages { Range, Report, Resize, Stamp, Width }
 
 pub type Link {
+  // Resizes with lower numbers were sent before the source was last retired.
+  pub readonly first_number: Size,
   // The newest Resize, which the source may not have seen yet.
   pub readonly stamp: Stamp,
   pub readonly assigned: Width,
@@ -14,7 +16,7 @@ pub type Link {
   // One that restarts forgets whom it obeyed, so an earlier coordinator can still give it a band.
   pub readonly is_confirmed: Bool,
 }
-  claim @assigned <= @held
+  claim @assigned <= @held and @first_number <= @stamp.number
   claim if @is_confirmed { @latest is some(report) and report.width <= @held }
   claim if @latest?.acknowledges == @stamp { @is_confirmed and @held == @assigned }
 
@@ -26,12 +28,18 @@ pub type Link {
 // A report that answers no other coordinator, and can't be a reply to anything that this one sent.
 pub data NotAssigned {}
 
-// `started` is when the coordinator started.
-pub fn Link.new(started: Moment) -> Link {
+// `stamp` has to be after that of any Resize that this coordinator has sent the source.
+pub fn Link.new(stamp: Stamp) -> Link {
   claim result.held == 0 and result.band() is none
 
-  stamp = Stamp { started, number: 0 }
-  Link { stamp, assigned: 0, held: 0, latest: none, is_confirmed: false }
+  Link {
+    first_number: stamp.number,
+    stamp,
+    assigned: 0,
+    held: 0,
+    latest: none,
+    is_confirmed: false,
+  }
 }
 
 // Where the source last said that its value would stay.
@@ -41,6 +49,13 @@ pub fn Link.band(self) -> Range? {
 
 // Whether the source has acknowledged the newest Resize. One that restarts has to do so again.
 pub fn Link.is_settled(self) -> Bool { @latest is some(report) and report.acknowledges == @stamp }
+
+// Whether a report is of a band that this coordinator gave since the source last joined.
+pub fn Link.is_obeyed_in(self, report: Report) -> Bool {
+  report.acknowledges is some(stamp)
+    and stamp.started == @stamp.started
+    and stamp.number >= @first_number
+}
 
 // Whether a report is of a band that a later coordinator gave.
 pub fn Link.is_replaced_in(self, report: Report) -> Bool {
@@ -55,7 +70,7 @@ pub fn Link.is_replaced(self) -> Bool { @latest is some(report) and @is_replaced
 pub fn Link.updates_in(self, report: Report) -> Size {
   if @latest is some(latest)
       and latest.stamp.started == report.stamp.started
-      and latest.acknowledges?.started == @stamp.started {
+      and @is_obeyed_in(latest) {
     // A source is sent one Resize at a time, so at most one of those reports was an answer.
     answers = if report.acknowledges == latest.acknowledges { 0 } else { 1 }
     return max(report.stamp.number - latest.stamp.number - answers, 0)
@@ -92,7 +107,8 @@ pub fn Link.receive(edit self, report: Report) -> Bool fails NotAssigned {
   if @latest is some(latest) and not report.stamp.is_after(latest.stamp) { return false }
 
   // Another coordinator's band is never relied on, but it shows that the last one here is stale.
-  is_foreign = is_from_another(report, @stamp.started)
+  // The same goes for one from before the source was retired.
+  is_foreign = report.acknowledges is not none and not @is_obeyed_in(report)
   if not is_foreign and not @could_have_caused(report) { fail NotAssigned {} }
   @latest = report
   if report.acknowledges == @stamp {
@@ -109,11 +125,6 @@ fn Link.could_have_caused(self, report: Report) -> Bool {
   if report.acknowledges == @stamp { return report.width == @assigned }
   if report.acknowledges is some(stamp) and stamp.is_after(@stamp) { return false }
   report.width <= @held
-}
-
-// Whether a report's band came from a coordinator other than the one that started then.
-fn is_from_another(report: Report, started: Moment) -> Bool {
-  report.acknowledges is some(stamp) and stamp.started != started
 }
 
 // The claims are written in terms of these definitions.

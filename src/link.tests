@@ -1,10 +1,11 @@
 import ./source { Source }
 
 const started = Moment.from_seconds(100)
+const first_stamp = Stamp { started, number: 0 }
 
 // Takes a link and a new source through their first exchange.
 fn connected(width: Width) -> (Link, Source) {
-  var link = Link.new(started), source = Source.new("a", 100, started)
+  var link = Link.new(first_stamp), source = Source.new("a", 100, started)
   link.assign(width)
   _ = link.receive(source.latest_report)
   _ = link.receive(source.receive(link.resize("a")))
@@ -12,7 +13,7 @@ fn connected(width: Width) -> (Link, Source) {
 }
 
 test "a link that has heard nothing asks who is there, and then gives that run its band" {
-  var link = Link.new(started), source = Source.new("a", 100, started)
+  var link = Link.new(first_stamp), source = Source.new("a", 100, started)
   link.assign(10)
   expect link.receive(source.receive(link.resize("a")))
   expect link.band() is none and not link.is_settled()
@@ -63,11 +64,27 @@ test "a source that restarts is believed at once, and gets its band back" {
 
 test "a new coordinator doesn't rely on the band that the last one gave" {
   var (_, source) = connected(90)
-  var link = Link.new(started + 1s)
+  var link = Link.new(Stamp { ..first_stamp, started: started + 1s })
   link.assign(10)
   expect link.receive(source.latest_report) and link.band() is none
   expect link.receive(source.receive(link.resize("a")))
   expect link.band() == Range { low: 95, high: 105 }
+}
+
+test "nor does a source's new link rely on the band that its last one gave" {
+  var (retired, source) = connected(90)
+  var link = Link.new(retired.stamp.next())
+  expect link.receive(source.latest_report) and link.band() is none and link.held == 0
+  expect link.receive(source.receive(link.resize("a")))
+  expect link.band() == Range { low: 100, high: 100 }
+}
+
+test "a new link doesn't count the updates that went unheard under the last one" {
+  var (retired, source) = connected(10)
+  var link = Link.new(retired.stamp.next())
+  expect link.receive(source.latest_report)
+  for value in [200, 300, 400] { _ = source.observe(value) }
+  expect link.updates_in(source.receive(link.resize("a"))) == 0
 }
 
 test "a report of a band that was never assigned is refused" {
@@ -83,7 +100,7 @@ test "a report of a band that was never assigned is refused" {
 }
 
 test "it's refused before the first acknowledgment too" {
-  var link = Link.new(started)
+  var link = Link.new(first_stamp)
   link.assign(10)
   forged = Report { ..Source.new("a", 100, started).latest_report, width: 11 }
   expect link.receive(forged) fails NotAssigned {}
