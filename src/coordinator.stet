@@ -5,7 +5,7 @@ part proofs/coordinator
 import ./groups { Group, groups_of, is_group_of }
 import ./ledger { Ledger, Member, high_of, low_of, total_held, total_high, total_low }
 import ./link { Link, after_report, is_reassigned }
-import ./messages { Range, Report, Resize, Width }
+import ./messages { Range, Report, Resize, Stamp, Width }
 import ./policy { Percent, Target, even_shares, next_targets }
 import ./proofs/subsets { is_distinct, sum_of_subset }
 import ./quotas { Weight }
@@ -144,7 +144,7 @@ pub fn Coordinator.new(sums: [Sum], started: Moment, options: Options = Options 
     }
 
     source_positions[name] = at
-    ledger.add(memberships[name], started)
+    ledger.add(memberships[name], Link.new(Stamp { started, number: 0 }))
   }
 
   groups = groups_of(ledger)

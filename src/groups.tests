@@ -1,7 +1,11 @@
+import ./link { Link }
+import ./messages { Stamp }
+
 // Each of the memberships is one source's sums.
 fn grouped(sum_count: Size, memberships: [SumList]) -> List<Group> {
   var ledger = Ledger.new(List.filled(sum_count, 0))
-  for sums in memberships { ledger.add(sums, Moment.epoch()) }
+  link = Link.new(Stamp { started: Moment.epoch(), number: 0 })
+  for sums in memberships { ledger.add(sums, link) }
   groups_of(ledger)
 }
 

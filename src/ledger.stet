@@ -2,7 +2,7 @@
 // policy can overspend. Sources and sums are known by their positions.
 
 import ./link { Link, NotAssigned, after_report, is_reassigned }
-import ./messages { Range, Report, Stamp, Width }
+import ./messages { Range, Report, Width }
 
 // The sums that a source is part of, in order, so that none is counted twice. There's always one.
 pub type SumList = List<Size>
@@ -23,11 +23,15 @@ pub type Ledger {
     every sum in member.sums { sum < @allowances.size }
   }
 
-  // The widths held in a sum never total more than its allowance.
-  claim every sum, allowance in @allowances { total_held(@members, sum) <= allowance }
-
   // The running totals are never out of date.
   claim every sum, tally in @tallies { is_tally_of(tally, @members, sum) }
+
+  // Once the widths held in a sum fit its allowance, they never total more.
+  claim every method except [add] {
+    every sum, allowance in @allowances {
+      total_held(@members, sum) <= max(allowance, total_held(old @members, sum))
+    }
+  }
 
 pub fn Ledger.new(take allowances: List<Width>) -> Ledger {
   claim result.allowances == old allowances and result.members.is_empty()
@@ -35,26 +39,33 @@ pub fn Ledger.new(take allowances: List<Width>) -> Ledger {
   Ledger { tallies: List.filled(allowances.size, Tally {}), allowances, members: [] }
 }
 
-// Adds a source that holds no width yet.
-pub fn Ledger.add(edit self, take sums: SumList, started: Moment) {
+// Adds a source with the width that it holds, even if that's more than its sums can afford.
+pub fn Ledger.add(edit self, take sums: SumList, take link: Link) {
   require if sums.last() is some(last) { last < @allowances.size }
 
   claim @allowances == old @allowances
-  claim @members
-    == old @members + [Member { link: Link.new(Stamp { started, number: 0 }), sums: old sums }]
+  claim @members == old @members + [Member { link: old link, sums: old sums }]
 
-  link = Link.new(Stamp { started, number: 0 })
   retally(edit @tallies, sums, Tally {}, tally_of(link))
   @members.push(Member { link, sums })
 }
 
-// The part of a sum's allowance that nobody holds.
+// Whether the widths held in a sum fit its allowance.
+pub fn Ledger.is_in_force(self, sum: Size) -> Bool {
+  require sum < @allowances.size
+
+  claim result == (total_held(@members, sum) <= @allowances[sum])
+
+  @tallies[sum].held <= @allowances[sum]
+}
+
+// The part of a sum's allowance that nobody holds. There's none until it's in force.
 pub fn Ledger.unheld(self, sum: Size) -> Width {
   require sum < @allowances.size
 
-  claim result == @allowances[sum] - total_held(@members, sum)
+  claim result == max(@allowances[sum] - total_held(@members, sum), 0)
 
-  Int(@allowances[sum] - @tallies[sum].held)
+  if @is_in_force(sum) { Int(@allowances[sum] - @tallies[sum].held) } else { 0 }
 }
 
 // The widest band, up to `wanted`, that all of a source's sums can afford now.
@@ -118,11 +129,13 @@ pub fn Ledger.receive(edit self, source: Size, report: Report) -> Bool fails Not
   true
 }
 
-// Adds up the bands of a sum's sources, or returns none if any of them is unknown.
+// Adds up the bands of a sum's sources, or returns none if any is unknown or it isn't in force.
 pub fn Ledger.range(self, sum: Size) -> Range? {
   require sum < @allowances.size
 
-  claim (result is none) == @members.any(each => each.sums.has(sum) and each.link.band() is none)
+  claim (result is none)
+    == (total_held(@members, sum) > @allowances[sum]
+      or @members.any(each => each.sums.has(sum) and each.link.band() is none))
   claim if result is some(range) {
     range.low == total_low(@members, sum) and range.high == total_high(@members, sum)
   }
@@ -131,7 +144,8 @@ pub fn Ledger.range(self, sum: Size) -> Range? {
   claim if result is some(range) { range.high - range.low <= @allowances[sum] }
 
   tally = @tallies[sum]
-  if tally.unheard > 0 { none } else { Range { low: tally.low, high: tally.high } }
+  if tally.unheard > 0 or not @is_in_force(sum) { return none }
+  Range { low: tally.low, high: tally.high }
 }
 
 fn tally_of(link: Link) -> Tally {

@@ -1,13 +1,15 @@
+import ./messages { Stamp }
 import ./source { Source }
 
 const started = Moment.from_seconds(100)
+const first_stamp = Stamp { started, number: 0 }
 
 // Source 1 is in both sums, which allow 10 and 6.
 fn overlapping() -> Ledger {
   var ledger = Ledger.new([10, 6])
-  ledger.add([0], started)
-  ledger.add([0, 1], started)
-  ledger.add([1], started)
+  ledger.add([0], Link.new(first_stamp))
+  ledger.add([0, 1], Link.new(first_stamp))
+  ledger.add([1], Link.new(first_stamp))
   ledger
 }
 
@@ -45,12 +47,27 @@ test "a sum is answered once all of its own sources are known" {
   expect ledger.range(0) == Range { low: 75, high: 85 } and ledger.range(1) is none
 }
 
+test "a sum whose sources hold too much has no answer, and widens none of them" {
+  var earlier = overlapping(), ledger = Ledger.new([7])
+  var sources = List.filled(2, Source.new("a", 0, started))
+  for at in 0..2 {
+    expect earlier.assign(at, 4)
+    earlier.settle(at, edit sources[at])
+    ledger.add([0], earlier.members[at].link)
+  }
+
+  expect ledger.assign(0, 2) and not ledger.assign(1, 5)
+  expect not ledger.is_in_force(0) and ledger.range(0) is none
+  ledger.settle(0, edit sources[0])
+  expect ledger.range(0) == Range { low: -3, high: 3 } and ledger.assign(1, 5)
+}
+
 test "the largest values and allowance don't overflow" {
   most = Int.max_value()
   var ledger = Ledger.new([most])
   for at in 0..3 {
     var source = Source.new("a", most, started)
-    ledger.add([0], started)
+    ledger.add([0], Link.new(first_stamp))
     _ = ledger.assign(at, most)
     ledger.settle(at, edit source)
   }
