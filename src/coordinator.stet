@@ -6,7 +6,8 @@ import ./groups { Group, groups_of, is_group_of }
 import ./ledger { Ledger, Member, high_of, low_of, total_held, total_high, total_low }
 import ./link { Link, after_report, is_reassigned }
 import ./messages { Range, Report, Resize, Stamp, Width }
-import ./policy { Percent, Target, even_shares, next_targets }
+import ./plans { Plan, queue_of }
+import ./policy { Percent, even_shares, next_targets }
 import ./proofs/subsets { is_distinct, sum_of_subset }
 import ./quotas { Weight }
 
@@ -67,10 +68,10 @@ fn Remote.spent(self) -> Weight { i128(@cost) * @updates_this_period }
 
 // Where one group is in adjusting its bands.
 type Period {
-  // The first period begins at the first tick.
+  // The first period begins at the next tick.
   ends: MonotonicTime? = none,
-  // The widths that are yet to be assigned in full, with the costliest source's first.
-  targets: List<Target> = [],
+  // The sources that are yet to be assigned their planned width, in the order that they get it.
+  queue: List<Size> = [],
 }
 
 pub type Coordinator {
@@ -83,9 +84,15 @@ pub type Coordinator {
   // These are in the same order as the ledger's members.
   names: List<Text>,
   remotes: List<Remote>,
+  plans: List<Plan>,
   // Each group's period is at the same position.
   groups: List<Group>,
   periods: List<Period>,
+  // What a newcomer's link begins with. It's after every Resize that has been sent, so a retired
+  // source can return without anything having been kept for it.
+  fresh_stamp: Stamp,
+  // Whether the sums have been set since the last tick.
+  is_changed: Bool,
 }
   claim @names.size == @ledger.members.size and @remotes.size == @names.size
   claim is_index_of(@source_positions, @names)
@@ -130,6 +137,7 @@ pub fn Coordinator.new(sums: [Sum], started: Moment, options: Options = Options 
     }
   }
 
+  fresh_stamp = Stamp { started, number: 0 }
   sum_positions = positions_of(sums)
   var ledger = Ledger.new(sums.map(sum => sum.allowance))
   memberships = memberships_of(sums)
@@ -144,22 +152,13 @@ pub fn Coordinator.new(sums: [Sum], started: Moment, options: Options = Options 
     }
 
     source_positions[name] = at
-    ledger.add(memberships[name], Link.new(Stamp { started, number: 0 }))
+    ledger.add(memberships[name], Link.new(fresh_stamp))
   }
 
   groups = groups_of(ledger)
-  for at, width in even_shares(ledger, groups) {
-    invariant ledger.members.size == names.size
-    invariant every i, member in ledger.members { member.sums == memberships[names[i]] }
-    invariant every member in ledger.members {
-      member.link.stamp.started == started and member.link.latest is none
-    }
-
-    _ = ledger.assign(at, width)
-  }
-
+  plans = even_shares(ledger, groups).map(width => Plan { width, is_newcomer: true })
   remotes = List.filled(names.size, Remote {})
-  periods = List.filled(groups.size, Period {})
+  periods = groups.map(group => Period { queue: queue_of(group, ledger, plans) })
   Coordinator {
     sums,
     options,
@@ -168,8 +167,11 @@ pub fn Coordinator.new(sums: [Sum], started: Moment, options: Options = Options 
     source_positions,
     names,
     remotes,
+    plans,
     groups,
     periods,
+    fresh_stamp,
+    is_changed: true,
   }
 }
 
@@ -308,6 +310,9 @@ pub fn Coordinator.tick(edit self, now: MonotonicTime) -> List<Resize> {
     link_to(self, resize.source)?.resize(resize.source) == resize
   }
 
+  // This comes first, so that the end of a period can't cost a newcomer the width that's free.
+  if replace(edit @is_changed, false) { @assign_first_widths() }
+
   for group in 0..@groups.size {
     // A source that has been given a width owes an acknowledgment, so it can't be given a second.
     invariant are_within_one_step((old @ledger).members, @ledger.members)
@@ -317,11 +322,21 @@ pub fn Coordinator.tick(edit self, now: MonotonicTime) -> List<Resize> {
       some(end) => if now >= end and @is_worth_adjusting(group) { @begin_period(group, now) }
     }
 
-    // There may be very many groups, and most ticks find no targets in them.
-    if not @periods[group].targets.is_empty() { @pursue_targets(group) }
+    // There may be very many groups, and most ticks find nobody queued in them.
+    if not @periods[group].queue.is_empty() { @pursue_plans(group) }
   }
 
+  // A link's stamp has gone at most one past this. Counting ticks, and not Resizes, keeps each
+  // group's stamps from depending on the others.
+  @fresh_stamp.number += 2
   @due_resizes(now)
+}
+
+// A source that has been sent nothing has no acknowledgment to wait for.
+fn Coordinator.assign_first_widths(edit self) {
+  for at in 0..@names.size {
+    if @ledger.members[at].link.stamp == @fresh_stamp { _ = @ledger.assign(at, @plans[at].width) }
+  }
 }
 
 fn Coordinator.is_worth_adjusting(self, group: Size) -> Bool {
@@ -334,25 +349,29 @@ fn Coordinator.begin_period(edit self, group: Size, now: MonotonicTime) {
   sources = @groups[group].sources
   costs = sources.map(at => @remotes[at].spent())
   targets = next_targets(@ledger, @groups[group], costs, @options.shrink_percent)
-  for at in sources { @remotes[at].updates_this_period = 0 }
-  @periods[group] = Period { ends: now + @options.period, targets }
+  for position, at in sources {
+    @remotes[at].updates_this_period = 0
+    @plans[at] = Plan { width: @ledger.members[at].link.assigned, spent: costs[position] }
+  }
+
+  for target in targets { @plans[sources[target.source]].width = target.width }
+  queue = targets.map(target => sources[target.source])
+  @periods[group] = Period { ends: now + @options.period, queue }
 }
 
 // A source gets one Resize at a time. Only an answer to the newest one frees any width, so a source
 // that was sent them faster than it could answer would never free any.
-fn Coordinator.pursue_targets(edit self, group: Size) {
+fn Coordinator.pursue_plans(edit self, group: Size) {
   claim are_within_one_step((old @ledger).members, @ledger.members)
 
-  sources = @groups[group].sources
-  edit targets = @periods[group].targets
-  for target in targets {
-    source = sources[target.source]
-    if @ledger.members[source].link.is_settled() and @ledger.assign(source, target.width) {
-      @remotes[source].send_at = MonotonicTime.distant_past()
+  edit queue = @periods[group].queue
+  for at in queue {
+    if @ledger.members[at].link.is_settled() and @ledger.assign(at, @plans[at].width) {
+      @remotes[at].send_at = MonotonicTime.distant_past()
     }
   }
 
-  targets.retain(target => @ledger.members[sources[target.source]].link.assigned != target.width)
+  queue.retain(at => @ledger.members[at].link.assigned != @plans[at].width)
 }
 
 fn Coordinator.due_resizes(edit self, now: MonotonicTime) -> List<Resize> {
