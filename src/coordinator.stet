@@ -6,7 +6,7 @@ import ./groups { Group, groups_of, is_group_of }
 import ./ledger { Ledger, Member, high_of, low_of, total_held, total_high, total_low }
 import ./link { Link, after_report, is_reassigned }
 import ./messages { Range, Report, Resize, Stamp, Width }
-import ./plans { Plan, queue_of }
+import ./plans { Plan, plans_after_change, queue_of }
 import ./policy { Percent, even_shares, next_targets }
 import ./proofs/subsets { is_distinct, sum_of_subset }
 import ./quotas { Weight }
@@ -76,23 +76,23 @@ type Period {
 
 pub type Coordinator {
   // What the user asked for.
-  pub readonly sums: List<Sum>,
+  pub readonly sums: List<Sum> = [],
   options: Options,
   ledger: Ledger,
-  sum_positions: Map<Text, Size>,
-  source_positions: Map<Text, Size>,
+  sum_positions: Map<Text, Size> = Map(),
+  source_positions: Map<Text, Size> = Map(),
   // These are in the same order as the ledger's members.
-  names: List<Text>,
-  remotes: List<Remote>,
-  plans: List<Plan>,
+  names: List<Text> = [],
+  remotes: List<Remote> = [],
+  plans: List<Plan> = [],
   // Each group's period is at the same position.
-  groups: List<Group>,
-  periods: List<Period>,
+  groups: List<Group> = [],
+  periods: List<Period> = [],
   // What a newcomer's link begins with. It's after every Resize that has been sent, so a retired
   // source can return without anything having been kept for it.
   fresh_stamp: Stamp,
   // Whether the sums have been set since the last tick.
-  is_changed: Bool,
+  is_changed: Bool = false,
 }
   claim @names.size == @ledger.members.size and @remotes.size == @names.size
   claim is_index_of(@source_positions, @names)
@@ -137,31 +137,49 @@ pub fn Coordinator.new(sums: [Sum], started: Moment, options: Options = Options 
     }
   }
 
-  fresh_stamp = Stamp { started, number: 0 }
+  var coordinator = Coordinator {
+    options,
+    ledger: Ledger.new([]),
+    fresh_stamp: Stamp { started, number: 0 },
+  }
+
+  coordinator.set_sums(sums)
+  coordinator
+}
+
+// Replaces the whole list of sums, matching sums and sources by name. A source that's left in no
+// sum is forgotten. This only plans the new widths, which ticks then give out.
+pub fn Coordinator.set_sums(edit self, sums: [Sum]) fails SetupError {
   sum_positions = positions_of(sums)
   var ledger = Ledger.new(sums.map(sum => sum.allowance))
   memberships = memberships_of(sums)
   names = memberships.keys()
+
+  // Where each source was, or none for a newcomer.
+  origins = names.map(name => @source_positions.get(name))
   var source_positions = Map<Text, Size>()
   for at, name in names {
     invariant is_index_of(source_positions, names[..at])
     invariant ledger.members.size == at
     invariant every i, member in ledger.members { member.sums == memberships[names[i]] }
-    invariant every member in ledger.members {
-      member.link.stamp.started == started and member.link.latest is none
-    }
 
     source_positions[name] = at
-    ledger.add(memberships[name], Link.new(fresh_stamp))
+    link = origins[at].map(was => @ledger.members[was].link) else Link.new(@fresh_stamp)
+    ledger.add(memberships[name], link)
   }
 
+  remotes = origins.map(origin => origin.map(was => @remotes[was]) else Remote {})
   groups = groups_of(ledger)
-  plans = even_shares(ledger, groups).map(width => Plan { width, is_newcomer: true })
-  remotes = List.filled(names.size, Remote {})
-  periods = groups.map(group => Period { queue: queue_of(group, ledger, plans) })
-  Coordinator {
+  plans = plans_after_change(ledger, groups, origins.map(origin => origin.map(was => @plans[was])))
+  period_ends = @period_ends()
+  periods = groups.map(group => Period {
+    ends: group.sources.filter_map(at => period_ends[try origins[at]]).min(),
+    queue: queue_of(group, ledger, plans),
+  })
+
+  self = Coordinator {
     sums,
-    options,
+    options: @options,
     ledger,
     sum_positions,
     source_positions,
@@ -170,9 +188,19 @@ pub fn Coordinator.new(sums: [Sum], started: Moment, options: Options = Options 
     plans,
     groups,
     periods,
-    fresh_stamp,
+    fresh_stamp: @fresh_stamp,
     is_changed: true,
   }
+}
+
+// When each source's period is due, if it has begun.
+fn Coordinator.period_ends(self) -> List<MonotonicTime?> {
+  var ends = List<MonotonicTime?>.filled(@names.size, none)
+  for position, group in @groups {
+    for at in group.sources { ends[at] = @periods[position].ends }
+  }
+
+  ends
 }
 
 fn positions_of(sums: [Sum]) -> Map<Text, Size> fails SetupError {
@@ -319,7 +347,9 @@ pub fn Coordinator.tick(edit self, now: MonotonicTime) -> List<Resize> {
 
     match @periods[group].ends {
       none => @periods[group].ends = now + @options.period
-      some(end) => if now >= end and @is_worth_adjusting(group) { @begin_period(group, now) }
+      some(end) => if now >= end and @is_worth_adjusting(group) and @is_all_in_force(group) {
+        @begin_period(group, now)
+      }
     }
 
     // There may be very many groups, and most ticks find nobody queued in them.
@@ -343,6 +373,11 @@ fn Coordinator.is_worth_adjusting(self, group: Size) -> Bool {
   sources = @groups[group].sources
   one_from_each = sources.sum(at => i128(@remotes[at].cost))
   sources.sum(at => @remotes[at].spent()) >= one_from_each * @options.min_updates_per_source
+}
+
+// Until then the period can't end, since a sum needs its plan to come into force.
+fn Coordinator.is_all_in_force(self, group: Size) -> Bool {
+  @groups[group].sums.all(sum => @ledger.is_in_force(sum))
 }
 
 fn Coordinator.begin_period(edit self, group: Size, now: MonotonicTime) {
@@ -388,7 +423,8 @@ fn Coordinator.due_resizes(edit self, now: MonotonicTime) -> List<Resize> {
   due
 }
 
-// Answers a sum, or returns none while any of its sources has no band from this coordinator.
+// Answers a sum, or returns none while any of its sources has no band from this coordinator, or
+// they hold more than its allowance.
 pub fn Coordinator.range(self, sum: Str) -> Range? fails CoordinatorError {
   // No answer is wider than the user allowed.
   claim if succeeds and result is some(range) {
@@ -426,7 +462,8 @@ pub fn Coordinator.range(self, sum: Str) -> Range? fails CoordinatorError {
   @ledger.range(position)
 }
 
-// Names the sources that a sum can't be answered without.
+// Names a sum's sources that have no band, and until it's in force, those that hold more than their
+// planned width.
 pub fn Coordinator.waiting_for(self, sum: Str) -> List<Text> fails CoordinatorError {
   claim every asked in @sums {
     if asked.name == sum {
@@ -436,8 +473,13 @@ pub fn Coordinator.waiting_for(self, sum: Str) -> List<Text> fails CoordinatorEr
     }
   }
 
-  sources = @sums[@sum_position(sum)].sources
-  sources.filter(name => @ledger.members[@source_positions[name]].link.band() is none)
+  position = @sum_position(sum)
+  is_in_force = @ledger.is_in_force(position)
+  @sums[position].sources.filter(name => {
+    at = @source_positions[name]
+    link = @ledger.members[at].link
+    link.band() is none or (not is_in_force and link.held > @plans[at].width)
+  })
 }
 
 // The band that a source last reported, or none while it has no band from this coordinator.

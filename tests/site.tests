@@ -24,6 +24,21 @@ pub fn Site.connected(sums: [Sum]) -> Site {
   site
 }
 
+// Changes the sums. A source that's listed for the first time starts at 0, and its report arrives.
+pub fn Site.change(edit self, sums: [Sum]) {
+  @coordinator.set_sums(sums)
+  for sum in sums {
+    for name in sum.sources {
+      if not @sources.has(name) { @start(name) }
+    }
+  }
+}
+
+pub fn Site.start(edit self, name: Str, value: Int = 0, clock: Moment = started) {
+  @sources[name] = Source.new(name, value, clock)
+  @coordinator.receive(@sources[name].latest_report)
+}
+
 // Returns what the coordinator sends after a while, without delivering it.
 pub fn Site.tick_after(edit self, wait: Duration) -> List<Resize> {
   @now += wait
