@@ -1,7 +1,7 @@
 // The sums change while the coordinator runs.
 
 import tolerances { Range, Report, Sum }
-import ./site { Site, orders }
+import ./site { Site, orders, started }
 
 const pair = Sum { name: "load", sources: ["a", "b"], allowance: 100 }
 const trio = Sum { name: "load", sources: ["a", "b", "c"], allowance: 300 }
@@ -142,4 +142,140 @@ test "two changes make one Resize, and a raised allowance waits for the period t
   swing(edit site, "a", 16)
   expect site.exchange_after(40s) == ["a=110", "b=27", "c=27", "d=27"]
   expect site.exchange_after(1s) == ["a=119"]
+}
+
+test "a bad list changes nothing, even if its fault comes last" {
+  var site = Site.connected([pair])
+  twice = Sum { name: "twice", sources: ["c", "c"], allowance: 10 }
+  expect site.change([trio, twice]) fails :repeated_source("twice", "c")
+  expect site.coordinator.sums == [pair] and site.tick_after(1s).is_empty()
+  expect site.coordinator.band("c") fails :unknown_source("c")
+}
+
+test "an empty list retires every source, even one that's owed a repeat" {
+  var site = Site.connected([pair])
+  delayed = leave_b_owing(edit site)
+  site.change([])
+  expect site.tick_after(1h).is_empty()
+  expect site.coordinator.receive(delayed) fails :unknown_source("b")
+  expect site.coordinator.set_cost("a", 2) fails :unknown_source("a")
+  expect site.coordinator.waiting_for("load") fails :unknown_sum("load")
+}
+
+test "a source that stays keeps its cost, and one that returns has a cost of 1" {
+  var site = Site.connected([trio])
+  for name in ["a", "c"] { site.coordinator.set_cost(name, 2) }
+  swing(edit site, "c", 10)
+  site.change([Sum { ..trio, sources: ["b", "a"] }])
+  site.change([trio])
+  expect site.exchange_after(1s) == ["c=100"]
+  for name in ["a", "c"] { swing(edit site, name, 10) }
+  site.settle(1m)
+  expect site.widths() == [110, 90, 100]
+}
+
+test "a late Resize that widens a returning source gives no answer" {
+  var site = Site.new([Sum { ..pair, sources: ["a"] }])
+  site.start("a")
+  late = site.tick_after(0s)[0]
+  site.change([])
+  site.change([Sum { ..pair, sources: ["a"], allowance: 10 }])
+  site.deliver(late)
+  expect site.widths() == [100] and site.coordinator.range("load") is none
+  expect site.exchange_after(1s) == ["a=10"]
+  site.deliver(late)
+  expect site.widths() == [10] and site.coordinator.range("load") == Range { low: -5, high: 5 }
+}
+
+test "a source may restart while it's retired" {
+  var site = Site.connected([trio])
+  late = site.sources["c"].latest_report
+  site.change([Sum { ..trio, sources: ["a", "b"] }])
+  expect site.start("c", 500, started + 1s) fails :unknown_source("c")
+  site.change([trio])
+  site.coordinator.receive(late)
+  site.settle()
+  expect site.coordinator.range("load") == Range { low: 350, high: 650 }
+}
+
+test "a change before the first tick sends none of the first list's widths" {
+  var site = Site.new([pair])
+  site.change([Sum { ..trio, allowance: 60 }])
+  expect site.exchange_after(0s) == ["a=20", "b=20", "c=20"]
+}
+
+test "a newcomer gets freed width before the costliest source, even after a second change" {
+  var site = Site.connected([trio])
+  swing(edit site, "a", 12)
+  narrowings = site.tick_after(1m)
+
+  // This plans 116 for a, which holds 100, and 10 for d.
+  small = Sum { name: "small", sources: ["d"], allowance: 10 }
+  for _ in 0..each(1, 2) {
+    site.change([Sum { ..trio, sources: ["a", "b", "c", "d"] }, small])
+  }
+
+  expect site.exchange_after(1s) == ["d=0"]
+  site.deliver(narrowings[0])
+  expect site.exchange_after(1s) == ["b=87", "d=10"]
+}
+
+test "when groups merge, the costliest source of either gets freed width first" {
+  other = Sum { name: "other", sources: ["c", "d"], allowance: 100 }
+  slow = Sum { name: "slow", sources: ["e"], allowance: 20 }
+  var site = Site.connected([pair, other, slow])
+  swing(edit site, "a", 8)
+  swing(edit site, "c", 10)
+  expect site.exchange_after(1m) == ["b=45", "d=45"]
+
+  // Until e has been narrowed, the joint sum has room for just one of a and c to grow.
+  site.change([pair, other, Sum { ..slow, allowance: 10 }])
+  site.change([pair, other, Sum { name: "joint", sources: ["a", "c", "e"], allowance: 125 }])
+  expect site.exchange_after(1s) == ["c=55", "e=10"] and site.exchange_after(1s) == ["a=55"]
+}
+
+test "a source isn't widened while any of its sums is coming into force" {
+  var site = Site.connected([pair])
+  site.coordinator.receive(leave_b_owing(edit site))
+  lone = Sum { name: "lone", sources: ["c"], allowance: 1000 }
+  site.change([pair, lone])
+  expect site.exchange_after(1s) == ["a=55", "c=1000"]
+  swing(edit site, "a", 8)
+  expect site.exchange_after(59s) == ["b=40"]
+
+  site.change([pair, Sum { ..lone, sources: ["a", "c"], allowance: 1007 }])
+  narrowings = site.tick_after(1s)
+  expect orders(narrowings) == ["c=950"] and site.coordinator.waiting_for("lone") == ["c"]
+  site.deliver(narrowings[0])
+  expect site.exchange_after(1s) == ["a=57"]
+}
+
+test "a newcomer's first Resize has what's free, even at the tick that ends the period" {
+  var site = Site.connected([pair])
+  swing(edit site, "a", 12)
+  site.change([Sum { ..trio, allowance: 150 }])
+  expect site.exchange_after(1m) == ["b=45", "c=50"]
+}
+
+test "the end of a period replaces a newcomer's unfinished plan" {
+  var site = Site.connected([pair])
+  swing(edit site, "a", 12)
+  site.change([Sum { ..trio, allowance: 100 }])
+  site.settle(1m)
+  expect site.widths() == [55, 45, 0]
+  swing(edit site, "c", 12)
+  site.settle(1m)
+  expect site.widths() == [49, 40, 11]
+}
+
+test "a merged period is due when the earliest was, however often the sums change" {
+  later = Sum { name: "later", sources: ["c"], allowance: 50 }
+  var site = Site.connected([pair])
+  site.change([later, pair])
+  expect site.exchange_after(30s) == ["c=50"]
+  swing(edit site, "a", 12)
+  for second in 31..=60 {
+    site.change([later, pair, Sum { name: "joint", sources: ["b", "c"], allowance: 100 + second }])
+    expect site.exchange_after(1s).is_empty() == (second < 60)
+  }
 }
