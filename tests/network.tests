@@ -21,6 +21,10 @@ data Monitor {
   // When each source was last sent a Resize, and those that an earlier run has reported for since.
   last_sent: Map<Text, MonotonicTime> = Map(),
   prompted: Set<Text> = Set(),
+  // The new or changed sums that haven't yet been seen to be in force.
+  pending: List<Sum> = [],
+  // The offers that were open when their sources were retired.
+  lapsed_offers: List<Resize> = [],
 }
 
 data World {
@@ -35,6 +39,7 @@ data World {
   // Whether a source may restart with its clock set back. No two runs start at the same moment.
   has_bad_clocks: Bool = false,
   source_starts: Set<Moment> = Set.of([started]),
+  has_changes: Bool = false,
   // Every message ever sent, since a copy of any of them may still turn up.
   reports: List<Report> = [],
   resizes: List<Resize> = [],
@@ -72,6 +77,13 @@ fn World.tick(edit self, at: Int) {
   sent = monitor.coordinator.tick(@now)
   monitor.check_repeats(sent, @now - @options.retry)
   for resize in sent {
+    expect monitor.lists(resize.source)
+
+    // A rival can keep a source from being sent the first width that it holds until much later.
+    if @most_running == 1 and resize.width > monitor.offered(resize.source) {
+      expect not monitor.pending.any(sum => sum.sources.has(resize.source))
+    }
+
     monitor.open_offers.get_or_insert(resize.source, []).push_unique(resize)
     monitor.last_sent[resize.source] = @now
     _ = monitor.prompted.swap_remove(resize.source)
@@ -105,7 +117,50 @@ fn World.deliver_resize(edit self, resize: Resize) {
   @reports.push(answer)
 }
 
+fn Monitor.lists(self, name: Str) -> Bool {
+  @sums.any(sum => sum.sources.any(each => each == name))
+}
+
+// The widest band that a source has been offered and hasn't given up.
+fn Monitor.offered(self, name: Str) -> Int {
+  offers = @open_offers.get(name) else return 0
+  offers.map(each => each.width).max() else 0
+}
+
+// Drops one sum or gives it other sources and another allowance, and forgets any retired sources.
+fn Monitor.change(edit self, edit rng: random.Rng) {
+  name = ["all", "left", "right"][rng.below(3)]
+  @sums.retain(sum => sum.name != name)
+  @pending.retain(sum => sum.name != name)
+  if rng.chance(0.8) {
+    sum = Sum { name, sources: names.filter(_ => rng.chance(0.5)), allowance: rng.below(200) }
+    @sums.insert(rng.below(@sums.size + 1), sum)
+    @pending.push(sum)
+  }
+
+  @coordinator.set_sums(@sums)
+  for retired in names.filter(each => not @lists(each)) {
+    _ = @arrived.swap_remove(retired)
+    _ = @last_sent.swap_remove(retired)
+    _ = @prompted.swap_remove(retired)
+    @lapsed_offers.append(@open_offers.swap_remove(retired) else [])
+  }
+}
+
+// Whether a report is of a band that this coordinator has given since the source last joined.
+fn Monitor.gave(self, report: Report) -> Bool {
+  report.acknowledges?.started == @started
+    and not @lapsed_offers.any(
+      each => each.stamp == report.acknowledges and each.source == report.source
+    )
+}
+
 fn Monitor.deliver(edit self, report: Report) {
+  if not @lists(report.source) {
+    expect @coordinator.receive(report) fails :unknown_source(_)
+    return
+  }
+
   if report.acknowledges is some(stamp) and stamp.started > @started {
     expect @coordinator.receive(report) fails :not_assigned(_)
   } else {
@@ -166,6 +221,11 @@ fn pick(edit rng: random.Rng, count: Int) -> Int {
 fn World.step(edit self, edit rng: random.Rng) {
   at = rng.below(names.size)
   monitor = rng.below(@monitors.size)
+  if @has_changes and rng.chance(0.01) {
+    @monitors[monitor].change(edit rng)
+    return
+  }
+
   match rng.below(1000) {
     0 => @start_coordinator()
     1..=5 => @restart_source(at, edit rng)
@@ -180,25 +240,27 @@ fn World.step(edit self, edit rng: random.Rng) {
   }
 }
 
-fn World.check(self) {
+fn World.check(edit self) {
+  for edit monitor in @monitors {
+    monitor.pending = monitor.pending.filter(sum => {
+      fits = @most_running == 1 and sum.sources.sum(name => monitor.offered(name)) <= sum.allowance
+      not fits and monitor.coordinator.range(sum.name) is none
+    })
+  }
+
   for monitor in @monitors {
     for sum in monitor.sums { @check_sum(monitor, sum) }
   }
 }
 
 fn World.check_sum(self, monitor: Monitor, sum: Sum) {
-  // Count each source at the widest that it has been offered and hasn't given up.
-  var offered = 0
-  for name in sum.sources {
-    if monitor.open_offers.get(name) is some(offers) {
-      offered += offers.map(each => each.width).max() else 0
-    }
-  }
-
-  expect offered <= sum.allowance
+  is_waiting = not monitor.coordinator.waiting_for(sum.name).is_empty()
+  expect is_waiting == (monitor.coordinator.range(sum.name) is none)
+  if monitor.pending.has(sum) { return }
+  expect sum.sources.sum(name => monitor.offered(name)) <= sum.allowance
 
   members = sum.sources.map(name => @sources[position(name)].latest_report)
-  given = members.filter(report => report.acknowledges?.started == monitor.started)
+  given = members.filter(report => monitor.gave(report))
   expect given.sum(report => report.width) <= sum.allowance
 
   range = monitor.coordinator.range(sum.name) else return
@@ -227,6 +289,8 @@ fn World.heal(edit self) {
     for edit monitor in @monitors {
       for source in @sources { monitor.deliver(source.latest_report) }
     }
+
+    @check()
   }
 }
 
@@ -238,7 +302,6 @@ fn World.run(edit self, seed: Int) {
   }
 
   @heal()
-  @check()
   newest = @monitors.last() else panic("one is always running")
   for sum in newest.sums {
     expect newest.coordinator.range(sum.name) is some(range) and range.has(@true_total(sum))
@@ -277,6 +340,19 @@ test "they hold when clocks are set back, and every sum comes right once the net
   set_time_limit(120s)
   var world = World.new(allowances, shrink, if has_rivals { 3 } else { 1 })
   world.has_bad_clocks = true
+  for _ in 1..world.most_running { world.start_coordinator() }
+  world.run(seed)
+}
+
+test "they hold while the sums change, and sources are retired and return" (
+  seed: Int,
+  allowances: [Allowance; 3],
+  shrink: Shrink,
+  has_rivals: Bool,
+) {
+  set_time_limit(120s)
+  var world = World.new(allowances, shrink, if has_rivals { 3 } else { 1 })
+  world.has_changes = true
   for _ in 1..world.most_running { world.start_coordinator() }
   world.run(seed)
 }
