@@ -50,6 +50,15 @@ fn random_sums(edit rng: random.Rng) -> List<Sum> {
   sums
 }
 
+fn random_options(edit rng: random.Rng) -> Options {
+  Options {
+    period: 6s,
+    min_updates_per_source: u32(rng.below(4)),
+    shrink_percent: Percent(rng.between(0, 100)),
+    retry: 3s,
+  }
+}
+
 fn Trial.new(sums: [Sum], options: Options) -> Trial {
   alone = plain_groups(sums).map(group => Coordinator.new(group, started, options))
   Trial { site: Site.new(sums, options), alone }
@@ -102,6 +111,11 @@ fn Trial.carry_messages(edit self, edit rng: random.Rng) {
   }
 
   for report in arrivals(edit @reports, edit rng) {
+    if not has_source(@site.coordinator.sums, report.source) {
+      expect @site.coordinator.receive(report) fails :unknown_source(_)
+      continue
+    }
+
     @site.coordinator.receive(report)
     @own_coordinator(report.source).receive(report)
   }
@@ -121,18 +135,45 @@ test "a group gets the same Resizes and answers as it would from a coordinator o
   set_time_limit(120s)
   var rng = random.new(seed)
   sums = random_sums(edit rng)
-  options = Options {
-    period: 6s,
-    min_updates_per_source: u32(rng.below(4)),
-    shrink_percent: Percent(rng.between(0, 100)),
-    retry: 3s,
-  }
-
-  var trial = Trial.new(sums, options)
+  var trial = Trial.new(sums, random_options(edit rng))
   restlessness = trial.site.sources.map((name, _) => (name, rng.float().powi(2)))
   for _ in 0..60 {
     for (name, chance) in restlessness {
       if rng.chance(chance) { trial.stir(name, edit rng) }
+    }
+
+    trial.tick(1s * rng.below(4))
+    trial.carry_messages(edit rng)
+  }
+}
+
+// Gives one district new sums. Each has a coordinator of its own, and the others' aren't told.
+fn Trial.change_district(edit self, district: Int, edit rng: random.Rng) {
+  sums = random_sums(edit rng)
+    .filter(sum => sum.sources.any(name => name.starts_with("meter {district}.")))
+    .map(sum => Sum { ..sum, name: "{sum.name} of {district}" })
+  @alone[district].set_sums(sums)
+
+  var order: List<Int> = [0, 1, 2]
+  rng.shuffle(edit order)
+  @site.coordinator.set_sums(order.flat_map(at => copy @alone[at].sums))
+  for name in sums.flat_map(sum => copy sum.sources) {
+    if not @site.sources.has(name) { @site.sources[name] = Source.new(name, 0, started) }
+  }
+}
+
+test "a group gets the same Resizes and answers however the others are changed" (seed: Int) {
+  set_time_limit(120s)
+  var rng = random.new(seed)
+  options = random_options(edit rng)
+  alone = List.filled(3, Coordinator.new([], started, options))
+  var trial = Trial { site: Site.new([], options), alone }
+  for _ in 0..80 {
+    while rng.chance(0.2) { trial.change_district(rng.below(3), edit rng) }
+    for name in trial.site.sources.keys() {
+      if has_source(trial.site.coordinator.sums, name) and rng.chance(0.5) {
+        trial.stir(name, edit rng)
+      }
     }
 
     trial.tick(1s * rng.below(4))
