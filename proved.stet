@@ -2,12 +2,13 @@
 //
 // It joins real Sources to a real Coordinator, through the calls that a user makes, by the worst
 // network there could be: any message that was ever sent may arrive anywhere, at any time, any
-// number of times, or never. Other coordinators, earlier or later, may send whatever they like. A
-// Deployment's methods are all that can happen, so its claims hold after any history.
+// number of times, or never. Other coordinators, earlier or later, may send whatever they like. The
+// sums may change at any time, and a source that's retired runs on. A Deployment's methods are all
+// that can happen, so its claims hold after any history.
 
-import ./src/coordinator { Coordinator, Options, Sum, held_widths_fit, link_to }
+import ./src/coordinator { Coordinator, Options, Sum, fresh_stamp_of, link_to }
 import ./src/link { Link }
-import ./src/messages { Range, Report, Resize }
+import ./src/messages { Range, Report, Resize, Stamp }
 import ./src/source { Source }
 
 pub type Deployment {
@@ -19,32 +20,80 @@ pub type Deployment {
   resizes: List<Resize> = [],
   delivered: List<Report> = [],
   has_rivals: Bool = false,
+  has_changed: Bool = false,
+  // The sources that have obeyed a Resize that was sent since they last joined.
+  enrolled: ProofOnly<List<Text>> = proof_only([]),
 }
   claim every sum in @coordinator.sums {
     every name in sum.sources { @sources.has(name) }
   }
 
+  // Only a change can put a sum out of force.
+  claim @has_changed or every sum in @coordinator.sums { @coordinator.is_in_force(sum) }
+
   // Why the protocol works: what stays true between the sources, their links and their messages.
+  claim fresh_stamp_of(@coordinator).started == @started
   claim every name: Text {
-    if link_to(@coordinator, name) is some(link) { link.stamp.started == @started }
+    if link_to(@coordinator, name) is some(link) {
+      @sources.has(name)
+        and link.stamp.started == @started
+        and link.stamp.number <= fresh_stamp_of(@coordinator).number
+        and (@has_changed or link.first_number == 0)
+    }
   }
   claim every name, source in @sources {
     source.latest_report.source == name
-      and link_to(@coordinator, name) is some(link)
-      and is_covered(source.latest_report, link)
-      and (if link.latest is some(heard) { is_in_past(heard, source.latest_report) })
-      and (if @delivered.has(source.latest_report) { link.latest == source.latest_report })
+      and is_stale(source.latest_report.acknowledges, fresh_stamp_of(@coordinator))
+      and (if source.latest_report.acknowledges is none { source.latest_report.width == 0 })
       and (@has_rivals or not obeys_rival(source.latest_report, @started))
   }
-  claim every report in @reports { was_sent(report, @sources) }
+  claim every name, source in @sources {
+    if link_to(@coordinator, name) is some(link) {
+      is_covered(source.latest_report, link)
+        and (if link.latest is some(heard) { is_in_past(heard, source.latest_report) })
+    }
+  }
+  claim every report in @reports {
+    was_sent(report, @sources) and is_stale(report.acknowledges, fresh_stamp_of(@coordinator))
+  }
   claim every report in @delivered { was_sent(report, @sources) }
   claim every resize in @resizes {
-    if resize.stamp.started == @started and @sources.get(resize.source) is some(source) {
-      link_to(@coordinator, resize.source) is some(link)
-        and is_harmless(resize, source.latest_report, link)
+    if resize.stamp.started == @started {
+      is_stale(resize.stamp, fresh_stamp_of(@coordinator))
+        and @sources.get(resize.source) is some(source)
+        and if resize.source_started is some(run) { run <= source.latest_report.stamp.started }
+    }
+  }
+  claim every resize in @resizes {
+    if resize.stamp.started == @started
+        and @sources.get(resize.source) is some(source)
+        and link_to(@coordinator, resize.source) is some(link) {
+      if is_lapsed(resize.stamp, link) {
+        is_ignored(resize, source.latest_report) or not @enrolled.has(resize.source)
+      } else {
+        is_harmless(resize, source.latest_report, link)
+      }
     }
   }
   claim @has_rivals or every resize in @resizes { resize.stamp.started == @started }
+
+  // A source that returns may have an old band, and reports that went unheard. That's behind it
+  // once it's enrolled, and until then no report can get it a band in any answer.
+  claim every name, source in @sources {
+    if link_to(@coordinator, name) is some(link) {
+      if @enrolled.has(name) {
+        not is_lapsed(source.latest_report.acknowledges, link)
+          and if @delivered.has(source.latest_report) { link.latest == source.latest_report }
+      } else {
+        not link.is_confirmed and not link.is_obeyed_in(source.latest_report)
+      }
+    }
+  }
+  claim every report in @reports {
+    if link_to(@coordinator, report.source) is some(link) and link.is_obeyed_in(report) {
+      @enrolled.has(report.source)
+    }
+  }
 
 // A source that starts later, or with another value, is one that restarts before it's heard from.
 pub fn Deployment.new(
@@ -80,6 +129,25 @@ pub fn Deployment.new(
   Deployment { started, coordinator, sources, reports: [] }
 }
 
+// A source may run for any time before it's first listed.
+pub fn Deployment.start_source(edit self, name: Str, value: Int, started: Moment) {
+  if not @sources.has(name) { @sources[name] = Source.new(name, value, started) }
+}
+
+pub fn Deployment.set_sums(edit self, sums: [Sum]) {
+  proved require every sum in sums {
+    every name in sum.sources { @sources.has(name) }
+  }
+
+  spec before = @coordinator
+  @coordinator.set_sums(sums)
+  @has_changed = true
+  @enrolled = proof_only(@enrolled.filter(name => link_to(before, name) is not none))
+  prove every name: Text {
+    @enrolled.has(name) == ((old @enrolled).has(name) and link_to(before, name) is not none)
+  }
+}
+
 pub fn Deployment.observe(edit self, name: Str, value: Int) {
   edit source = @sources.get(name) else return
   if source.observe(value) is some(report) { @reports.push(report) }
@@ -111,39 +179,57 @@ pub fn Deployment.deliver_resize(edit self, name: Str, pick: Size) {
 
   edit source = @sources.get(name) else return
   answer = source.receive(@resizes[pick]) catch _ { return }
+  spec has_enrolled = link_to(@coordinator, name) is some(link) and link.is_obeyed_in(answer)
+  @enrolled = proof_only(if has_enrolled { @enrolled + [answer.source] } else { @enrolled })
   @reports.push(answer)
 }
 
 pub fn Deployment.deliver_report(edit self, pick: Size) {
   require pick < @reports.size
 
-  // A source's latest report is turned away only if a later coordinator has that source.
+  // A source's latest report is turned away only if it's in no sum, or a later coordinator has it.
   spec report = (old @reports)[pick]
   claim if @sources.get(report.source)?.latest_report == report {
-    fails == (report.acknowledges is some(stamp) and stamp.started > @started)
+    fails
+      == (link_to(@coordinator, report.source) is none
+        or (report.acknowledges is some(stamp) and stamp.started > @started))
   }
 
   @delivered.push(@reports[pick])
   @coordinator.receive(@reports[pick])
 }
 
-// The widths that a sum's sources are really using never total more than its allowance, leaving out
-// any that another coordinator gave.
+// While a sum is in force, the widths that its sources are really using never total more than its
+// allowance, leaving out any that another coordinator gave or that are from before a retirement.
 pub proof fn widths_fit_the_allowance(deployment: Deployment, at: Size) {
   require at < deployment.coordinator.sums.size
 
   spec sum = deployment.coordinator.sums[at]
-  claim sum.sources.sum(name => deployment.given_width(name)) <= sum.allowance
-  claim deployment.has_rivals
+  claim if deployment.coordinator.is_in_force(sum) {
+    sum.sources.sum(name => deployment.current_width(name)) <= sum.allowance
+  }
+
+  claim deployment.has_changed
+    or sum.sources.sum(name => deployment.given_width(name)) <= sum.allowance
+  claim deployment.has_changed
+    or deployment.has_rivals
     or sum.sources.sum(name => deployment.true_width(name)) <= sum.allowance
 
-  held_widths_fit(deployment.coordinator, at)
   prove every name in sum.sources {
-    deployment.given_width(name) <= deployment.coordinator.held(name)
+    deployment.current_width(name) <= deployment.coordinator.held(name)
   }
 }
 
 pub fn Deployment.answer(self, name: Str) -> Range? {
+  // A sum is answered only while the widths that its sources are really using fit its allowance,
+  // leaving out only those that another coordinator gave.
+  claim every sum in @coordinator.sums {
+    if sum.name == name and succeeds and result is not none {
+      sum.sources.sum(each => @given_width(each)) <= sum.allowance
+        and (@has_rivals or sum.sources.sum(each => @true_width(each)) <= sum.allowance)
+    }
+  }
+
   // Once the latest report of each of a sum's sources has arrived, the true sum is in the answer.
   claim every sum in @coordinator.sums {
     if sum.name == name and succeeds and result is some(range) and @is_up_to_date(sum) {
@@ -151,9 +237,13 @@ pub fn Deployment.answer(self, name: Str) -> Range? {
     }
   }
 
-  // There is an answer then, if each of those reports acknowledges the newest Resize.
+  // There is an answer then, if it's in force and each of those reports acknowledges the newest
+  // Resize.
   claim every sum in @coordinator.sums {
-    if sum.name == name and @is_up_to_date(sum) and sum.sources.all(each => @has_obeyed(each)) {
+    if sum.name == name
+        and @coordinator.is_in_force(sum)
+        and @is_up_to_date(sum)
+        and sum.sources.all(each => @has_obeyed(each)) {
       succeeds and result is not none
     }
   }
@@ -172,6 +262,13 @@ spec fn Deployment.given_width(self, name: Str) -> Int {
   if obeys_rival(source.latest_report, @started) { 0 } else { source.latest_report.width }
 }
 
+// The same, but leaving out a band from before the source was last retired.
+spec fn Deployment.current_width(self, name: Str) -> Int {
+  source = @sources.get(name) else return 0
+  link = link_to(@coordinator, name) else return 0
+  if is_lapsed(source.latest_report.acknowledges, link) { 0 } else { @given_width(name) }
+}
+
 spec fn Deployment.is_up_to_date(self, sum: Sum) -> Bool {
   every name in sum.sources {
     @sources.get(name) is some(source) and @delivered.has(source.latest_report)
@@ -188,9 +285,24 @@ spec fn obeys_rival(report: Report, started: Moment) -> Bool {
   report.acknowledges is some(stamp) and stamp.started != started
 }
 
-// The link holds at least the width that the source is using, unless a rival gave it.
+// No link that's made from now on can take this stamp for one of its own.
+spec fn is_stale(stamp: Stamp?, fresh: Stamp) -> Bool {
+  if stamp is some(sent) and sent.started == fresh.started {
+    sent.number < fresh.number
+  } else {
+    true
+  }
+}
+
+// The stamp is this coordinator's, but from before the source was last retired.
+spec fn is_lapsed(stamp: Stamp?, link: Link) -> Bool {
+  stamp is some(sent) and sent.started == link.stamp.started and sent.number < link.first_number
+}
+
+// The link holds at least the width that the source is using, unless a rival or an older link gave
+// it.
 spec fn is_covered(latest: Report, link: Link) -> Bool {
-  if obeys_rival(latest, link.stamp.started) { return true }
+  if obeys_rival(latest, link.stamp.started) or is_lapsed(latest.acknowledges, link) { return true }
   latest.width <= link.held
     and (latest.width == 0 or has_heard_of(link, latest.stamp.started))
     and (if latest.acknowledges is some(stamp) { not stamp.is_after(link.stamp) })
@@ -209,12 +321,14 @@ spec fn is_in_past(report: Report, latest: Report) -> Bool {
     }
 }
 
+spec fn is_ignored(resize: Resize, latest: Report) -> Bool {
+  resize.source_started != latest.stamp.started
+    or (latest.acknowledges is some(obeyed) and not resize.stamp.is_after(obeyed))
+}
+
 // The source would ignore this Resize, or else the link holds its width.
 spec fn is_harmless(resize: Resize, latest: Report, link: Link) -> Bool {
-  is_ignored = resize.source_started != latest.stamp.started
-    or (latest.acknowledges is some(obeyed) and not resize.stamp.is_after(obeyed))
-
-  (is_ignored or resize.width <= link.held)
+  (is_ignored(resize, latest) or resize.width <= link.held)
     and not resize.stamp.is_after(link.stamp)
     and (if resize.stamp == link.stamp { resize.width == link.assigned })
     and if resize.source_started is some(started) { has_heard_of(link, started) }

@@ -2,8 +2,10 @@
 
 part proofs/coordinator
 
-import ./groups { Group, groups_of, is_group_of }
-import ./ledger { Ledger, Member, high_of, low_of, total_held, total_high, total_low }
+import ./groups { Group, groups_of, is_group_in_force, is_group_of }
+import ./ledger {
+  Ledger, Member, high_of, low_of, stays_in_force, total_held, total_high, total_low,
+}
 import ./link { Link, after_report, is_reassigned }
 import ./messages { Range, Report, Resize, Stamp, Width }
 import ./plans { Plan, plans_after_change, queue_of }
@@ -95,6 +97,7 @@ pub type Coordinator {
   is_changed: Bool = false,
 }
   claim @names.size == @ledger.members.size and @remotes.size == @names.size
+  claim @plans.size == @names.size
   claim is_index_of(@source_positions, @names)
   claim every group in @groups { is_group_of(group, @ledger) }
   claim every source in 0..@names.size { @groups.any(group => group.sources.has(source)) }
@@ -106,16 +109,23 @@ pub type Coordinator {
   }
   claim every at, sum in @sums { is_sum_of(sum.sources, at, @names, @ledger.members) }
 
-  // The sums and their allowances never change.
-  claim every method {
+  // Only the user changes the sums and their allowances.
+  claim every method except [set_sums] {
     @sums == old @sums
       and @ledger.allowances == old @ledger.allowances
       and identical(@sum_positions, old @sum_positions)
   }
 
-  // Only a report can free any width.
-  claim every method except [receive] {
+  // Only a report can free any width, unless its holder is retired.
+  claim every method except [receive, set_sums] {
     every name: Text { @held(name) >= (old self).held(name) }
+  }
+
+  // A sum that's in force stays so, until the user changes that sum.
+  claim every pub method {
+    every sum in @sums {
+      if (old @sums).has(sum) and (old self).is_in_force(sum) { @is_in_force(sum) }
+    }
   }
 
 // Starts with each allowance shared evenly. `started` has to be later than that of any coordinator
@@ -130,10 +140,8 @@ pub fn Coordinator.new(sums: [Sum], started: Moment, options: Options = Options 
   claim succeeds
     == (sums.all_distinct(sum => sum.name) and sums.all(sum => is_distinct(sum.sources)))
   claim if succeeds {
-    every name: Text {
-      if link_to(result, name) is some(link) {
-        link.stamp.started == started and link.latest is none
-      }
+    fresh_stamp_of(result) == Stamp { started, number: 0 } and every name: Text {
+      if link_to(result, name) is some(link) { link == Link.new(fresh_stamp_of(result)) }
     }
   }
 
@@ -150,6 +158,22 @@ pub fn Coordinator.new(sums: [Sum], started: Moment, options: Options = Options 
 // Replaces the whole list of sums, matching sums and sources by name. A source that's left in no
 // sum is forgotten. This only plans the new widths, which ticks then give out.
 pub fn Coordinator.set_sums(edit self, sums: [Sum]) fails SetupError {
+  claim succeeds
+    == (sums.all_distinct(sum => sum.name) and sums.all(sum => is_distinct(sum.sources)))
+  claim if succeeds { @sums == sums } else { identical(self, old self) }
+  claim @fresh_stamp == old @fresh_stamp
+
+  // A source that stays keeps its link, a newcomer has a new one, and no other source has any.
+  claim if succeeds {
+    every name: Text {
+      if sums.any(sum => sum.sources.has(name)) {
+        link_to(self, name) == (link_to(old self, name) else Link.new(@fresh_stamp))
+      } else {
+        link_to(self, name) is none
+      }
+    }
+  }
+
   sum_positions = positions_of(sums)
   var ledger = Ledger.new(sums.map(sum => sum.allowance))
   memberships = memberships_of(sums)
@@ -162,6 +186,9 @@ pub fn Coordinator.set_sums(edit self, sums: [Sum]) fails SetupError {
     invariant is_index_of(source_positions, names[..at])
     invariant ledger.members.size == at
     invariant every i, member in ledger.members { member.sums == memberships[names[i]] }
+    invariant every i, member in ledger.members {
+      member.link == (link_to(self, names[i]) else Link.new(@fresh_stamp))
+    }
 
     source_positions[name] = at
     link = origins[at].map(was => @ledger.members[was].link) else Link.new(@fresh_stamp)
@@ -229,8 +256,13 @@ fn memberships_of(sums: [Sum]) -> Map<Text, List<Size>> fails SetupError {
     }
   }
 
+  claim if succeeds {
+    every name, _ in result { sums.any(sum => sum.sources.has(name)) }
+  }
+
   var memberships = Map<Text, List<Size>>()
   for at, sum in sums {
+    invariant every name, _ in memberships { sums.any(each => each.sources.has(name)) }
     invariant every _, positions in memberships {
       every each in positions { each < at }
     }
@@ -242,6 +274,7 @@ fn memberships_of(sums: [Sum]) -> Map<Text, List<Size>> fails SetupError {
     }
 
     for count, source in sum.sources {
+      invariant every name, _ in memberships { sums.any(each => each.sources.has(name)) }
       invariant every _, positions in memberships {
         every each in positions { each <= at }
       }
@@ -328,10 +361,14 @@ pub fn Coordinator.receive(edit self, report: Report) fails CoordinatorError {
 // Adjusts the bands of each group whose period has ended, hands over any width that has been freed,
 // and returns the messages to send. Call it many times in each period, such as once a second.
 pub fn Coordinator.tick(edit self, now: MonotonicTime) -> List<Resize> {
-  // A source gets at most one new width, and only if it has acknowledged the last.
+  // A source gets at most one new width, and only if it has acknowledged the last or is a newcomer.
   claim every name: Text {
     is_at_most_one_step(link_to(old self, name), link_to(self, name))
+      or is_first_step(link_to(old self, name), link_to(self, name), old @fresh_stamp)
   }
+
+  claim @fresh_stamp.started == old @fresh_stamp.started
+    and @fresh_stamp.number == old @fresh_stamp.number + 2
 
   // Each Resize is the newest one of the source that it names.
   claim every resize in result {
@@ -341,9 +378,11 @@ pub fn Coordinator.tick(edit self, now: MonotonicTime) -> List<Resize> {
   // This comes first, so that the end of a period can't cost a newcomer the width that's free.
   if replace(edit @is_changed, false) { @assign_first_widths() }
 
+  spec welcomed = @ledger.members
   for group in 0..@groups.size {
     // A source that has been given a width owes an acknowledgment, so it can't be given a second.
-    invariant are_within_one_step((old @ledger).members, @ledger.members)
+    invariant are_within_one_step(welcomed, @ledger.members)
+    invariant stays_in_force(old @ledger, @ledger)
 
     match @periods[group].ends {
       none => @periods[group].ends = now + @options.period
@@ -359,11 +398,22 @@ pub fn Coordinator.tick(edit self, now: MonotonicTime) -> List<Resize> {
   // A link's stamp has gone at most one past this. Counting ticks, and not Resizes, keeps each
   // group's stamps from depending on the others.
   @fresh_stamp.number += 2
-  @due_resizes(now)
+  resizes = @due_resizes(now)
+  prove every at, sum in @sums {
+    if (old self).is_in_force(sum) { @is_in_force(sum) }
+  } by {
+    held_by_name(old self, at)
+    held_by_name(self, at)
+  }
+
+  resizes
 }
 
 // A source that has been sent nothing has no acknowledgment to wait for.
 fn Coordinator.assign_first_widths(edit self) {
+  claim are_first_steps((old @ledger).members, @ledger.members, @fresh_stamp)
+  claim stays_in_force(old @ledger, @ledger)
+
   for at in 0..@names.size {
     if @ledger.members[at].link.stamp == @fresh_stamp { _ = @ledger.assign(at, @plans[at].width) }
   }
@@ -381,6 +431,8 @@ fn Coordinator.is_all_in_force(self, group: Size) -> Bool {
 }
 
 fn Coordinator.begin_period(edit self, group: Size, now: MonotonicTime) {
+  proved require group < @groups.size and is_group_in_force(@groups[group], @ledger)
+
   sources = @groups[group].sources
   costs = sources.map(at => @remotes[at].spent())
   targets = next_targets(@ledger, @groups[group], costs, @options.shrink_percent)
@@ -398,6 +450,7 @@ fn Coordinator.begin_period(edit self, group: Size, now: MonotonicTime) {
 // that was sent them faster than it could answer would never free any.
 fn Coordinator.pursue_plans(edit self, group: Size) {
   claim are_within_one_step((old @ledger).members, @ledger.members)
+  claim stays_in_force(old @ledger, @ledger)
 
   edit queue = @periods[group].queue
   for at in queue {
@@ -435,7 +488,9 @@ pub fn Coordinator.range(self, sum: Str) -> Range? fails CoordinatorError {
   claim every asked in @sums {
     if asked.name == sum {
       succeeds
-        and (result is none) == asked.sources.any(name => link_to(self, name)?.band() is none)
+        and (result is none)
+          == (not @is_in_force(asked)
+            or asked.sources.any(name => link_to(self, name)?.band() is none))
     }
   }
 
@@ -459,6 +514,10 @@ pub fn Coordinator.range(self, sum: Str) -> Range? fails CoordinatorError {
     sum_by_name(self, at, link => high_of(link), name => @high(name))
   }
 
+  prove every at, asked in @sums { @is_in_force(asked) == @ledger.is_in_force(at) } by {
+    held_by_name(self, at)
+  }
+
   @ledger.range(position)
 }
 
@@ -468,12 +527,16 @@ pub fn Coordinator.waiting_for(self, sum: Str) -> List<Text> fails CoordinatorEr
   claim every asked in @sums {
     if asked.name == sum {
       succeeds and every name: Text {
-        result.has(name) == (asked.sources.has(name) and link_to(self, name)?.band() is none)
+        result.has(name) == (asked.sources.has(name) and @is_holding_up(asked, name))
       }
     }
   }
 
   position = @sum_position(sum)
+  prove every at, asked in @sums { @is_in_force(asked) == @ledger.is_in_force(at) } by {
+    held_by_name(self, at)
+  }
+
   is_in_force = @ledger.is_in_force(position)
   @sums[position].sources.filter(name => {
     at = @source_positions[name]
@@ -508,6 +571,8 @@ pub spec fn link_to(coordinator: Coordinator, source: Str) -> Link? {
   (try coordinator.ledger.members.get(try coordinator.source_positions.get(source))).link
 }
 
+pub spec fn fresh_stamp_of(coordinator: Coordinator) -> Stamp { coordinator.fresh_stamp }
+
 // The most width that a source may be using, or may yet be sent.
 pub spec fn Coordinator.held(self, source: Str) -> Int {
   if link_to(self, source) is some(link) { link.held } else { 0 }
@@ -521,14 +586,19 @@ pub spec fn Coordinator.high(self, source: Str) -> Int {
   if link_to(self, source) is some(link) { high_of(link) } else { 0 }
 }
 
-// The widths held by the sources that the user named for a sum never total more than its allowance.
-pub proof fn held_widths_fit(coordinator: Coordinator, at: Size) {
-  require at < coordinator.sums.size
+// The widths held by the sources that the user named for a sum fit its allowance.
+pub spec fn Coordinator.is_in_force(self, sum: Sum) -> Bool {
+  sum.sources.sum(name => @held(name)) <= sum.allowance
+}
 
-  spec sum = coordinator.sums[at]
-  claim sum.sources.sum(name => coordinator.held(name)) <= sum.allowance
+pub spec fn Coordinator.planned(self, source: Str) -> Int {
+  at = @source_positions.get(source) else return 0
+  @plans.get(at)?.width else 0
+}
 
-  sum_by_name(coordinator, at, link => link.held, name => coordinator.held(name))
+pub spec fn Coordinator.is_holding_up(self, sum: Sum, source: Str) -> Bool {
+  link_to(self, source)?.band() is none
+    or (not @is_in_force(sum) and @held(source) > @planned(source))
 }
 
 pub spec fn is_at_most_one_step(was: Link?, now: Link?) -> Bool {
@@ -543,6 +613,22 @@ pub spec fn is_at_most_one_step(was: Link?, now: Link?) -> Bool {
 spec fn are_within_one_step(was: [Member], now: [Member]) -> Bool {
   now.size == was.size and every at, member in now {
     member.sums == was[at].sums and is_at_most_one_step(was[at].link, member.link)
+  }
+}
+
+// A source that has joined since the last tick is given its first width.
+pub spec fn is_first_step(was: Link?, now: Link?, fresh_stamp: Stamp) -> Bool {
+  was is some(before)
+    and now is some(after)
+    and before.stamp == fresh_stamp
+    and is_reassigned(before, after)
+    and not after.is_settled()
+}
+
+spec fn are_first_steps(was: [Member], now: [Member], fresh_stamp: Stamp) -> Bool {
+  now.size == was.size and every at, member in now {
+    member.sums == was[at].sums
+      and (member.link == was[at].link or is_first_step(was[at].link, member.link, fresh_stamp))
   }
 }
 

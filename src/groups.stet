@@ -104,6 +104,13 @@ pub spec fn is_group_of(group: Group, ledger: Ledger) -> Bool {
     }
 }
 
+// The widths held in each of the group's sums fit its allowance.
+pub spec fn is_group_in_force(group: Group, ledger: Ledger) -> Bool {
+  every sum in group.sums {
+    sum < ledger.allowances.size and total_held(ledger.members, sum) <= ledger.allowances[sum]
+  }
+}
+
 // `positions` says where each of `sums` is in `all`.
 spec fn is_renumbering(positions: [Size], sums: [Size], all: [Size]) -> Bool {
   positions.size == sums.size

@@ -27,11 +27,7 @@ pub type Ledger {
   claim every sum, tally in @tallies { is_tally_of(tally, @members, sum) }
 
   // Once the widths held in a sum fit its allowance, they never total more.
-  claim every method except [add] {
-    every sum, allowance in @allowances {
-      total_held(@members, sum) <= max(allowance, total_held(old @members, sum))
-    }
-  }
+  claim every method except [add] { stays_in_force(old self, self) }
 
 pub fn Ledger.new(take allowances: List<Width>) -> Ledger {
   claim result.allowances == old allowances and result.members.is_empty()
@@ -184,6 +180,12 @@ fn retally(edit tallies: [Tally], sums: SumList, before: Tally, after: Tally) {
 
 pub spec fn total_held(members: [Member], sum: Int) -> Int {
   members.sum(each => if each.sums.has(sum) { each.link.held } else { 0 })
+}
+
+pub spec fn stays_in_force(was: Ledger, now: Ledger) -> Bool {
+  now.allowances == was.allowances and every sum, allowance in now.allowances {
+    if total_held(was.members, sum) <= allowance { total_held(now.members, sum) <= allowance }
+  }
 }
 
 pub spec fn total_low(members: [Member], sum: Int) -> Int {

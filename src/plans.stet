@@ -21,6 +21,8 @@ pub data Plan {
 pub fn plans_after_change(ledger: Ledger, groups: [Group], kept: [Plan?]) -> List<Plan> {
   require kept.size == ledger.members.size
 
+  claim result.size == kept.size
+
   starting = even_shares(ledger, groups)
   wanted = List<Plan>.filled_by(kept.size, at => kept[at]
     else Plan { width: starting[at], is_newcomer: true })

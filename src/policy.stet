@@ -6,7 +6,7 @@
 // each unit of its width. That's the cheapest split, if all of their costs fall with width by the
 // same power law, as those of random walks do.
 
-import ./groups { Group, holds_all_of_its_sums, is_group_of, members_of }
+import ./groups { Group, holds_all_of_its_sums, is_group_of, is_group_in_force, members_of }
 import ./ledger { Ledger, Member, total_held }
 import ./messages { Width }
 import ./quotas { Bidder, Weight }
@@ -46,7 +46,7 @@ pub fn next_targets(
   shrink: Percent,
 ) -> List<Target> {
   require costs.size == group.sources.size
-  proved require is_group_of(group, ledger)
+  proved require is_group_of(group, ledger) and is_group_in_force(group, ledger)
 
   spec members = members_of(group, ledger.members)
 

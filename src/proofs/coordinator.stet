@@ -19,3 +19,12 @@ proof fn sum_by_name(
   spec sources = coordinator.sums[sum].sources
   sum_of_subset(sources, coordinator.names, of_name)
 }
+
+proof fn held_by_name(coordinator: Coordinator, sum: Size) {
+  require sum < coordinator.sums.size
+
+  claim total_held(coordinator.ledger.members, sum)
+    == coordinator.sums[sum].sources.sum(name => coordinator.held(name))
+
+  sum_by_name(coordinator, sum, link => link.held, name => coordinator.held(name))
+}
