@@ -4,6 +4,7 @@ import ./groups { Group }
 import ./ledger { Ledger }
 import ./messages { Width }
 import ./policy { even_shares }
+import ./proofs/subsets { is_distinct, sum_of_subset }
 import ./quotas { Bidder, Weight }
 import ./sharing { share_out }
 
@@ -23,32 +24,97 @@ pub fn plans_after_change(ledger: Ledger, groups: [Group], kept: [Plan?]) -> Lis
 
   claim result.size == kept.size
 
+  // A newcomer has its starting width, and no other source is widened.
+  claim every at, plan in result {
+    if kept[at] is some(was) {
+      plan.width <= was.width
+    } else {
+      plan.width == even_shares(ledger, groups)[at]
+    }
+  }
+
+  // The plan fits every allowance, or a sum might never come into force.
+  claim every sum, allowance in ledger.allowances {
+    range_list(0, kept.size)
+        .sum(at => if ledger.members[at].sums.has(sum) { result[at].width } else { 0 })
+      <= allowance
+  }
+
   starting = even_shares(ledger, groups)
   wanted = List<Plan>.filled_by(kept.size, at => kept[at]
     else Plan { width: starting[at], is_newcomer: true })
 
-  // Newcomers keep their widths, which always fit, and those that stay share the rest.
-  var rests = copy ledger.allowances, stayers = List<List<Size>>.filled(ledger.allowances.size, [])
-  for at, member in ledger.members {
-    for sum in member.sums {
-      if kept[at] is none { rests[sum] -= wanted[at].width } else { stayers[sum].push(at) }
-    }
-  }
+  rests = rests_of(ledger, kept, starting)
 
   // Each sum starts from what's wanted, and not from what an earlier sum has left of that.
   var plans = copy wanted
-  for sum, sources in stayers {
-    widths = scaled_to_fit(sources.map(at => wanted[at].width), rests[sum])
-    for position, at in sources { plans[at].width = min(plans[at].width, widths[position]) }
+  for sum, rest in rests {
+    invariant is_narrowing(wanted, plans, kept)
+    invariant every done in 0..sum { total_width(plans, rests[done].stayers) <= rests[done].width }
+
+    spec before = plans
+    widths = scaled_to_fit(rest.stayers.map(at => wanted[at].width), rest.width)
+    for position, at in rest.stayers {
+      invariant is_narrowing(before, plans, kept)
+      invariant every done in 0..position { plans[rest.stayers[done]].width <= widths[done] }
+
+      plans[at].width = min(plans[at].width, widths[position])
+    }
+
+    prove total_width(plans, rest.stayers) <= widths.sum()
+    prove every done in 0..sum {
+      total_width(plans, rests[done].stayers) <= total_width(before, rests[done].stayers)
+    }
+  }
+
+  prove every rest in rests {
+    range_list(0, plans.size).sum(at => if rest.stayers.has(at) { width_at(plans, at) } else { 0 })
+      <= rest.width
+  } by {
+    total_by_position(plans, rest.stayers)
   }
 
   plans
+}
+
+// What a sum's newcomers leave of its allowance, and the other sources that share it.
+data Rest { width: Width, stayers: List<Size> = [] }
+
+// The starting widths fit every allowance, so those of the newcomers do.
+fn rests_of(ledger: Ledger, kept: [Plan?], starting: [Width]) -> List<Rest> {
+  require kept.size == ledger.members.size, starting.size == kept.size
+
+  claim result.size == ledger.allowances.size
+  claim every sum, rest in result { is_rest_of(rest, sum, ledger, kept, starting, kept.size) }
+
+  var rests = ledger.allowances.map(width => Rest { width })
+  for at, member in ledger.members {
+    invariant rests.size == ledger.allowances.size
+    invariant every sum, rest in rests { is_rest_of(rest, sum, ledger, kept, starting, at) }
+
+    for done, sum in member.sums {
+      invariant rests.size == ledger.allowances.size
+      invariant every other, rest in rests {
+        if member.sums[..done].has(other) {
+          is_rest_of(rest, other, ledger, kept, starting, at + 1)
+        } else {
+          is_rest_of(rest, other, ledger, kept, starting, at)
+        }
+      }
+
+      if kept[at] is none { rests[sum].width -= starting[at] } else { rests[sum].stayers.push(at) }
+    }
+  }
+
+  rests
 }
 
 const only_sum: List<Size> = [0]
 
 // If the widths total more than `room`, shares that out in proportion to them.
 fn scaled_to_fit(take widths: List<Width>, room: Width) -> List<Width> {
+  claim result.size == (old widths).size and result.sum() <= room
+
   if widths.sum(width => i128(width)) <= room { return widths }
   var free: List<Width> = [room]
   share_out(edit free, widths.map(width => Bidder { sums: only_sum, weight: width }))
@@ -60,4 +126,50 @@ pub fn queue_of(group: Group, ledger: Ledger, plans: [Plan]) -> List<Size> {
   var queue = group.sources.filter(at => ledger.members[at].link.assigned != plans[at].width)
   queue.sort_by(at => (not plans[at].is_newcomer, -plans[at].spent))
   queue
+}
+
+// The claims are written in terms of these definitions.
+
+spec fn width_at(plans: [Plan], at: Int) -> Int { plans.get(at)?.width else 0 }
+
+spec fn total_width(plans: [Plan], sources: [Size]) -> Int {
+  sources.sum(at => width_at(plans, at))
+}
+
+// No plan is wider than it was, and no newcomer's is narrower.
+spec fn is_narrowing(was: [Plan], now: [Plan], kept: [Plan?]) -> Bool {
+  now.size == was.size and now.size == kept.size and every at, plan in now {
+    plan.width <= was[at].width and (kept[at] is not none or plan.width == was[at].width)
+  }
+}
+
+// It's the sum's rest, going by the first `count` sources.
+spec fn is_rest_of(
+  rest: Rest,
+  sum: Int,
+  ledger: Ledger,
+  kept: [Plan?],
+  starting: [Width],
+  count: Int,
+) -> Bool {
+  require 0 <= sum < ledger.allowances.size, 0 <= count <= kept.size
+  require kept.size == ledger.members.size, starting.size == kept.size
+
+  taken = range_list(0, count)
+    .sum(at => if kept[at] is none and ledger.members[at].sums.has(sum) { starting[at] } else { 0 })
+  rest.width == ledger.allowances[sum] - taken and is_distinct(rest.stayers) and every at: Size {
+    rest.stayers.has(at)
+      == (at < count and kept[at] is not none and ledger.members[at].sums.has(sum))
+  }
+}
+
+proof fn total_by_position(plans: [Plan], sources: [Size]) {
+  require is_distinct(sources), every at in sources { at < plans.size }
+
+  claim total_width(plans, sources)
+    == range_list(0, plans.size).sum(at => if sources.has(at) { width_at(plans, at) } else { 0 })
+
+  prove every at in sources { range_list(0, plans.size)[at] == at }
+
+  sum_of_subset(sources, range_list(0, plans.size), at => width_at(plans, at))
 }
