@@ -195,6 +195,9 @@ pub fn Coordinator.set_sums(edit self, sums: [Sum]) fails SetupError {
     ledger.add(memberships[name], link)
   }
 
+  // The new ledger has just the sources that each sum names.
+  prove every at, sum in sums { is_sum_of(sum.sources, at, names, ledger.members) }
+
   remotes = origins.map(origin => origin.map(was => @remotes[was]) else Remote {})
   groups = groups_of(ledger)
   plans = plans_after_change(ledger, groups, origins.map(origin => origin.map(was => @plans[was])))
@@ -382,7 +385,6 @@ pub fn Coordinator.tick(edit self, now: MonotonicTime) -> List<Resize> {
   for group in 0..@groups.size {
     // A source that has been given a width owes an acknowledgment, so it can't be given a second.
     invariant are_within_one_step(welcomed, @ledger.members)
-    invariant stays_in_force(old @ledger, @ledger)
 
     match @periods[group].ends {
       none => @periods[group].ends = now + @options.period
@@ -402,7 +404,6 @@ pub fn Coordinator.tick(edit self, now: MonotonicTime) -> List<Resize> {
   prove every at, sum in @sums {
     if (old self).is_in_force(sum) { @is_in_force(sum) }
   } by {
-    held_by_name(old self, at)
     held_by_name(self, at)
   }
 
