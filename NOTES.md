@@ -7,7 +7,8 @@
 - **Is a source still a newcomer at a second change?** I plan it as one that stays, so it may be
   narrowed. But it still gets freed width first, until its group's period ends.
 - **Does putting a group's sums or sources in another order leave it as it was?** I took it as a
-  change to who's named first. No width, period or answer changes, but later ties go by the new list.
+  change to who's named first. No width, period or answer changes, but later ties go by the new
+  list.
 
 ## Rules that always hold
 1. A sum is answered only while the band widths behind it fit the allowance that it has now, so no
@@ -57,9 +58,9 @@
 - A source that owes an acknowledgment keeps its width, gets no new one and sits out that period.
   Its last band stays in the answers.
 - Every new band is centered on the value at that time. An odd width has its extra unit above.
-- A group of only newcomers, as each is at the start, begins its first period at the next tick. After
-  a change, any other's is due when the earliest of its sources' periods was. A long gap between
-  ticks counts as one period.
+- A group of only newcomers, as each is at the start, begins its first period at the next tick.
+  After a change, any other's is due when the earliest of its sources' periods was. A long gap
+  between ticks counts as one period.
 - A source that restarts with a later `started` stays in its sums' answers, unless it then obeys
   another coordinator, and is sent its width again at the next tick.
 - A report with an earlier `started` than the latest heard from its source is accepted, and changes
@@ -78,8 +79,8 @@
 - A report of an earlier coordinator's band is accepted, and the source is sent Resizes until it's
   won back. One of a later coordinator's band fails with `not_assigned`, and the source is sent no
   more until it restarts with a later `started`.
-- Spare width, as from a raised allowance, a source that left or a late acknowledgment, is shared out
-  when the period ends. That replaces any unfinished plan.
+- Spare width, as from a raised allowance, a source that left or a late acknowledgment, is shared
+  out when the period ends. That replaces any unfinished plan.
 - Two sums with one name are refused, and so is a source that's listed twice in a sum. A sum with no
   sources is exactly 0.
 - A change matches sums and sources by name. A source that stays keeps its band, cost, count of
@@ -94,7 +95,7 @@
   rest in proportion to their planned widths. That's rounded like freed width, with the widest for
   the costliest, and the first named in the whole new list. Each sum is worked out separately, and a
   source gets the narrowest of its results.
-- A sum that isn't in force waits for the sources that hold more than their planned width, as well as
-  for those with no band.
+- A sum that isn't in force waits for the sources that hold more than their planned width, as well
+  as for those with no band.
 - A retired source is unknown, as a dropped sum is. It may return as a newcomer, restarted or not,
   and reports of its old bands are then treated like those of an earlier coordinator's.

@@ -74,11 +74,12 @@ includes its `low` and its `high`, which are `i128`s so that no sum overflows.
 | At the coordinator | What it does |
 |-|-|
 | `Coordinator.new(sums, started, options)` | Starts with each allowance shared evenly. |
+| `set_sums(sums)` | Replaces the whole list of sums. Like `new`, it fails if a name is repeated, and then changes nothing. |
 | `receive(report)` | Takes a `Report`. It fails for an unknown source, a band that it can't have given, or one from a later coordinator. |
 | `tick(now)` | Returns the `Resize`s to send. Call it many times a period, such as once a second. |
-| `range(sum)` | Answers a sum, or returns none while any of its sources has no band from this coordinator. |
-| `waiting_for(sum)` | Names those sources, in the sum's order. |
-| `band(source)` | The band that a source last reported, or none if it's one of those. |
+| `range(sum)` | Answers a sum, or returns none while any of its sources has no band from this coordinator, or a change to it isn't yet in force. |
+| `waiting_for(sum)` | Names the sources that it's waiting for, in the sum's order. |
+| `band(source)` | The band that a source last reported, or none while it has none from this coordinator. |
 | `set_cost(source, cost)` | Says what one of its updates costs, compared with the default of 1. |
 
 Sums are in one *group* if they share a source, directly or through other sums. Each group has its
@@ -103,9 +104,49 @@ options are common to all groups.
   and pass `Moment.from_ms(count)`. Different machines' clocks needn't agree, unless one takes over
   from another.
 - **Set `shrink_percent: 0` if your sources are all alike.** Adjusting them only adds messages.
-- **To change the sums or their allowances,** start a new coordinator. The old one may run on for a
-  while, but once a source has gone over to the new one, the old one's answers are stale until it
-  hears of that. Then it has none for that source's sums.
+- **To move to another coordinator,** just start it. The old one may run on for a while, but once a
+  source has gone over to the new one, the old one's answers are stale until it hears of that. Then
+  it has none for that source's sums.
+
+## Changing the sums
+Give `set_sums` the whole new list. Sums and sources are matched by name, and a source that stays
+keeps its band, its cost and its count of updates. Put this at the end of the program above, to add
+a fan and lower the allowance:
+
+```stet
+coordinator.set_sums([Sum { name: "load", sources: ["pump", "lamp", "fan"], allowance: 90 }])
+meters["fan"] = Source.new("fan", 200, Clock.now())
+coordinator.receive(meters["fan"].latest_report)
+Console.print("waiting for {coordinator.waiting_for("load").join(", ")}")
+
+for second in 600..602 {
+  for resize in coordinator.tick(start + 1s * second) {
+    coordinator.receive(meters[resize.source].receive(resize))
+    Console.print("{second} s: {resize.source} gets {resize.width}")
+  }
+}
+```
+```text
+waiting for pump, lamp, fan
+600 s: pump gets 49
+600 s: lamp gets 11
+600 s: fan gets 0
+601 s: fan gets 30
+```
+
+- **A change only plans widths,** and ticks give them out. A newcomer is planned what a new
+  coordinator would start it with, and gets freed width first. The others keep their planned widths,
+  or are narrowed in proportion where a sum would pass its allowance. Spare width is shared when the
+  period ends, which replaces any unfinished plan.
+- **A new or changed sum is *in force*** as soon as the widths that its sources hold fit its
+  allowance. Until then it has no answer, none of its sources is widened, and its group's period
+  doesn't end. `waiting_for` then also names those that hold more than their planned width. If one
+  is dead, drop it, which frees its width at once.
+- **A source that's left in no sum is retired.** It's sent nothing more, nothing is kept for it, and
+  its reports fail with `unknown_source`. It may return as a newcomer, restarted or not.
+- **Groups merge and split** to match, and each one's period is due when the earliest of its
+  sources' was. A group that's left as it was isn't affected.
+- **It takes up to about twice as long as `new`,** which is under 0.1 s for 100,000 sources.
 
 ## If a source's clock is set back
 A source that restarts with an earlier `started` has its reports taken for late ones. They change no
@@ -130,26 +171,38 @@ fn answer(edit meter: Source, resize: Resize) -> Report {
 ## What's proved
 **End to end.** proved.stet joins real `Source`s to a real `Coordinator`, by the calls above and the
 names that you gave. These hold however messages are delayed, repeated, reordered, lost or sent to
-the wrong source, however often sources restart, and whatever other coordinators send them. They
-assume that every report came from a real source, and that each restart gave a later `started`.
-- The band widths that a sum's sources are using never total more than its allowance. That leaves
-  out any band that another coordinator gave.
-- A source's width counts against its sums until it acknowledges the narrower band.
-- Once the latest report of each of a sum's sources has been passed to `receive`, any range that's
-  reported has the true sum in it. There is a range, if each of those reports acknowledges that
-  source's newest `Resize`.
-- A source's latest report is refused exactly when its band came from a later coordinator.
+the wrong source, however often sources restart, are retired or return, however the sums change, and
+whatever other coordinators send. They assume that every report came from a real source, and that
+each restart gave a later `started`.
+- A sum is answered only while the band widths that its sources are using fit the allowance that it
+  has now. That leaves out any band that another coordinator gave.
+- Those widths fit for as long as a sum is in force, even with no answer. That also leaves out a
+  band from before a source was last retired. Every sum is in force until the first change.
+- A source's width counts against the sums that list it until it acknowledges the narrower band, or
+  is retired.
+- Once the latest report of each source that a sum now lists has been passed to `receive`, even
+  while that source was retired, any range that's reported has the true sum in it. There is a range,
+  if the sum is in force and each of those reports acknowledges that source's newest `Resize`.
+- A source's latest report is refused exactly when it's in no sum, or its band came from a later
+  coordinator.
 
 **Of any call,** whatever reports were received:
-- `Coordinator.new` fails exactly when two sums have one name, or a sum lists a source twice.
+- `Coordinator.new` and `set_sums` fail exactly when two sums have one name, or a sum lists a source
+  twice. A list that's refused changes nothing.
+- A change keeps the band and held width of each source that stays, gives a newcomer neither, and
+  makes every other source unknown.
+- A sum that's in force stays so, until you change that sum.
 - Every source is in a group, along with all of its sums and all of their sources.
+- A group's period ends only while all of its sums are in force.
 - `range` adds up the bands of just the sources that you named for that sum, once each, and no
-  answer is wider than its allowance. `waiting_for` names just those of them that have no band.
+  answer is wider than its allowance. `waiting_for` names just those of them that have no band, and
+  until the sum is in force, those that hold more than their planned width.
 - A report changes the band and width of no source but the one that it names.
 - A report from an earlier run than the latest heard changes no answer, and frees no width.
 - A source fails with `superseded` exactly when it's given a `Resize` for a later run of itself, and
   the failure has that run's `started`.
-- A tick gives a source at most one new width, and only if it has acknowledged the last.
+- A tick gives a source at most one new width, and only if it has acknowledged the last, or has
+  joined since the last tick.
 - A source is silent exactly when its value is within its band.
 
 **Of the widths that are planned for a group's period,** given what each source's updates cost:
@@ -161,7 +214,16 @@ assume that every report came from a real source, and that each restart gave a l
 - The plan fits every allowance, and wastes no width. Each source that's shrunk, or that has a cost
   and owes no acknowledgment, is in a sum whose whole allowance is planned.
 
+**Of the widths that are planned at a change,** given those that were planned before:
+- The plan fits every allowance.
+- A newcomer is planned its starting width, and no other source is planned more than before.
+
 ## What's only tested
+- That a change narrows sources in proportion and no further than the rules say, that it keeps their
+  planned widths, costs, counts and periods, and that newcomers get freed width first.
+- That starting widths are even, and that a newcomer's is what a new coordinator would give it.
+- That a sum comes into force, and that none of its sources is widened until it does.
+- That a change doesn't affect the groups that it leaves alone, and isn't much slower than `new`.
 - Counting each source's updates and their cost, even those that are lost or overtaken.
 - Ending a period on time, planning it with your options, and carrying out the plan, costliest
   source first. The proofs would allow a `tick` that never sent anything, or a source that never

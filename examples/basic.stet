@@ -1,4 +1,4 @@
-// Two meters and a monitor in one process. In a real system, each message would cross a network.
+// Meters and a monitor in one process. In a real system, each message would cross a network.
 import tolerances { Coordinator, Source, Sum }
 
 fn main() {
@@ -25,4 +25,17 @@ fn main() {
 
   if coordinator.range("load") is some(range) { Console.print("load: {range.low} to {range.high}") }
   for name, meter in meters { Console.print("{name}: a band of {meter.band().width()}") }
+
+  // A fan joins the sum, and the allowance is lowered.
+  coordinator.set_sums([Sum { name: "load", sources: ["pump", "lamp", "fan"], allowance: 90 }])
+  meters["fan"] = Source.new("fan", 200, Clock.now())
+  coordinator.receive(meters["fan"].latest_report)
+  Console.print("waiting for {coordinator.waiting_for("load").join(", ")}")
+
+  for second in 600..602 {
+    for resize in coordinator.tick(start + 1s * second) {
+      coordinator.receive(meters[resize.source].receive(resize))
+      Console.print("{second} s: {resize.source} gets {resize.width}")
+    }
+  }
 }
