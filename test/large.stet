@@ -25,6 +25,14 @@ fn grid(names: [Text]) -> List<Sum> {
 data Inaccurate { sum: Text }
 data DidNotAdapt {}
 
+fn check_answers(coordinator: Coordinator, sources: Map<Text, Source>) {
+  for sum in coordinator.sums {
+    range = coordinator.range(sum.name) else fail Inaccurate { sum: sum.name }
+    total = sum.sources.sum(name => sources[name].value)
+    if not range.has(total) or range.width() > sum.allowance { fail Inaccurate { sum: sum.name } }
+  }
+}
+
 fn main() {
   names = List<Text>.filled_by(size, at => "source {at}")
   sums = grid(names)
@@ -46,11 +54,7 @@ fn main() {
       if sources[name].observe(value) is some(report) { coordinator.receive(report) }
     }
 
-    for sum in sums {
-      range = coordinator.range(sum.name) else fail Inaccurate { sum: sum.name }
-      total = sum.sources.sum(name => sources[name].value)
-      if not range.has(total) or range.width() > sum.allowance { fail Inaccurate { sum: sum.name } }
-    }
+    check_answers(coordinator, sources)
   }
 
   // With even bands, the restless sources would hold about a seventh of the width.
@@ -58,4 +62,12 @@ fn main() {
   var restless: i128 = 0
   for at in 1..size by 7 { restless += widths[at] }
   if 4 * restless < widths.sum() { fail DidNotAdapt {} }
+
+  // The sources trade places, and one exchange brings every changed sum into force.
+  coordinator.set_sums(grid(names.reversed()))
+  for resize in coordinator.tick(now) {
+    coordinator.receive(sources[resize.source].receive(resize))
+  }
+
+  check_answers(coordinator, sources)
 }
