@@ -1,14 +1,16 @@
 # Notes
 
 ## Open questions about the spec
-- **Should a period end before a newcomer has its planned width?** The ticket says that a period's
-  end replaces any unfinished plan, and I followed it. So a source that joins a full sum just as its
-  period ends has no width, and reports every change, until the next period ends.
-- **Is a source still a newcomer at a second change?** I plan it as one that stays, so it may be
-  narrowed. But it still gets freed width first, until its group's period ends.
-- **Does putting a group's sums or sources in another order leave it as it was?** I took it as a
-  change to who's named first. No width, period or answer changes, but later ties go by the new
-  list.
+- **What if a sum's floors would total more than its allowance?** The ticket doesn't say, and
+  keeping them all would break rule 1 or rule 11. I refuse the setting or the change that would
+  cause it, with `floors_too_wide` and the sum's name, so that no floor is ever silently ignored. So
+  to lower an allowance below its floors, you have to lower those first.
+- **What if the floors fit, but leave too little for a newcomer's starting width?** I let the floors
+  win, and the sum's newcomers share what's left. If that's nothing, they report every change until
+  a floor is lowered or the allowance is raised, and a period ends.
+- **Should first Resizes go by floors that were set before them?** I took it that they should, which
+  saves a second Resize for each source. The exception is a tick that also ends the group's period,
+  since first widths are given out before that, and floors are planned after it.
 
 ## Rules that always hold
 1. A sum is answered only while the band widths behind it fit the allowance that it has now, so no
@@ -22,7 +24,8 @@
 5. Messages that are late, repeated or out of order break none of these rules, and nor does a
    source that restarts with a later `started`. After an earlier one, its sums are stale until it
    starts again with a later. Another coordinator can't break rule 3, or make an answer too wide.
-6. Freed width goes to the sources whose updates cost the most.
+6. Freed width goes to the sources whose updates cost the most, after newcomers and those that are
+   being raised to their floors.
 7. A report from an earlier run never changes an answer or frees any width. If that run is alive
    and the coordinator's messages reach it, it's told that it's superseded, unless its source has
    gone over to a later coordinator.
@@ -34,6 +37,9 @@
     group's period doesn't end.
 11. Once the network works and its sources are alive, every sum is answered.
 12. A source that's left in no sum is retired. It's sent nothing more, and nothing is kept for it.
+13. Neither the end of a period, a change nor another's floor narrows a source below its floor.
+14. The floors of a sum's sources never total more than its allowance. A setting that's refused
+    changes nothing.
 
 ## Other rules that a user would notice
 - Values are whole numbers in a unit that the user picks, so that rounding can never put the true
@@ -50,7 +56,9 @@
 - Only a report that the value left an assigned band counts as an update. Each counts once, even if
   it's repeated, overtaken or lost, as soon as it or a later one arrives. The exception is one that
   goes missing before a coordinator first hears that this run of the source has its band.
-- A shrink is rounded up, so a quiet source's band can reach no width at all.
+- A shrink is a part of the whole band, rounded up, and stops at the source's floor. With no floor,
+  a quiet source's band can reach no width at all. Only what's really taken is shared out, and a
+  source at its floor still gets its share.
 - Shrinking and growing make one Resize. Width that no costly source can use stays with its holder,
   so a period with no updates changes nothing.
 - When only some of the width has been freed, the costliest source gets its part first. While it
@@ -80,22 +88,32 @@
   won back. One of a later coordinator's band fails with `not_assigned`, and the source is sent no
   more until it restarts with a later `started`.
 - Spare width, as from a raised allowance, a source that left or a late acknowledgment, is shared
-  out when the period ends. That replaces any unfinished plan.
+  out when the period ends. That replaces any unfinished plan, even a newcomer's.
 - Two sums with one name are refused, and so is a source that's listed twice in a sum. A sum with no
   sources is exactly 0.
-- A change matches sums and sources by name. A source that stays keeps its band, cost, count of
-  updates and planned width, which is the one that it has or is still to be given.
+- A change matches sums and sources by name. A source that stays keeps its band, cost, floor, count
+  of updates and planned width, which is the one that it has or is still to be given.
 - A newcomer, which was in no sum, has a cost of 1, and is planned the width that a new coordinator
   would start it with. Its first Resize has as much of that as is free at the next tick, even none,
   and even if that tick ends the period. It holds nothing until then, and nor do a new coordinator's
   sources.
-- Newcomers get freed width first, in the order that they're named. The rest follow by what they
-  cost in their last period, even if they were in different groups then.
-- Where a sum's plan would pass its allowance, its newcomers keep theirs, and the others share the
-  rest in proportion to their planned widths. That's rounded like freed width, with the widest for
-  the costliest, and the first named in the whole new list. Each sum is worked out separately, and a
-  source gets the narrowest of its results.
+- Newcomers, and sources that were raised to their floors, get freed width first until their period
+  ends, in the order that they're named. The rest follow by what they cost in their last period,
+  even if they were in different groups then.
+- Where a sum's plan would pass its allowance, each source keeps its floor, or its planned width if
+  that's less. Its newcomers keep their widths, or else share what's left in proportion to them. The
+  others share the rest in proportion to what they were planned above their floors. That's rounded
+  like freed width, with the largest amount for the costliest, and the first named in the whole new
+  list. Each sum is worked out separately, and a source gets the narrowest of its results.
+- At a later change, or when another is raised to its floor, a newcomer is narrowed like any other.
+- Putting a group's sums or sources in another order changes only how its later ties are broken.
 - A sum that isn't in force waits for the sources that hold more than their planned width, as well
   as for those with no band.
 - A retired source is unknown, as a dropped sum is. It may return as a newcomer, restarted or not,
   and reports of its old bands are then treated like those of an earlier coordinator's.
+- A floor is 0 until it's set, and a new setting replaces the old. It lasts through restarts of its
+  source and through changes, until the source is retired. Setting one changes no count of updates
+  and no period's due time, and lowering one moves no width by itself.
+- A source that's planned less than its floor is planned its floor at the next tick, just after any
+  period that ends then. It uses spare width first, and for the rest, the others in its sums are
+  narrowed as at a change. So it may wait for width that a dead source holds, until that's dropped.
