@@ -34,18 +34,26 @@ pub data Options {
   retry: Interval = 5s,
 }
 
-pub type SetupError = repeated_sum(sum: Text) | repeated_source(sum: Text, source: Text)
+pub type SetupError =
+  | repeated_sum(sum: Text)
+  | repeated_source(sum: Text, source: Text)
+  | floors_too_wide(sum: Text)
 
 SetupError is Shown {
   fn text(self) -> Text {
     match self {
       :repeated_sum(sum) => "there are two sums called {sum}"
       :repeated_source(sum, source) => "the sum {sum} lists the source {source} twice"
+      :floors_too_wide(sum) => "the sum {sum} allows less than its sources' floors total"
     }
   }
 }
 
-pub type CoordinatorError = unknown_sum(Text) | unknown_source(Text) | not_assigned(source: Text)
+pub type CoordinatorError =
+  | unknown_sum(Text)
+  | unknown_source(Text)
+  | not_assigned(source: Text)
+  | floors_too_wide(sum: Text)
 
 CoordinatorError is Shown {
   fn text(self) -> Text {
@@ -53,6 +61,7 @@ CoordinatorError is Shown {
       :unknown_sum(sum) => "there's no sum called {sum}"
       :unknown_source(source) => "no sum has a source called {source}"
       :not_assigned(source) => "{source} reported a band that this coordinator didn't give it"
+      :floors_too_wide(sum) => "the floors in the sum {sum} would total more than its allowance"
     }
   }
 }
@@ -156,7 +165,8 @@ pub fn Coordinator.new(sums: [Sum], started: Moment, options: Options = Options 
 }
 
 // Replaces the whole list of sums, matching sums and sources by name. A source that's left in no
-// sum is forgotten. This only plans the new widths, which ticks then give out.
+// sum is forgotten. This only plans the new widths, which ticks then give out. Each allowance has
+// to cover the floors of its sum's sources.
 pub fn Coordinator.set_sums(edit self, sums: [Sum]) fails SetupError {
   claim succeeds
     == (sums.all_distinct(sum => sum.name) and sums.all(sum => is_distinct(sum.sources)))
@@ -193,6 +203,13 @@ pub fn Coordinator.set_sums(edit self, sums: [Sum]) fails SetupError {
     source_positions[name] = at
     link = origins[at].map(was => @ledger.members[was].link) else Link.new(@fresh_stamp)
     ledger.add(memberships[name], link)
+  }
+
+  for at, origin in origins {
+    was = origin else continue
+    ledger.set_floor(at, @ledger.members[was].floor) catch e {
+      fail :floors_too_wide(sums[e.sum].name)
+    }
   }
 
   // The new ledger has just the sources that each sum names.
@@ -312,6 +329,13 @@ pub fn Coordinator.set_cost(edit self, source: Str, cost: u32) fails Coordinator
 
   at = @source_position(source)
   @remotes[at].cost = cost
+}
+
+// Sets the least width that a source should have, which starts at 0. Ticks then give it that much.
+// It fails if the floors in one of the source's sums would total more than its allowance.
+pub fn Coordinator.set_floor(edit self, source: Str, floor: Width) fails CoordinatorError {
+  at = @source_position(source)
+  @ledger.set_floor(at, floor) catch e { fail :floors_too_wide(@sums[e.sum].name) }
 }
 
 // Takes in a report. One that's late or repeated changes no answer, and nor does one that's

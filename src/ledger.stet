@@ -8,7 +8,11 @@ import ./messages { Range, Report, Width }
 pub type SumList = List<Size>
   where not it.is_empty() and every i in 1..it.size { it[i - 1] < it[i] }
 
-pub data Member { link: Link, sums: SumList }
+// `floor` is the least width that the source should have.
+pub data Member { link: Link, sums: SumList, floor: Width = 0 }
+
+// The floors in this sum would total more than its allowance.
+pub data FloorsTooWide { sum: Size }
 
 // What one link adds to each of its sums, or what all of a sum's links add up to.
 data Tally { held: i128 = 0, low: i128 = 0, high: i128 = 0, unheard: i128 = 0 }
@@ -17,8 +21,10 @@ pub type Ledger {
   pub readonly allowances: List<Width>,
   pub readonly members: List<Member>,
   tallies: List<Tally>,
+  // What the floors of each sum's sources leave of its allowance.
+  above_floors: List<Width>,
 }
-  claim @tallies.size == @allowances.size
+  claim @tallies.size == @allowances.size and @above_floors.size == @allowances.size
   claim every member in @members {
     every sum in member.sums { sum < @allowances.size }
   }
@@ -26,13 +32,17 @@ pub type Ledger {
   // The running totals are never out of date.
   claim every sum, tally in @tallies { is_tally_of(tally, @members, sum) }
 
+  // The floors in a sum never total more than its allowance.
+  claim every sum, left in @above_floors { total_floor(@members, sum) + left == @allowances[sum] }
+
   // Once the widths held in a sum fit its allowance, they never total more.
   claim every method except [add] { stays_in_force(old self, self) }
 
 pub fn Ledger.new(take allowances: List<Width>) -> Ledger {
   claim result.allowances == old allowances and result.members.is_empty()
 
-  Ledger { tallies: List.filled(allowances.size, Tally {}), allowances, members: [] }
+  tallies = List.filled(allowances.size, Tally {})
+  Ledger { tallies, above_floors: allowances, allowances, members: [] }
 }
 
 // Adds a source with the width that it holds, even if that's more than its sums can afford.
@@ -44,6 +54,20 @@ pub fn Ledger.add(edit self, take sums: SumList, take link: Link) {
 
   retally(edit @tallies, sums, Tally {}, tally_of(link))
   @members.push(Member { link, sums })
+}
+
+// Replaces a source's floor, if all of its sums have room for that. It moves no width.
+pub fn Ledger.set_floor(edit self, source: Size, floor: Width) fails FloorsTooWide {
+  require source < @members.size
+
+  edit member = @members[source]
+  rise = floor - member.floor
+  if member.sums.first_where(sum => @above_floors[sum] < rise) is some(sum) {
+    fail FloorsTooWide { sum }
+  }
+
+  for sum in member.sums { @above_floors[sum] -= rise }
+  member.floor = floor
 }
 
 // Whether the widths held in a sum fit its allowance.
@@ -180,6 +204,10 @@ fn retally(edit tallies: [Tally], sums: SumList, before: Tally, after: Tally) {
 
 pub spec fn total_held(members: [Member], sum: Int) -> Int {
   members.sum(each => if each.sums.has(sum) { each.link.held } else { 0 })
+}
+
+pub spec fn total_floor(members: [Member], sum: Int) -> Int {
+  members.sum(each => if each.sums.has(sum) { each.floor } else { 0 })
 }
 
 pub spec fn stays_in_force(was: Ledger, now: Ledger) -> Bool {

@@ -122,6 +122,8 @@ test "a source can't help itself to a wider band" {
 test "each failure says what went wrong" {
   expect "{SetupError.repeated_sum("x")}" == "there are two sums called x"
   expect "{SetupError.repeated_source("x", "a")}" == "the sum x lists the source a twice"
+  expect "{SetupError.floors_too_wide("x")}".starts_with("the sum x allows less than")
+  expect "{CoordinatorError.floors_too_wide("x")}".starts_with("the floors in the sum x would")
   expect "{CoordinatorError.unknown_sum("x")}" == "there's no sum called x"
   expect "{CoordinatorError.unknown_source("a")}" == "no sum has a source called a"
   expect "{CoordinatorError.not_assigned("a")}".starts_with("a reported a band")

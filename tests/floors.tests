@@ -1,0 +1,47 @@
+// Sources are given floors under their widths.
+
+import tolerances { Sum }
+import ./site { Site }
+
+const pair = Sum { name: "load", sources: ["a", "b"], allowance: 100 }
+const left = Sum { name: "left", sources: ["a", "b"], allowance: 100 }
+const right = Sum { name: "right", sources: ["b", "c"], allowance: 200 }
+
+test "floors may fill an allowance but not pass it, and a new setting replaces the old" {
+  var site = Site.connected([pair])
+  for floor in [100, 100, 70] { site.coordinator.set_floor("a", floor) }
+  expect site.coordinator.set_floor("b", each(31, Int.max_value())) fails :floors_too_wide("load")
+  site.coordinator.set_floor("b", 30)
+}
+
+test "a floor that's refused changes nothing, even in the sums that had room for it" {
+  var site = Site.connected([right, left])
+  site.coordinator.set_floor("b", 50)
+  expect site.coordinator.set_floor("b", 101) fails :floors_too_wide("left")
+  expect site.coordinator.set_floor("c", 151) fails :floors_too_wide("right")
+  site.coordinator.set_floor("c", 150)
+  expect site.tick_after(1s).is_empty()
+}
+
+test "a change that leaves too little for the floors is refused, until they're lowered" {
+  var site = Site.connected([left, right])
+  for name in ["a", "c"] { site.coordinator.set_floor(name, 40) }
+  ends = Sum { name: "ends", sources: ["a", "c"], allowance: 79 }
+  expect site.coordinator.set_sums([left, ends]) fails :floors_too_wide("ends")
+  expect site.coordinator.set_sums([Sum { ..left, allowance: 39 }]) fails :floors_too_wide("left")
+  expect site.coordinator.sums == [left, right] and site.tick_after(1s).is_empty()
+
+  site.coordinator.set_floor("c", 39)
+  site.change([left, ends])
+}
+
+test "a floor stops counting in a sum that its source leaves" {
+  var site = Site.connected([left, right])
+  site.coordinator.set_floor("b", 50)
+  site.change([Sum { ..left, sources: ["a"] }, right])
+  site.coordinator.set_floor("a", 100)
+  expect site.coordinator.set_floor("c", 151) fails :floors_too_wide("right")
+
+  site.change([right])
+  expect site.coordinator.set_floor("a", 0) fails :unknown_source("a")
+}
