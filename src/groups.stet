@@ -82,11 +82,13 @@ pub spec fn members_of(group: Group, members: [Member]) -> [Member] {
 
   claim result.size == group.sources.size
   claim every at, member in result {
-    member.link == members[group.sources[at]].link and member.sums == group.memberships[at]
+    member.link == members[group.sources[at]].link
+      and member.floor == members[group.sources[at]].floor
+      and member.sums == group.memberships[at]
   }
 
   range_list(0, group.sources.size)
-    .map(at => Member { link: members[group.sources[at]].link, sums: group.memberships[at] })
+    .map(at => Member { ..members[group.sources[at]], sums: group.memberships[at] })
 }
 
 // The group has all the sources of its sums, and all the sums of its sources, once each.

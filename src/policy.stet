@@ -4,7 +4,8 @@
 // Each period takes the same fraction of every band, and shares that out in proportion to what the
 // sources' updates cost. So within a sum, widths settle where every source has the same cost for
 // each unit of its width. That's the cheapest split, if all of their costs fall with width by the
-// same power law, as those of random walks do.
+// same power law, as those of random walks do. A source that jitters is silent until its band is
+// too narrow, and then floods, so the user can give it a floor at which the shrinking stops.
 
 import ./groups { Group, holds_all_of_its_sums, is_group_of, is_group_in_force, members_of }
 import ./ledger { Ledger, Member, total_held }
@@ -64,6 +65,11 @@ pub fn next_targets(
       and (costs[at] > 0 or planned(members, result, at) <= member.link.held)
   }
 
+  // The end of a period never narrows a source below its floor.
+  claim every target in result {
+    target.width >= min(members[target.source].link.assigned, members[target.source].floor)
+  }
+
   // Of two answering sources in the same sums, the costlier gets at least as much of the freed
   // width.
   claim every a in 0..members.size {
@@ -102,9 +108,9 @@ pub fn next_targets(
 
     // A source that owes an answer sits this period out. It may be gone, so width that's promised
     // from it may never come, and width that's given to it may never come back.
-    link = ledger.members[group.sources[at]].link
-    is_answering = link.is_settled()
-    cuts.push(if is_answering { percent_of(link.assigned, shrink) } else { 0 })
+    member = ledger.members[group.sources[at]]
+    is_answering = member.link.is_settled()
+    cuts.push(if is_answering { cut_from(member.link.assigned, member.floor, shrink) } else { 0 })
     bidders.push(Bidder { sums, weight: if is_answering { costs[at] } else { 0 } })
   }
 
@@ -151,6 +157,10 @@ pub fn next_targets(
   }
 
   targets
+}
+
+fn cut_from(width: Width, floor: Width, shrink: Percent) -> Width {
+  if width > floor { min(percent_of(width, shrink), width - floor) } else { 0 }
 }
 
 // Rounds up, so that a narrow band can shrink to nothing.
@@ -219,7 +229,8 @@ spec fn total_planned(members: [Member], targets: [Target], sum: Size) -> Int {
 
 // The width that's taken from a source to be shared out again.
 spec fn cut_of(member: Member, shrink: Int) -> Int {
-  if member.link.is_settled() { (member.link.held * shrink + 99) / 100 } else { 0 }
+  if not member.link.is_settled() { return 0 }
+  min((member.link.held * shrink + 99) / 100, max(member.link.held - member.floor, 0))
 }
 
 // How much of the freed width a source gets, including any of its own.

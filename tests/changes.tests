@@ -1,17 +1,10 @@
 // The sums change while the coordinator runs.
 
 import tolerances { Range, Report, Sum }
-import ./site { Site, orders, started }
+import ./site { Site, orders, started, swing }
 
 const pair = Sum { name: "load", sources: ["a", "b"], allowance: 100 }
 const trio = Sum { name: "load", sources: ["a", "b", "c"], allowance: 300 }
-
-// Sends updates that go to 1,000 and back to 0 by turns.
-fn swing(edit site: Site, name: Str, times: Int) {
-  for turn in 0..times {
-    site.observe(name, if turn % 2 == 0 { 1000 } else { 0 })
-  }
-}
 
 test "a newcomer to a full sum is answered for with no width, and then gets what's freed" {
   var site = Site.connected([trio])

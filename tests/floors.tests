@@ -1,9 +1,10 @@
 // Sources are given floors under their widths.
 
 import tolerances { Sum }
-import ./site { Site }
+import ./site { Site, started, swing }
 
 const pair = Sum { name: "load", sources: ["a", "b"], allowance: 100 }
+const trio = Sum { name: "load", sources: ["a", "b", "c"], allowance: 300 }
 const left = Sum { name: "left", sources: ["a", "b"], allowance: 100 }
 const right = Sum { name: "right", sources: ["b", "c"], allowance: 200 }
 
@@ -44,4 +45,42 @@ test "a floor stops counting in a sum that its source leaves" {
 
   site.change([right])
   expect site.coordinator.set_floor("a", 0) fails :unknown_source("a")
+}
+
+test "a shrink stops at the floor, and lowering the floor moves no width by itself" {
+  var site = Site.connected([pair])
+  site.coordinator.set_floor("b", 47)
+  swing(edit site, "a", 8)
+  expect site.exchange_after(1m) == ["b=47"] and site.exchange_after(1s) == ["a=53"]
+  swing(edit site, "a", 8)
+  expect site.exchange_after(59s).is_empty()
+
+  site.coordinator.set_floor("b", 0)
+  expect site.exchange_after(10s).is_empty()
+  swing(edit site, "a", 8)
+  expect site.exchange_after(50s) == ["b=42"] and site.exchange_after(1s) == ["a=58"]
+}
+
+test "only what's really taken is shared out, and a source at its floor gets its share" {
+  var site = Site.connected([trio])
+  site.coordinator.set_floor("a", 100)
+  swing(edit site, "a", 12)
+  swing(edit site, "b", 4)
+  expect site.exchange_after(1m) == ["b=95", "c=90"] and site.exchange_after(1s) == ["a=115"]
+}
+
+test "a floor lasts through a restart, but not through retirement" {
+  var site = Site.connected([pair])
+  site.coordinator.set_floor("b", 50)
+  site.start("b", 0, started + 1s)
+  expect site.exchange_after(10s) == ["b=50"]
+  swing(edit site, "a", 8)
+  expect site.exchange_after(50s).is_empty()
+
+  site.change([Sum { ..pair, sources: ["a"] }])
+  site.change([pair])
+  site.coordinator.receive(site.sources["b"].latest_report)
+  expect site.exchange_after(10s) == ["b=50"]
+  swing(edit site, "a", 8)
+  expect site.exchange_after(50s) == ["b=45"] and site.exchange_after(1s) == ["a=55"]
 }

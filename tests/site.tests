@@ -77,4 +77,11 @@ pub fn jolt(edit site: Site, name: Str, times: Int = 1) {
   for _ in 0..times { site.observe(name, site.sources[name].value + 10_000) }
 }
 
+// Sends updates that go to 1,000 and back to 0 by turns.
+pub fn swing(edit site: Site, name: Str, times: Int) {
+  for turn in 0..times {
+    site.observe(name, if turn % 2 == 0 { 1000 } else { 0 })
+  }
+}
+
 pub fn orders(resizes: [Resize]) -> List<Text> { resizes.map(each => "{each.source}={each.width}") }
