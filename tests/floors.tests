@@ -1,6 +1,6 @@
 // Sources are given floors under their widths.
 
-import tolerances { Sum }
+import tolerances { Range, Sum }
 import ./site { Site, started, swing }
 
 const pair = Sum { name: "load", sources: ["a", "b"], allowance: 100 }
@@ -83,4 +83,23 @@ test "a floor lasts through a restart, but not through retirement" {
   expect site.exchange_after(10s) == ["b=50"]
   swing(edit site, "a", 8)
   expect site.exchange_after(50s) == ["b=45"] and site.exchange_after(1s) == ["a=55"]
+}
+
+test "a change leaves each source its floor, and narrows what's above in proportion" {
+  var site = Site.connected([trio])
+  site.coordinator.set_floor("a", 80)
+  site.change([Sum { ..trio, allowance: 190 }])
+  expect site.exchange_after(10s) == ["a=90", "b=50", "c=50"]
+  expect site.coordinator.range("load") == Range { low: -95, high: 95 }
+}
+
+test "newcomers share what the floors leave, if that's less than their starting widths" {
+  var site = Site.connected([pair])
+  site.coordinator.set_floor("a", 50)
+  (floor, widths) = each((0, [50, 0, 25, 25]), (29, [50, 29, 11, 10]), (50, [50, 50, 0, 0]))
+  site.coordinator.set_floor("b", floor)
+  site.change([Sum { ..pair, sources: ["a", "b", "c", "d"] }])
+  site.settle()
+  expect site.widths() == widths.map(width => i128(width))
+  expect site.coordinator.range("load") is not none
 }
