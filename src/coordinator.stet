@@ -8,7 +8,7 @@ import ./ledger {
 }
 import ./link { Link, after_report, is_reassigned }
 import ./messages { Range, Report, Resize, Stamp, Width }
-import ./plans { Plan, plans_after_change, queue_of }
+import ./plans { Plan, plans_after_change, queue_of, raise_to_floors }
 import ./policy { Percent, even_shares, next_targets }
 import ./proofs/subsets { is_distinct, sum_of_subset }
 import ./quotas { Weight }
@@ -104,6 +104,8 @@ pub type Coordinator {
   fresh_stamp: Stamp,
   // Whether the sums have been set since the last tick.
   is_changed: Bool = false,
+  // Whether a floor has been set above its source's planned width since the last tick.
+  has_new_floors: Bool = false,
 }
   claim @names.size == @ledger.members.size and @remotes.size == @names.size
   claim @plans.size == @names.size
@@ -237,6 +239,7 @@ pub fn Coordinator.set_sums(edit self, sums: [Sum]) fails SetupError {
     periods,
     fresh_stamp: @fresh_stamp,
     is_changed: true,
+    has_new_floors: @has_new_floors,
   }
 }
 
@@ -336,6 +339,7 @@ pub fn Coordinator.set_cost(edit self, source: Str, cost: u32) fails Coordinator
 pub fn Coordinator.set_floor(edit self, source: Str, floor: Width) fails CoordinatorError {
   at = @source_position(source)
   @ledger.set_floor(at, floor) catch e { fail :floors_too_wide(@sums[e.sum].name) }
+  if floor > @plans[at].width { @has_new_floors = true }
 }
 
 // Takes in a report. One that's late or repeated changes no answer, and nor does one that's
@@ -402,7 +406,14 @@ pub fn Coordinator.tick(edit self, now: MonotonicTime) -> List<Resize> {
     link_to(self, resize.source)?.resize(resize.source) == resize
   }
 
-  // This comes first, so that the end of a period can't cost a newcomer the width that's free.
+  // First widths go by the floors. But where a period ends now, floors are planned after that.
+  if replace(edit @has_new_floors, false) {
+    for group in 0..@groups.size {
+      if not @is_period_over(group, now) { @plan_floors(group) }
+    }
+  }
+
+  // This comes before the end of a period, which mustn't cost a newcomer the width that's free.
   if replace(edit @is_changed, false) { @assign_first_widths() }
 
   spec welcomed = @ledger.members
@@ -410,11 +421,11 @@ pub fn Coordinator.tick(edit self, now: MonotonicTime) -> List<Resize> {
     // A source that has been given a width owes an acknowledgment, so it can't be given a second.
     invariant are_within_one_step(welcomed, @ledger.members)
 
-    match @periods[group].ends {
-      none => @periods[group].ends = now + @options.period
-      some(end) => if now >= end and @is_worth_adjusting(group) and @is_all_in_force(group) {
-        @begin_period(group, now)
-      }
+    if @periods[group].ends is none {
+      @periods[group].ends = now + @options.period
+    } else if @is_period_over(group, now) {
+      @begin_period(group, now)
+      @plan_floors(group)
     }
 
     // There may be very many groups, and most ticks find nobody queued in them.
@@ -444,6 +455,13 @@ fn Coordinator.assign_first_widths(edit self) {
   }
 }
 
+fn Coordinator.is_period_over(self, group: Size, now: MonotonicTime) -> Bool {
+  @periods[group].ends is some(end)
+    and now >= end
+    and @is_worth_adjusting(group)
+    and @is_all_in_force(group)
+}
+
 fn Coordinator.is_worth_adjusting(self, group: Size) -> Bool {
   sources = @groups[group].sources
   one_from_each = sources.sum(at => i128(@remotes[at].cost))
@@ -469,6 +487,12 @@ fn Coordinator.begin_period(edit self, group: Size, now: MonotonicTime) {
   for target in targets { @plans[sources[target.source]].width = target.width }
   queue = targets.map(target => sources[target.source])
   @periods[group] = Period { ends: now + @options.period, queue }
+}
+
+fn Coordinator.plan_floors(edit self, group: Size) {
+  if raise_to_floors(edit @plans, @groups[group], @ledger) {
+    @periods[group].queue = queue_of(@groups[group], @ledger, @plans)
+  }
 }
 
 // A source gets one Resize at a time. Only an answer to the newest one frees any width, so a source

@@ -11,7 +11,8 @@ import ./quotas { Weight }
 pub data Plan {
   // The width that it has, or is still to be given.
   width: Width,
-  is_newcomer: Bool = false,
+  // Whether it gets freed width before the rest, as a newcomer or one that was raised to its floor.
+  goes_first: Bool = false,
   // What its updates cost in the last period.
   spent: Weight = 0,
 }
@@ -51,7 +52,7 @@ pub fn plans_after_change(ledger: Ledger, groups: [Group], kept: [Plan?]) -> Lis
 
   starting = even_shares(ledger, groups)
   var plans = List<Plan>.filled_by(kept.size, at => kept[at]
-    else Plan { width: starting[at], is_newcomer: true })
+    else Plan { width: starting[at], goes_first: true })
 
   var requests = List<Request>()
   for at, member in ledger.members {
@@ -65,11 +66,35 @@ pub fn plans_after_change(ledger: Ledger, groups: [Group], kept: [Plan?]) -> Lis
   plans
 }
 
-// Returns a group's sources that have yet to be assigned their planned width. Newcomers are first,
-// and then the costliest.
+// Plans its floor for each of a group's sources that's planned less, and narrows the others where
+// there's too little to spare. Returns whether any was raised.
+pub fn raise_to_floors(edit plans: [Plan], group: Group, ledger: Ledger) -> Bool {
+  if group.sources.all(at => plans[at].width >= ledger.members[at].floor) { return false }
+
+  var requests = List<Request>()
+  for position, at in group.sources {
+    least = ledger.members[at].floor
+    requests.push(Request {
+      sums: group.memberships[position],
+      width: max(plans[at].width, least),
+      least,
+    })
+  }
+
+  widths = narrowed_to_fit(group.sums.map(sum => ledger.allowances[sum]), requests)
+  for position, at in group.sources {
+    if widths[position] > plans[at].width { plans[at].goes_first = true }
+    plans[at].width = widths[position]
+  }
+
+  true
+}
+
+// Returns a group's sources that have yet to be assigned their planned width. After those that go
+// first come the costliest.
 pub fn queue_of(group: Group, ledger: Ledger, plans: [Plan]) -> List<Size> {
   var queue = group.sources.filter(at => ledger.members[at].link.assigned != plans[at].width)
-  queue.sort_by(at => (not plans[at].is_newcomer, -plans[at].spent))
+  queue.sort_by(at => (not plans[at].goes_first, -plans[at].spent))
   queue
 }
 

@@ -1,7 +1,7 @@
 // Sources are given floors under their widths.
 
 import tolerances { Range, Sum }
-import ./site { Site, started, swing }
+import ./site { Site, orders, started, swing }
 
 const pair = Sum { name: "load", sources: ["a", "b"], allowance: 100 }
 const trio = Sum { name: "load", sources: ["a", "b", "c"], allowance: 300 }
@@ -102,4 +102,120 @@ test "newcomers share what the floors leave, if that's less than their starting 
   site.settle()
   expect site.widths() == widths.map(width => i128(width))
   expect site.coordinator.range("load") is not none
+}
+
+test "a source is raised to its floor, and the others give up what's above theirs in proportion" {
+  var site = Site.connected([trio])
+  site.coordinator.set_floor("c", 150)
+  site.coordinator.set_floor("b", 60)
+  expect site.exchange_after(10s) == ["a=64", "b=86"] and site.exchange_after(1s) == ["c=150"]
+  expect site.coordinator.range("load") == Range { low: -150, high: 150 }
+}
+
+test "a floor uses spare width first" {
+  var site = Site.connected([pair])
+  site.change([Sum { ..pair, allowance: 200 }])
+  expect site.coordinator.set_floor("z", 10) fails :unknown_source("z")
+  site.coordinator.set_floor("a", 80)
+  expect site.exchange_after(10s) == ["a=80"]
+  expect site.coordinator.range("load") == Range { low: -65, high: 65 }
+  expect site.exchange_after(1s).is_empty()
+}
+
+test "a floor narrows the others in each of its source's sums" {
+  var site = Site.connected([left, right])
+  expect site.widths() == [50, 50, 150]
+  site.coordinator.set_floor("b", 70)
+  expect site.exchange_after(10s) == ["a=30", "c=130"] and site.exchange_after(1s) == ["b=70"]
+}
+
+test "a floor is planned just after a period that ends, even if a change comes between" {
+  var site = Site.connected([trio])
+  swing(edit site, "a", 12)
+  site.coordinator.set_floor("c", 140)
+  if each(false, true) { site.change([trio]) }
+  expect site.exchange_after(1m) == ["a=88", "b=72"] and site.exchange_after(1s) == ["c=140"]
+}
+
+test "a floor that's replaced before a tick moves no width" {
+  var site = Site.connected([trio])
+  site.coordinator.set_floor("c", 200)
+  if each(false, true) { site.change([trio]) }
+  site.coordinator.set_floor("c", 100)
+  expect site.exchange_after(1s).is_empty()
+}
+
+test "setting a floor changes no count of updates, and no period's due time" {
+  var site = Site.connected([trio])
+  swing(edit site, "a", 12)
+  site.coordinator.set_floor("c", 140)
+  expect site.exchange_after(30s) == ["a=80", "b=80"] and site.exchange_after(1s) == ["c=140"]
+  expect site.exchange_after(28s).is_empty()
+  expect site.exchange_after(1s) == ["b=72"] and site.exchange_after(1s) == ["a=88"]
+}
+
+test "first widths go by the floors that were set before them" {
+  var site = Site.new([trio])
+  site.coordinator.set_floor("c", 150)
+  expect site.exchange_after(0s) == ["a=75", "b=75", "c=150"]
+}
+
+test "a newcomer with a floor gets it, even if it joins a full sum as the period ends" {
+  var site = Site.connected([pair])
+  swing(edit site, "a", 12)
+  site.change([Sum { ..trio, allowance: 100 }])
+  site.coordinator.set_floor("c", 20)
+  expect site.exchange_after(1m) == ["a=44", "b=36", "c=0"] and site.exchange_after(1s) == ["c=20"]
+}
+
+test "a source that's raised gets freed width before the costliest, even after a change" {
+  var site = Site.connected([trio])
+  site.coordinator.set_floor("c", 100)
+  swing(edit site, "a", 12)
+  narrowings = site.tick_after(1m)
+  expect orders(narrowings) == ["b=90"]
+
+  // This plans 107 for a and 88 for b, but b frees only 10 at first.
+  site.coordinator.set_floor("c", 105)
+  expect site.tick_after(1s).is_empty()
+  if each(false, true) { site.change([trio]) }
+  site.deliver(narrowings[0])
+  expect site.exchange_after(1s) == ["a=105", "b=88", "c=105"]
+  expect site.exchange_after(1s) == ["a=107"]
+}
+
+test "a source that's still short of its floor when a period ends is planned it again" {
+  var site = Site.connected([pair])
+  site.coordinator.set_floor("b", 80)
+  narrowings = site.tick_after(10s)
+  swing(edit site, "a", 8)
+  expect orders(narrowings) == ["a=20"] and site.tick_after(50s) == narrowings
+  site.deliver(narrowings[0])
+  expect site.exchange_after(1s) == ["b=80"]
+}
+
+test "a source isn't widened to its floor until its sums are in force" {
+  var site = Site.connected([trio])
+  site.coordinator.set_floor("c", 150)
+  site.change([Sum { ..trio, allowance: 200 }])
+  narrowings = site.tick_after(1s)
+  expect orders(narrowings) == ["a=25", "b=25"]
+  site.deliver(narrowings[0])
+  expect site.tick_after(1s).is_empty() and site.coordinator.waiting_for("load") == ["b"]
+  site.deliver(narrowings[1])
+  expect site.exchange_after(1s) == ["c=150"]
+}
+
+test "the largest floors don't overflow" {
+  most = Int.max_value()
+  sums: List<Sum> = [
+    Sum { ..pair, allowance: most },
+    Sum { name: "lone", sources: ["c"], allowance: most },
+  ]
+  var site = Site.connected(sums)
+  for name in ["b", "c"] { site.coordinator.set_floor(name, most) }
+  expect site.coordinator.set_floor("a", most) fails :floors_too_wide("load")
+  expect site.coordinator.set_sums([Sum { ..trio, allowance: most }]) fails :floors_too_wide("load")
+  site.settle()
+  expect site.widths() == [0, i128(most), i128(most)]
 }
