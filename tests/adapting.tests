@@ -265,12 +265,15 @@ test "the largest allowance and cost can be shared" {
 // Every band has to be narrow enough for a jolt to leave it.
 type Allowance = Int where 0 <= it <= 10_000
 type Few = Int where 0 <= it <= 5
-data Activity { cost: u8, updates: Few }
+
+// The floor is a part of the width that the source has.
+data Activity { cost: u8, updates: Few, floor: Percent }
 
 // Works out one sum's next widths from NOTES.md alone.
-fn expected_widths(widths: [i128], spent: [Int], shrink: Percent) -> List<i128> {
+fn expected_widths(widths: [i128], floors: [Int], spent: [Int], shrink: Percent) -> List<i128> {
   if spent.sum() == 0 { return widths }
-  var next = widths.map(width => width * (100 - shrink) / 100)
+  var next =
+    List<i128>.filled_by(widths.size, at => max(widths[at] * (100 - shrink) / 100, floors[at]))
   freed = widths.sum() - next.sum()
   for at, cost in spent { next[at] += freed * cost / spent.sum() }
   fractions = spent.map(cost => freed * cost % spent.sum())
@@ -291,14 +294,25 @@ test "period after period, one sum's widths follow each source's cost times its 
 ) {
   sum = Sum { ..trio, allowance }
   var site = settled([sum], Options { ..punctual, shrink_percent: shrink })
+  has_floors = each(false, true)
   for period in periods {
+    var floors = [0; 3]
     for at, name in trio.sources {
+      if has_floors {
+        floors[at] = Int(site.widths()[at]) * period[at].floor / 100
+        site.coordinator.set_floor(name, floors[at])
+      }
+
       site.coordinator.set_cost(name, period[at].cost)
       jolt(edit site, name, period[at].updates)
     }
 
-    expected =
-      expected_widths(site.widths(), period.map(each => Int(each.cost) * each.updates), shrink)
+    expected = expected_widths(
+      site.widths(),
+      floors,
+      period.map(each => Int(each.cost) * each.updates),
+      shrink,
+    )
     site.settle(1m)
     expect site.widths() == expected and expected.sum() == sum.allowance
   }

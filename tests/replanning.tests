@@ -1,4 +1,4 @@
-// Checks the widths after random changes against a slow model.
+// Checks the widths after random changes and floors against a slow model.
 
 import random
 import tolerances { Options, Sum }
@@ -27,28 +27,60 @@ fn listed_widths(site: Site) -> Map<Text, Int> {
   widths
 }
 
-// Works out the widths after a change from NOTES.md alone.
-fn expected_widths(before: Map<Text, Int>, sums: [Sum]) -> Map<Text, Int> {
-  starting = listed_widths(Site.connected(sums))
-  var after = Map.of(starting.keys(), name => (name, before.get(name) else starting[name]))
-  for sum in sums {
-    stayers = starting.keys().filter(name => sum.sources.has(name) and before.has(name))
-    rest =
-      sum.allowance - sum.sources.sum(name => if before.has(name) { 0 } else { starting[name] })
-    total = stayers.sum(name => before[name])
-    if total <= rest { continue }
+// Shares `room` in proportion to the amounts, if they total more. Ties go by their order.
+fn scaled(amounts: Map<Text, Int>, room: Int) -> Map<Text, Int> {
+  total = amounts.values().sum()
+  if total <= room { return amounts }
 
-    odd_units = rest - stayers.sum(name => rest * before[name] / total)
-    in_turn = stayers.sorted_by(name => (2 * (rest * before[name] % total) < total, -before[name]))
-    var given = 0
-    for name in in_turn {
-      extra = if given < odd_units and rest * before[name] % total > 0 { 1 } else { 0 }
-      given += extra
-      after[name] = min(after[name], rest * before[name] / total + extra)
+  names = amounts.keys()
+  var shares = Map.of(names, name => (name, room * amounts[name] / total))
+  in_turn = names.sorted_by(name => (2 * (room * amounts[name] % total) < total, -amounts[name]))
+  for name in in_turn {
+    if shares.values().sum() < room and room * amounts[name] % total > 0 { shares[name] += 1 }
+  }
+
+  shares
+}
+
+// Works out from NOTES.md alone how the wanted widths are made to fit.
+fn fitted(
+  wanted: Map<Text, Int>,
+  newcomers: [Text],
+  floors: Map<Text, Int>,
+  sums: [Sum],
+) -> Map<Text, Int> {
+  var after = copy wanted
+  for sum in sums {
+    names = wanted.keys().filter(name => sum.sources.has(name))
+    kept = Map.of(names, name => (name, min(wanted[name], floors.get(name) else 0)))
+    var rest = sum.allowance - kept.values().sum()
+    for is_new in [true, false] {
+      served = names.filter(name => newcomers.has(name) == is_new)
+      for name, share in scaled(Map.of(served, each => (each, wanted[each] - kept[each])), rest) {
+        after[name] = min(after[name], kept[name] + share)
+        rest -= share
+      }
     }
   }
 
   after
+}
+
+// The widths that are planned by a change.
+fn expected_widths(before: Map<Text, Int>, floors: Map<Text, Int>, sums: [Sum]) -> Map<Text, Int> {
+  starting = listed_widths(Site.connected(sums))
+  wanted = Map.of(starting.keys(), name => (name, before.get(name) else starting[name]))
+  fitted(wanted, starting.keys().filter(name => not before.has(name)), floors, sums)
+}
+
+// The widths that are planned by a tick that ends no period.
+fn raised_widths(before: Map<Text, Int>, floors: Map<Text, Int>, sums: [Sum]) -> Map<Text, Int> {
+  wanted = Map.of(before.keys(), name => (name, max(before[name], floors.get(name) else 0)))
+  fitted(wanted, [], floors, sums)
+}
+
+fn do_floors_fit(floors: Map<Text, Int>, sums: [Sum]) -> Bool {
+  sums.all(sum => sum.sources.sum(name => floors.get(name) else 0) <= sum.allowance)
 }
 
 test "widths come to what the changes planned, however many there were between ticks" (seed: Int) {
@@ -58,7 +90,7 @@ test "widths come to what the changes planned, however many there were between t
     for _ in 0..rng.between(1, 3) {
       sums = random_sums(edit rng)
       site.change(sums)
-      planned = expected_widths(planned, sums)
+      planned = expected_widths(planned, Map(), sums)
 
       // The plan is left part done.
       for _ in 0..rng.below(3) {
@@ -76,5 +108,71 @@ test "widths come to what the changes planned, however many there were between t
     for name, _ in planned { jolt(edit site, name, rng.below(4)) }
     site.settle(1m)
     planned = listed_widths(site)
+  }
+}
+
+data Model { site: Site, planned: Map<Text, Int> = Map(), floors: Map<Text, Int> = Map() }
+
+fn Model.change(edit self, sums: [Sum]) {
+  if not do_floors_fit(@floors, sums) {
+    expect @site.coordinator.set_sums(sums) fails :floors_too_wide(_)
+    return
+  }
+
+  @site.change(sums)
+  @planned = expected_widths(@planned, @floors, sums)
+  @floors.retain((name, _) => @planned.has(name))
+}
+
+fn Model.set_floor(edit self, name: Str, floor: Int) {
+  var floors = copy @floors
+  floors[name] = floor
+  if not do_floors_fit(floors, @site.coordinator.sums) {
+    expect @site.coordinator.set_floor(name, floor) fails :floors_too_wide(_)
+    return
+  }
+
+  @site.coordinator.set_floor(name, floor)
+  @floors = floors
+}
+
+fn Model.tick(edit self, edit rng: random.Rng) {
+  @planned = raised_widths(@planned, @floors, @site.coordinator.sums)
+  for resize in @site.tick_after(0s) {
+    if rng.chance(0.7) { @site.deliver(resize) }
+  }
+}
+
+test "widths come to what was planned, in whatever order floors, changes and ticks come" (
+  seed: Int,
+) {
+  var rng = random.new(seed)
+  var model = Model {
+    site: Site.new([], Options { min_updates_per_source: 0, shrink_percent: 40 }),
+  }
+
+  for _ in 0..8 {
+    for _ in 0..rng.below(12) {
+      match rng.below(4) {
+        0 => model.change(random_sums(edit rng))
+        1 => model.tick(edit rng)
+        else => if rng.choice(model.planned.keys()) is some(name) {
+          model.set_floor(name, rng.below(100))
+        }
+      }
+    }
+
+    model.tick(edit rng)
+    model.site.settle(5s)
+    expect listed_widths(model.site) == model.planned
+    for sum in model.site.coordinator.sums {
+      expect model.site.coordinator.range(sum.name) is not none
+    }
+
+    // A period makes the widths uneven, but leaves each source its floor.
+    for name, _ in model.planned { jolt(edit model.site, name, rng.below(4)) }
+    model.site.settle(1m)
+    model.planned = listed_widths(model.site)
+    for name, floor in model.floors { expect model.planned[name] >= floor }
   }
 }
