@@ -2,7 +2,7 @@
 // delays, repeats, reorders and loses their messages.
 
 import random
-import tolerances { Coordinator, Options, Percent, Report, Resize, Source, Sum }
+import tolerances { Coordinator, Options, Percent, Report, Resize, Source, Sum, Width }
 import ./site { Site, started }
 
 // The site's coordinator has all of the sums.
@@ -11,6 +11,7 @@ data Trial {
   alone: List<Coordinator>,
   reports: List<Report> = [],
   resizes: List<Resize> = [],
+  has_floors: Bool = false,
 }
 
 fn has_source(sums: [Sum], name: Str) -> Bool {
@@ -81,6 +82,15 @@ fn Trial.tick(edit self, wait: Duration) {
   @resizes.append(sent)
 }
 
+fn Trial.set_floor(edit self, name: Str, floor: Width) {
+  @own_coordinator(name).set_floor(name, floor) catch :floors_too_wide(_) {
+    expect @site.coordinator.set_floor(name, floor) fails :floors_too_wide(_)
+    return
+  }
+
+  @site.coordinator.set_floor(name, floor)
+}
+
 fn Trial.stir(edit self, name: Str, edit rng: random.Rng) {
   edit source = @site.sources[name]
   match rng.below(100) {
@@ -93,6 +103,7 @@ fn Trial.stir(edit self, name: Str, edit rng: random.Rng) {
       @site.coordinator.set_cost(name, cost)
       @own_coordinator(name).set_cost(name, cost)
     }
+    3..=6 if @has_floors => @set_floor(name, rng.below(50))
     else => if source.observe(rng.below(300)) is some(report) { @reports.push(report) }
   }
 }
@@ -136,6 +147,7 @@ test "a group gets the same Resizes and answers as it would from a coordinator o
   var rng = random.new(seed)
   sums = random_sums(edit rng)
   var trial = Trial.new(sums, random_options(edit rng))
+  trial.has_floors = each(false, true)
   restlessness = trial.site.sources.map((name, _) => (name, rng.float().powi(2)))
   for _ in 0..60 {
     for (name, chance) in restlessness {
@@ -152,7 +164,10 @@ fn Trial.change_district(edit self, district: Int, edit rng: random.Rng) {
   sums = random_sums(edit rng)
     .filter(sum => sum.sources.any(name => name.starts_with("meter {district}.")))
     .map(sum => Sum { ..sum, name: "{sum.name} of {district}" })
-  @alone[district].set_sums(sums)
+  @alone[district].set_sums(sums) catch :floors_too_wide(_) {
+    expect @site.coordinator.set_sums(sums) fails :floors_too_wide(_)
+    return
+  }
 
   var order: List<Int> = [0, 1, 2]
   rng.shuffle(edit order)
@@ -168,6 +183,7 @@ test "a group gets the same Resizes and answers however the others are changed" 
   options = random_options(edit rng)
   alone = List.filled(3, Coordinator.new([], started, options))
   var trial = Trial { site: Site.new([], options), alone }
+  trial.has_floors = each(false, true)
   for _ in 0..80 {
     while rng.chance(0.2) { trial.change_district(rng.below(3), edit rng) }
     for name in trial.site.sources.keys() {

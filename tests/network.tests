@@ -25,6 +25,7 @@ data Monitor {
   pending: List<Sum> = [],
   // The offers that were open when their sources were retired.
   lapsed_offers: List<Resize> = [],
+  floors: Map<Text, Int> = Map(),
 }
 
 data World {
@@ -40,6 +41,7 @@ data World {
   has_bad_clocks: Bool = false,
   source_starts: Set<Moment> = Set.of([started]),
   has_changes: Bool = false,
+  has_floors: Bool = false,
   // Every message ever sent, since a copy of any of them may still turn up.
   reports: List<Report> = [],
   resizes: List<Resize> = [],
@@ -82,6 +84,10 @@ fn World.tick(edit self, at: Int) {
     // A rival can keep a source from being sent the first width that it holds until much later.
     if @most_running == 1 and resize.width > monitor.offered(resize.source) {
       expect not monitor.pending.any(sum => sum.sources.has(resize.source))
+    }
+
+    if @most_running == 1 and monitor.open_offers.get(resize.source)?.last() is some(last) {
+      expect resize.width >= min(last.width, monitor.floor(resize.source))
     }
 
     monitor.open_offers.get_or_insert(resize.source, []).push_unique(resize)
@@ -127,13 +133,35 @@ fn Monitor.offered(self, name: Str) -> Int {
   offers.map(each => each.width).max() else 0
 }
 
+fn Monitor.floor(self, name: Str) -> Int { @floors.get(name) else 0 }
+
+fn Monitor.above_floors(self, sum: Sum) -> Int {
+  sum.allowance - sum.sources.sum(name => @floor(name))
+}
+
+fn Monitor.set_floor(edit self, name: Text, floor: Int) {
+  if not @lists(name) {
+    expect @coordinator.set_floor(name, floor) fails :unknown_source(_)
+  } else if @sums.any(sum => sum.sources.has(name) and floor > @floor(name) + @above_floors(sum)) {
+    expect @coordinator.set_floor(name, floor) fails :floors_too_wide(_)
+  } else {
+    @coordinator.set_floor(name, floor)
+    @floors[name] = floor
+  }
+}
+
 // Drops one sum or gives it other sources and another allowance, and forgets any retired sources.
 fn Monitor.change(edit self, edit rng: random.Rng) {
   name = ["all", "left", "right"][rng.below(3)]
   @sums.retain(sum => sum.name != name)
   @pending.retain(sum => sum.name != name)
   if rng.chance(0.8) {
-    sum = Sum { name, sources: names.filter(_ => rng.chance(0.5)), allowance: rng.below(200) }
+    var sum = Sum { name, sources: names.filter(_ => rng.chance(0.5)), allowance: rng.below(200) }
+    if @above_floors(sum) < 0 {
+      expect @coordinator.set_sums(@sums + [sum]) fails :floors_too_wide(_)
+      sum.allowance -= @above_floors(sum)
+    }
+
     @sums.insert(rng.below(@sums.size + 1), sum)
     @pending.push(sum)
   }
@@ -143,6 +171,7 @@ fn Monitor.change(edit self, edit rng: random.Rng) {
     _ = @arrived.swap_remove(retired)
     _ = @last_sent.swap_remove(retired)
     _ = @prompted.swap_remove(retired)
+    _ = @floors.swap_remove(retired)
     @lapsed_offers.append(@open_offers.swap_remove(retired) else [])
   }
 }
@@ -223,6 +252,11 @@ fn World.step(edit self, edit rng: random.Rng) {
   monitor = rng.below(@monitors.size)
   if @has_changes and rng.chance(0.01) {
     @monitors[monitor].change(edit rng)
+    return
+  }
+
+  if @has_floors and rng.chance(0.02) {
+    @monitors[monitor].set_floor(names[at], rng.below(60))
     return
   }
 
@@ -307,6 +341,7 @@ fn World.run(edit self, seed: Int) {
     expect newest.coordinator.range(sum.name) is some(range) and range.has(@true_total(sum))
   }
 
+  for name, floor in newest.floors { expect @sources[position(name)].band().width() >= floor }
   for edit monitor in @monitors { expect monitor.coordinator.tick(@now + 1h).is_empty() }
 }
 
@@ -353,6 +388,20 @@ test "they hold while the sums change, and sources are retired and return" (
   set_time_limit(120s)
   var world = World.new(allowances, shrink, if has_rivals { 3 } else { 1 })
   world.has_changes = true
+  for _ in 1..world.most_running { world.start_coordinator() }
+  world.run(seed)
+}
+
+test "they hold while floors are set too, and each source has its floor once the network heals" (
+  seed: Int,
+  allowances: [Allowance; 3],
+  shrink: Shrink,
+  has_rivals: Bool,
+) {
+  set_time_limit(120s)
+  var world = World.new(allowances, shrink, if has_rivals { 3 } else { 1 })
+  world.has_changes = true
+  world.has_floors = true
   for _ in 1..world.most_running { world.start_coordinator() }
   world.run(seed)
 }
