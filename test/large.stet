@@ -24,6 +24,7 @@ fn grid(names: [Text]) -> List<Sum> {
 
 data Inaccurate { sum: Text }
 data DidNotAdapt {}
+data BelowFloor { source: Text }
 
 fn check_answers(coordinator: Coordinator, sources: Map<Text, Source>) {
   for sum in coordinator.sums {
@@ -70,4 +71,17 @@ fn main() {
   }
 
   check_answers(coordinator, sources)
+
+  // These floors fill the tightest sums. One exchange frees the width, and the next hands it over.
+  for name in names { coordinator.set_floor(name, 10) }
+  for _ in 0..2 {
+    for resize in coordinator.tick(now) {
+      coordinator.receive(sources[resize.source].receive(resize))
+    }
+  }
+
+  check_answers(coordinator, sources)
+  for name, source in sources {
+    if source.band().width() < 10 { fail BelowFloor { source: name } }
+  }
 }

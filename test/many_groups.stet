@@ -11,16 +11,17 @@ const most_slowdown = 10
 data TooSlow { joined: Duration, apart: Duration }
 data WrongCount { expected: Size, sent: Size }
 
-// Times three ticks, in which the periods are stretched, then end, and then hand their width over.
-// Each is the best of several tries, since the machine may be busy.
-fn tick_times(names: [Text], sums: [Sum]) -> [Duration; 3] {
+// Times five ticks. The periods are stretched, then end, and then hand their width over. Then
+// floors are planned, and take that width back. Each is the best of several tries, since the
+// machine may be busy.
+fn tick_times(names: [Text], sums: [Sum]) -> [Duration; 5] {
   started = Clock.now()
   var coordinator = Coordinator.new(sums, started), now = Clock.monotonic()
   var sources = Map.of(names, name => (name, Source.new(name, 0, started)))
   for _, source in sources { coordinator.receive(source.latest_report) }
   _ = exchange(edit coordinator, edit sources, now, size)
 
-  var best = [1h; 3]
+  var best = [1h; 5]
   for _ in 0..8 {
     now += 1m
     best[0] = min(best[0], exchange(edit coordinator, edit sources, now, 0))
@@ -28,9 +29,15 @@ fn tick_times(names: [Text], sums: [Sum]) -> [Duration; 3] {
       edit restless = sources[pair[0]]
       for _ in 0..8 { _ = restless.observe(restless.value + 10_000) }
       coordinator.receive(restless.latest_report)
+      coordinator.set_floor(pair[1], 0)
     }
 
     for at in 1..3 {
+      best[at] = min(best[at], exchange(edit coordinator, edit sources, now, size / 2))
+    }
+
+    for pair in names.chunks(2) { coordinator.set_floor(pair[1], 500) }
+    for at in 3..5 {
       best[at] = min(best[at], exchange(edit coordinator, edit sources, now, size / 2))
     }
   }

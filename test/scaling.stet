@@ -26,6 +26,7 @@ fn paired(size: Size) -> Coordinator {
 fn ask_about_one_pair(edit coordinator: Coordinator, edit source: Source) {
   coordinator.receive(source.observe(source.value + 1) else panic("its band has no width"))
   coordinator.set_cost("source 0", 2)
+  coordinator.set_floor("source 0", source.value % 20)
   is_unanswered = coordinator.band("source 0") is none
     and coordinator.range("pair 1") is none
     and coordinator.waiting_for("pair 1").size == 2
