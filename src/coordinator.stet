@@ -406,27 +406,30 @@ pub fn Coordinator.tick(edit self, now: MonotonicTime) -> List<Resize> {
     link_to(self, resize.source)?.resize(resize.source) == resize
   }
 
-  // First widths go by the floors. But where a period ends now, floors are planned after that.
-  if replace(edit @has_new_floors, false) {
+  // This comes first, so that the end of a period can't cost a newcomer the width that's free.
+  if replace(edit @is_changed, false) {
+    // First widths go by the floors, except where those have to wait for a period that ends now.
     for group in 0..@groups.size {
-      if not @is_period_over(group, now) { @plan_floors(group) }
+      if @has_new_floors and not @is_period_over(group, now) { @plan_floors(group) }
+    }
+
+    @assign_first_widths()
+  }
+
+  for group in 0..@groups.size {
+    if @periods[group].ends is none {
+      @periods[group].ends = now + @options.period
+    } else if @is_period_over(group, now) {
+      @begin_period(group, now)
     }
   }
 
-  // This comes before the end of a period, which mustn't cost a newcomer the width that's free.
-  if replace(edit @is_changed, false) { @assign_first_widths() }
+  if @has_new_floors { @plan_new_floors() }
 
   spec welcomed = @ledger.members
   for group in 0..@groups.size {
     // A source that has been given a width owes an acknowledgment, so it can't be given a second.
     invariant are_within_one_step(welcomed, @ledger.members)
-
-    if @periods[group].ends is none {
-      @periods[group].ends = now + @options.period
-    } else if @is_period_over(group, now) {
-      @begin_period(group, now)
-      @plan_floors(group)
-    }
 
     // There may be very many groups, and most ticks find nobody queued in them.
     if not @periods[group].queue.is_empty() { @pursue_plans(group) }
@@ -485,8 +488,18 @@ fn Coordinator.begin_period(edit self, group: Size, now: MonotonicTime) {
   }
 
   for target in targets { @plans[sources[target.source]].width = target.width }
-  queue = targets.map(target => sources[target.source])
+  queue = if raise_to_floors(edit @plans, @groups[group], @ledger) {
+    queue_of(@groups[group], @ledger, @plans)
+  } else {
+    targets.map(target => sources[target.source])
+  }
+
   @periods[group] = Period { ends: now + @options.period, queue }
+}
+
+fn Coordinator.plan_new_floors(edit self) {
+  for group in 0..@groups.size { @plan_floors(group) }
+  @has_new_floors = false
 }
 
 fn Coordinator.plan_floors(edit self, group: Size) {
