@@ -8,7 +8,7 @@
 
 import ./src/coordinator { Coordinator, Options, Sum, fresh_stamp_of, link_to }
 import ./src/link { Link }
-import ./src/messages { Range, Report, Resize, Stamp }
+import ./src/messages { Range, Report, Resize, Stamp, Width }
 import ./src/source { Source }
 
 pub type Deployment {
@@ -38,6 +38,7 @@ pub type Deployment {
       @sources.has(name)
         and link.stamp.started == @started
         and link.stamp.number <= fresh_stamp_of(@coordinator).number
+        and (link.stamp != fresh_stamp_of(@coordinator) or link.assigned == 0)
         and (@has_changed or link.first_number == 0)
     }
   }
@@ -165,7 +166,20 @@ pub fn Deployment.send_latest_report(edit self, name: Str) {
 
 pub fn Deployment.set_cost(edit self, name: Str, cost: u32) { @coordinator.set_cost(name, cost) }
 
-pub fn Deployment.tick(edit self, now: MonotonicTime) { @resizes.append(@coordinator.tick(now)) }
+pub fn Deployment.set_floor(edit self, name: Str, floor: Width) {
+  @coordinator.set_floor(name, floor)
+}
+
+pub fn Deployment.tick(edit self, now: MonotonicTime) {
+  // No source is ever sent a width that's narrower than its last and is below its floor.
+  claim every name: Text {
+    if link_to(old @coordinator, name) is some(was) and link_to(@coordinator, name) is some(link) {
+      link.assigned >= min(was.assigned, (old @coordinator).floor(name))
+    }
+  }
+
+  @resizes.append(@coordinator.tick(now))
+}
 
 pub fn Deployment.send_rival_resize(edit self, resize: Resize) {
   require resize.stamp.started != @started

@@ -4,7 +4,8 @@ part proofs/coordinator
 
 import ./groups { Group, groups_of, is_group_in_force, is_group_of }
 import ./ledger {
-  Ledger, Member, high_of, low_of, stays_in_force, total_held, total_high, total_low,
+  Ledger, Member, high_of, low_of, stays_in_force, total_floor, total_held, total_high, total_low,
+  with_floors,
 }
 import ./link { Link, after_report, is_reassigned }
 import ./messages { Range, Report, Resize, Stamp, Width }
@@ -120,6 +121,14 @@ pub type Coordinator {
   }
   claim every at, sum in @sums { is_sum_of(sum.sources, at, @names, @ledger.members) }
 
+  // Every source is planned at least its floor, unless that has been set since the last tick.
+  claim @has_new_floors or are_floors_planned(@plans, @ledger.members)
+
+  // Only the user changes a floor.
+  claim every method except [set_floor, set_sums] {
+    have_same_floors((old @ledger).members, @ledger.members)
+  }
+
   // Only the user changes the sums and their allowances.
   claim every method except [set_sums] {
     @sums == old @sums
@@ -171,7 +180,9 @@ pub fn Coordinator.new(sums: [Sum], started: Moment, options: Options = Options 
 // to cover the floors of its sum's sources.
 pub fn Coordinator.set_sums(edit self, sums: [Sum]) fails SetupError {
   claim succeeds
-    == (sums.all_distinct(sum => sum.name) and sums.all(sum => is_distinct(sum.sources)))
+    == (sums.all_distinct(sum => sum.name)
+      and sums.all(sum => is_distinct(sum.sources))
+      and sums.all(sum => (old self).floors_in(sum) <= sum.allowance))
   claim if succeeds { @sums == sums } else { identical(self, old self) }
   claim @fresh_stamp == old @fresh_stamp
 
@@ -186,6 +197,14 @@ pub fn Coordinator.set_sums(edit self, sums: [Sum]) fails SetupError {
     }
   }
 
+  // A floor lasts until its source is retired.
+  claim if succeeds {
+    every name: Text {
+      @floor(name)
+        == if sums.any(sum => sum.sources.has(name)) { (old self).floor(name) } else { 0 }
+    }
+  }
+
   sum_positions = positions_of(sums)
   var ledger = Ledger.new(sums.map(sum => sum.allowance))
   memberships = memberships_of(sums)
@@ -197,7 +216,10 @@ pub fn Coordinator.set_sums(edit self, sums: [Sum]) fails SetupError {
   for at, name in names {
     invariant is_index_of(source_positions, names[..at])
     invariant ledger.members.size == at
-    invariant every i, member in ledger.members { member.sums == memberships[names[i]] }
+    invariant every i, member in ledger.members {
+      member.sums == memberships[names[i]] and member.floor == 0
+    }
+
     invariant every i, member in ledger.members {
       member.link == (link_to(self, names[i]) else Link.new(@fresh_stamp))
     }
@@ -207,15 +229,17 @@ pub fn Coordinator.set_sums(edit self, sums: [Sum]) fails SetupError {
     ledger.add(memberships[name], link)
   }
 
-  for at, origin in origins {
-    was = origin else continue
-    ledger.set_floor(at, @ledger.members[was].floor) catch e {
-      fail :floors_too_wide(sums[e.sum].name)
-    }
-  }
-
   // The new ledger has just the sources that each sum names.
   prove every at, sum in sums { is_sum_of(sum.sources, at, names, ledger.members) }
+
+  floors: List<Width> = origins.map(origin => origin.map(was => @ledger.members[was].floor) else 0)
+  spec floored = with_floors(ledger.members, floors)
+  prove every at, name in names { floored[at].floor == @floor(name) }
+  prove every at, sum in sums { total_floor(floored, at) == @floors_in(sum) } by {
+    floors_by_name(self, sum, at, names, floored)
+  }
+
+  ledger.set_floors(floors) catch e { fail :floors_too_wide(sums[e.sum].name) }
 
   remotes = origins.map(origin => origin.map(was => @remotes[was]) else Remote {})
   groups = groups_of(ledger)
@@ -337,7 +361,35 @@ pub fn Coordinator.set_cost(edit self, source: Str, cost: u32) fails Coordinator
 // Sets the least width that a source should have, which starts at 0. Ticks then give it that much.
 // It fails if the floors in one of the source's sums would total more than its allowance.
 pub fn Coordinator.set_floor(edit self, source: Str, floor: Width) fails CoordinatorError {
+  // It's refused only for an unknown source, or for a sum whose floors wouldn't fit.
+  claim fails
+    == (link_to(old self, source) is none or any sum in @sums {
+      sum.sources.any(name => name == source)
+        and (old self).floors_in(sum) - (old self).floor(source) + floor > sum.allowance
+    })
+
+  claim if fails { identical(self, old self) }
+  claim if succeeds {
+    every name: Text {
+      @floor(name) == if name == source { floor } else { (old self).floor(name) }
+    }
+  }
+
+  // It changes no band, plan, count of updates or period.
+  claim every name: Text { link_to(self, name) == link_to(old self, name) }
+  claim identical(self, Coordinator {
+    ..old self,
+    ledger: @ledger,
+    has_new_floors: @has_new_floors,
+  })
+
   at = @source_position(source)
+  prove every position, sum in @sums {
+    total_floor(@ledger.members, position) == @floors_in(sum)
+  } by {
+    floors_by_name(self, sum, position, @names, @ledger.members)
+  }
+
   @ledger.set_floor(at, floor) catch e { fail :floors_too_wide(@sums[e.sum].name) }
   if floor > @plans[at].width { @has_new_floors = true }
 }
@@ -401,6 +453,14 @@ pub fn Coordinator.tick(edit self, now: MonotonicTime) -> List<Resize> {
   claim @fresh_stamp.started == old @fresh_stamp.started
     and @fresh_stamp.number == old @fresh_stamp.number + 2
 
+  // Every source is now planned its floor, and none has been narrowed below it.
+  claim every name: Text { @planned(name) >= @floor(name) }
+  claim every name: Text {
+    if link_to(old self, name) is some(was) and link_to(self, name) is some(link) {
+      link.assigned >= min(was.assigned, @floor(name)) or was.stamp == old @fresh_stamp
+    }
+  }
+
   // Each Resize is the newest one of the source that it names.
   claim every resize in result {
     link_to(self, resize.source)?.resize(resize.source) == resize
@@ -430,6 +490,7 @@ pub fn Coordinator.tick(edit self, now: MonotonicTime) -> List<Resize> {
   for group in 0..@groups.size {
     // A source that has been given a width owes an acknowledgment, so it can't be given a second.
     invariant are_within_one_step(welcomed, @ledger.members)
+    invariant keep_their_floors(welcomed, @ledger.members)
 
     // There may be very many groups, and most ticks find nobody queued in them.
     if not @periods[group].queue.is_empty() { @pursue_plans(group) }
@@ -483,11 +544,18 @@ fn Coordinator.begin_period(edit self, group: Size, now: MonotonicTime) {
   costs = sources.map(at => @remotes[at].spent())
   targets = next_targets(@ledger, @groups[group], costs, @options.shrink_percent)
   for position, at in sources {
+    invariant every i, plan in @plans { sources.has(i) or plan == (old @plans)[i] }
+
     @remotes[at].updates_this_period = 0
     @plans[at] = Plan { width: @ledger.members[at].link.assigned, spent: costs[position] }
   }
 
-  for target in targets { @plans[sources[target.source]].width = target.width }
+  for target in targets {
+    invariant every i, plan in @plans { sources.has(i) or plan == (old @plans)[i] }
+
+    @plans[sources[target.source]].width = target.width
+  }
+
   queue = if raise_to_floors(edit @plans, @groups[group], @ledger) {
     queue_of(@groups[group], @ledger, @plans)
   } else {
@@ -498,7 +566,14 @@ fn Coordinator.begin_period(edit self, group: Size, now: MonotonicTime) {
 }
 
 fn Coordinator.plan_new_floors(edit self) {
-  for group in 0..@groups.size { @plan_floors(group) }
+  for group in 0..@groups.size {
+    invariant every done in @groups[..group] {
+      every at in done.sources { @plans[at].width >= @ledger.members[at].floor }
+    }
+
+    @plan_floors(group)
+  }
+
   @has_new_floors = false
 }
 
@@ -511,7 +586,10 @@ fn Coordinator.plan_floors(edit self, group: Size) {
 // A source gets one Resize at a time. Only an answer to the newest one frees any width, so a source
 // that was sent them faster than it could answer would never free any.
 fn Coordinator.pursue_plans(edit self, group: Size) {
+  proved require not @has_new_floors
+
   claim are_within_one_step((old @ledger).members, @ledger.members)
+  claim keep_their_floors((old @ledger).members, @ledger.members)
   claim stays_in_force(old @ledger, @ledger)
 
   edit queue = @periods[group].queue
@@ -656,6 +734,28 @@ pub spec fn Coordinator.is_in_force(self, sum: Sum) -> Bool {
 pub spec fn Coordinator.planned(self, source: Str) -> Int {
   at = @source_positions.get(source) else return 0
   @plans.get(at)?.width else 0
+}
+
+pub spec fn Coordinator.floor(self, source: Str) -> Int {
+  at = @source_positions.get(source) else return 0
+  @ledger.members.get(at)?.floor else 0
+}
+
+pub spec fn Coordinator.floors_in(self, sum: Sum) -> Int { sum.sources.sum(name => @floor(name)) }
+
+spec fn are_floors_planned(plans: [Plan], members: [Member]) -> Bool {
+  plans.size == members.size and every at, member in members { plans[at].width >= member.floor }
+}
+
+spec fn have_same_floors(was: [Member], now: [Member]) -> Bool {
+  now.size == was.size and every at, member in now { member.floor == was[at].floor }
+}
+
+// None has been narrowed below its floor.
+spec fn keep_their_floors(was: [Member], now: [Member]) -> Bool {
+  have_same_floors(was, now) and every at, member in now {
+    member.link.assigned >= min(was[at].link.assigned, member.floor)
+  }
 }
 
 pub spec fn Coordinator.is_holding_up(self, sum: Sum, source: Str) -> Bool {

@@ -60,14 +60,57 @@ pub fn Ledger.add(edit self, take sums: SumList, take link: Link) {
 pub fn Ledger.set_floor(edit self, source: Size, floor: Width) fails FloorsTooWide {
   require source < @members.size
 
+  spec was = (old @members)[source]
+
+  claim @allowances == old @allowances
+  claim fails == any sum in was.sums {
+    total_floor(old @members, sum) - was.floor + floor > @allowances[sum]
+  }
+
+  claim if fails { identical(self, old self) }
+  claim @members.size == (old @members).size and every at, member in @members {
+    member == if succeeds and at == source { Member { ..was, floor } } else { (old @members)[at] }
+  }
+
   edit member = @members[source]
   rise = floor - member.floor
   if member.sums.first_where(sum => @above_floors[sum] < rise) is some(sum) {
     fail FloorsTooWide { sum }
   }
 
-  for sum in member.sums { @above_floors[sum] -= rise }
+  for done, sum in member.sums {
+    invariant every other, left in @above_floors {
+      left == (old @above_floors)[other] - if member.sums[..done].has(other) { rise } else { 0 }
+    }
+
+    @above_floors[sum] -= rise
+  }
+
   member.floor = floor
+}
+
+// Gives every source its first floor.
+pub fn Ledger.set_floors(edit self, floors: [Width]) fails FloorsTooWide {
+  proved require floors.size == @members.size and every member in @members { member.floor == 0 }
+
+  spec wanted = with_floors(old @members, floors)
+
+  claim @allowances == old @allowances
+  claim succeeds == every sum, allowance in @allowances { total_floor(wanted, sum) <= allowance }
+  claim if succeeds { @members == wanted }
+
+  for source, floor in floors {
+    invariant @allowances == old @allowances
+    invariant @members.size == floors.size and every at, member in @members {
+      member == if at < source { wanted[at] } else { (old @members)[at] }
+    }
+
+    prove every sum in @members[source].sums {
+      total_floor(@members, sum) + floor <= total_floor(wanted, sum)
+    }
+
+    @set_floor(source, floor)
+  }
 }
 
 // Whether the widths held in a sum fit its allowance.
@@ -210,6 +253,15 @@ pub spec fn total_floor(members: [Member], sum: Int) -> Int {
   members.sum(each => if each.sums.has(sum) { each.floor } else { 0 })
 }
 
+pub spec fn with_floors(members: [Member], floors: [Width]) -> [Member] {
+  require floors.size == members.size
+
+  claim result.size == members.size
+  claim every at, member in result { member == Member { ..members[at], floor: floors[at] } }
+
+  range_list(0, members.size).map(at => Member { ..members[at], floor: floors[at] })
+}
+
 pub spec fn stays_in_force(was: Ledger, now: Ledger) -> Bool {
   now.allowances == was.allowances and every sum, allowance in now.allowances {
     if total_held(was.members, sum) <= allowance { total_held(now.members, sum) <= allowance }
@@ -248,6 +300,8 @@ spec fn is_shifted(was: Tally, now: Tally, before: Tally, after: Tally) -> Bool 
 
 pub spec fn only_link_changed(was: [Member], now: [Member], source: Int) -> Bool {
   now.size == was.size and every at, member in now {
-    member.sums == was[at].sums and (at == source or member.link == was[at].link)
+    member.sums == was[at].sums
+      and member.floor == was[at].floor
+      and (at == source or member.link == was[at].link)
   }
 }

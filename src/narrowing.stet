@@ -1,8 +1,9 @@
 // Narrows planned widths until they fit every allowance.
 
 import ./messages { Width }
+import ./proofs/subsets { is_distinct, sum_of_subset }
 import ./quotas { Bidder }
-import ./sharing { share_out }
+import ./sharing { is_ascending, share_out }
 
 // A source asks for `width`, and is sure of `least`. Newcomers are served before the others.
 pub data Request { sums: [Size], width: Width, least: Width, is_newcomer: Bool = false }
@@ -12,20 +13,92 @@ fn Request.extra(self) -> Width { @width - @least }
 
 // Returns each source's width. Every allowance has to cover what its sources are sure of.
 pub fn narrowed_to_fit(allowances: [Width], requests: [Request]) -> List<Width> {
+  proved require every request in requests { is_ascending(request.sums) }
+
+  claim result.size == requests.size
+  claim every at, request in requests { request.least <= result[at] <= request.width }
+  claim every sum, allowance in allowances { total_width(requests, result, sum) <= allowance }
+
+  // A newcomer is narrowed only for a sum that has nothing else to take.
+  claim every at, request in requests {
+    result[at] >= first_call(request) or is_crowded(request.sums, allowances, requests)
+  }
+
   // Each sum starts from what's asked for, and not from what an earlier sum has left of that.
   var widths: List<Width> = requests.map(request => request.width)
-  for sum, sources in sources_by_sum(allowances.size, requests) {
-    shares = divide(allowances[sum], sources.map(at => requests[at]))
-    for position, at in sources { widths[at] = min(widths[at], shares[position]) }
+  lists = sources_by_sum(allowances.size, requests)
+  for sum, sources in lists {
+    invariant widths.size == requests.size
+    invariant every at, request in requests { request.least <= widths[at] <= request.width }
+    invariant every at, request in requests {
+      widths[at] >= first_call(request) or is_crowded(request.sums, allowances, requests)
+    }
+
+    invariant every done in 0..sum { total_at(widths, lists[done]) <= allowances[done] }
+
+    spec before = widths
+    asking = sources.map(at => requests[at])
+    shares = divide(allowances[sum], asking)
+    proof total_by_position(requests, sum, sources, at => first_call_at(requests, at))
+    prove asking.sum(request => first_call(request))
+      == sources.sum(at => first_call_at(requests, at))
+    prove asking.sum(request => first_call(request)) == total_first_call(requests, sum)
+    prove every position, at in sources {
+      shares[position] >= first_call(requests[at])
+        or is_crowded(requests[at].sums, allowances, requests)
+    }
+
+    for position, at in sources {
+      invariant widths.size == requests.size
+      invariant every i, request in requests { request.least <= widths[i] <= before[i] }
+      invariant every i, request in requests {
+        widths[i] >= first_call(request) or is_crowded(request.sums, allowances, requests)
+      }
+
+      invariant every done in 0..position { widths[sources[done]] <= shares[done] }
+
+      widths[at] = min(widths[at], shares[position])
+    }
+
+    prove total_at(widths, sources) <= shares.sum()
+    prove every done in 0..sum {
+      total_at(widths, lists[done]) <= total_at(before, lists[done])
+    }
+  }
+
+  prove every sum, sources in lists {
+    total_width(requests, widths, sum) == total_at(widths, sources)
+  } by {
+    total_by_position(requests, sum, sources, at => widths.get(at) else 0)
   }
 
   widths
 }
 
 fn sources_by_sum(sum_count: Size, requests: [Request]) -> List<List<Size>> {
+  proved require every request in requests { is_ascending(request.sums) }
+
+  claim result.size == sum_count
+  claim every sum, sources in result { are_sources_of(sources, sum, requests, requests.size) }
+
   var lists = List.filled(sum_count, List<Size>())
   for at, request in requests {
-    for sum in request.sums { lists[sum].push(at) }
+    invariant lists.size == sum_count
+    invariant every sum, sources in lists { are_sources_of(sources, sum, requests, at) }
+
+    for done, sum in request.sums {
+      invariant lists.size == sum_count
+      invariant every other, sources in lists {
+        are_sources_of(
+          sources,
+          other,
+          requests,
+          if request.sums[..done].has(other) { at + 1 } else { at },
+        )
+      }
+
+      lists[sum].push(at)
+    }
   }
 
   lists
@@ -33,6 +106,12 @@ fn sources_by_sum(sum_count: Size, requests: [Request]) -> List<List<Size>> {
 
 // Divides one sum's allowance among its sources.
 fn divide(allowance: Width, requests: [Request]) -> List<Width> {
+  claim result.size == requests.size and result.sum() <= allowance
+  claim every at, request in requests { result[at] >= request.least }
+  claim if requests.sum(request => first_call(request)) <= allowance {
+    every at, request in requests { result[at] >= first_call(request) }
+  }
+
   room = allowance - requests.sum(request => request.least)
   to_newcomers =
     scaled_to_fit(requests.map(each => if each.is_newcomer { each.extra() } else { 0 }), room)
@@ -47,8 +126,59 @@ const only_sum: List<Size> = [0]
 // If the widths total more than `room`, shares that out in proportion to them.
 fn scaled_to_fit(take widths: List<Width>, room: Width) -> List<Width> {
   claim result.size == (old widths).size and result.sum() <= room
+  claim if (old widths).sum() <= room { result == old widths }
 
   if widths.sum(width => i128(width)) <= room { return widths }
   var free: List<Width> = [room]
   share_out(edit free, widths.map(width => Bidder { sums: only_sum, weight: width }))
+}
+
+// The claims are written in terms of these definitions.
+
+pub spec fn total_width(requests: [Request], widths: [Width], sum: Size) -> Int {
+  range_list(0, requests.size)
+    .sum(at => if requests[at].sums.has(sum) { widths.get(at) else 0 } else { 0 })
+}
+
+// The width that a source has first call on.
+pub spec fn first_call(request: Request) -> Int {
+  if request.is_newcomer { request.width } else { request.least }
+}
+
+spec fn first_call_at(requests: [Request], at: Int) -> Int {
+  if requests.get(at) is some(request) { first_call(request) } else { 0 }
+}
+
+pub spec fn total_first_call(requests: [Request], sum: Size) -> Int {
+  range_list(0, requests.size)
+    .sum(at => if requests[at].sums.has(sum) { first_call(requests[at]) } else { 0 })
+}
+
+// One of these sums can't meet all of the first calls on it.
+pub spec fn is_crowded(sums: [Size], allowances: [Width], requests: [Request]) -> Bool {
+  any sum in sums {
+    sum < allowances.size and total_first_call(requests, sum) > allowances[sum]
+  }
+}
+
+spec fn total_at(widths: [Width], sources: [Size]) -> Int {
+  sources.sum(at => widths.get(at) else 0)
+}
+
+// They're the sum's sources, going by the first `count` requests.
+spec fn are_sources_of(sources: [Size], sum: Size, requests: [Request], count: Int) -> Bool {
+  is_distinct(sources) and every at: Size {
+    sources.has(at) == (at < count and at < requests.size and requests[at].sums.has(sum))
+  }
+}
+
+proof fn total_by_position(requests: [Request], sum: Size, sources: [Size], f: fn(Int) -> Int) {
+  require are_sources_of(sources, sum, requests, requests.size)
+
+  claim sources.sum(at => f(at))
+    == range_list(0, requests.size).sum(at => if requests[at].sums.has(sum) { f(at) } else { 0 })
+
+  prove every at in sources { range_list(0, requests.size)[at] == at }
+
+  sum_of_subset(sources, range_list(0, requests.size), f)
 }

@@ -1,6 +1,6 @@
 // The width that each source is heading for, and the order in which they get it.
 
-import ./groups { Group }
+import ./groups { Group, is_group_of }
 import ./ledger { Ledger, Member, total_floor }
 import ./messages { Width }
 import ./narrowing { Request, narrowed_to_fit }
@@ -56,6 +56,13 @@ pub fn plans_after_change(ledger: Ledger, groups: [Group], kept: [Plan?]) -> Lis
 
   var requests = List<Request>()
   for at, member in ledger.members {
+    invariant requests.size == at and every i, request in requests {
+      request.sums == ledger.members[i].sums
+        and request.width == plans[i].width
+        and request.least == min(plans[i].width, ledger.members[i].floor)
+        and request.is_newcomer == (kept[i] is none)
+    }
+
     // A floor that was set since the last tick may be above the plan. That's for a tick to raise.
     width = plans[at].width
     least = min(width, member.floor)
@@ -69,10 +76,40 @@ pub fn plans_after_change(ledger: Ledger, groups: [Group], kept: [Plan?]) -> Lis
 // Plans its floor for each of a group's sources that's planned less, and narrows the others where
 // there's too little to spare. Returns whether any was raised.
 pub fn raise_to_floors(edit plans: [Plan], group: Group, ledger: Ledger) -> Bool {
+  proved require is_group_of(group, ledger) and plans.size == ledger.members.size
+
+  // Each source ends up with at least its floor, and is widened no further than that.
+  claim every at, plan in plans {
+    if group.sources.has(at) {
+      ledger.members[at].floor <= plan.width <= max((old plans)[at].width, ledger.members[at].floor)
+    } else {
+      plan == (old plans)[at]
+    }
+  }
+
+  // It changes nothing unless a source is below its floor, and then the plan fits every allowance.
+  claim result == group.sources.any(at => (old plans)[at].width < ledger.members[at].floor)
+  claim if not result { plans == old plans }
+  claim if result {
+    every position, sum in group.sums {
+      range_list(0, group.sources.size).sum(i => if group.memberships[i].has(position) {
+        plans[group.sources[i]].width
+      } else {
+        0
+      }) <= ledger.allowances[sum]
+    }
+  }
+
   if group.sources.all(at => plans[at].width >= ledger.members[at].floor) { return false }
 
   var requests = List<Request>()
   for position, at in group.sources {
+    invariant requests.size == position and every i, request in requests {
+      request.sums == group.memberships[i]
+        and request.least == ledger.members[group.sources[i]].floor
+        and request.width == max(plans[group.sources[i]].width, request.least)
+    }
+
     least = ledger.members[at].floor
     requests.push(Request {
       sums: group.memberships[position],
@@ -83,6 +120,9 @@ pub fn raise_to_floors(edit plans: [Plan], group: Group, ledger: Ledger) -> Bool
 
   widths = narrowed_to_fit(group.sums.map(sum => ledger.allowances[sum]), requests)
   for position, at in group.sources {
+    invariant every i in 0..position { plans[group.sources[i]].width == widths[i] }
+    invariant every i, plan in plans { group.sources.has(i) or plan == (old plans)[i] }
+
     if widths[position] > plans[at].width { plans[at].goes_first = true }
     plans[at].width = widths[position]
   }
@@ -101,7 +141,7 @@ pub fn queue_of(group: Group, ledger: Ledger, plans: [Plan]) -> List<Size> {
 // The claims are written in terms of these definitions.
 
 // The total of these widths over a sum's newcomers.
-spec fn total_new(members: [Member], kept: [Plan?], widths: [Width], sum: Int) -> Int {
+spec fn total_new(members: [Member], kept: [Plan?], widths: [Width], sum: Size) -> Int {
   require kept.size == members.size, widths.size == members.size
 
   range_list(0, members.size)

@@ -28,3 +28,19 @@ proof fn held_by_name(coordinator: Coordinator, sum: Size) {
 
   sum_by_name(coordinator, sum, link => link.held, name => coordinator.held(name))
 }
+
+// The members may be those of a ledger that's to replace the coordinator's.
+proof fn floors_by_name(
+  coordinator: Coordinator,
+  sum: Sum,
+  position: Size,
+  names: [Text],
+  members: [Member],
+) {
+  require is_distinct(names), is_sum_of(sum.sources, position, names, members)
+  require every at, name in names { members[at].floor == coordinator.floor(name) }
+
+  claim total_floor(members, position) == coordinator.floors_in(sum)
+
+  sum_of_subset(sum.sources, names, name => coordinator.floor(name))
+}
