@@ -3,6 +3,7 @@
 
 import graph { UnionFind }
 import ./ledger { Ledger, Member, SumList, total_held }
+import ./messages { Width }
 import ./proofs/subsets { is_distinct, sum_of_subset }
 
 pub data Group {
@@ -160,6 +161,49 @@ pub proof fn holds_all_of_its_sums(group: Group, ledger: Ledger, position: Size,
 spec fn held_in(ledger: Ledger, source: Int, sum: Int) -> Int {
   if ledger.members.get(source) is some(member) and member.sums.has(sum) {
     member.link.held
+  } else {
+    0
+  }
+}
+
+// The total over a sum's sources, given a width for each of the ledger's members.
+pub spec fn total_in(members: [Member], widths: [Width], sum: Size) -> Int {
+  range_list(0, members.size).sum(at => width_in(members, widths, at, sum))
+}
+
+// Such a total can be taken over just the sum's group.
+pub proof fn total_in_group(
+  group: Group,
+  ledger: Ledger,
+  widths: [Width],
+  position: Size,
+  sum: Size,
+) {
+  require is_group_of(group, ledger), group.sums.get(position) == sum
+  require widths.size == ledger.members.size
+
+  claim total_in(ledger.members, widths, sum)
+    == range_list(0, group.sources.size)
+      .sum(at => if group.memberships[at].has(position) { widths[group.sources[at]] } else { 0 })
+
+  prove every at, source in group.sources {
+    group.memberships[at].has(position) == ledger.members[source].sums.has(sum)
+  }
+
+  prove every source in group.sources { range_list(0, ledger.members.size)[source] == source }
+
+  sum_of_subset(
+    group.sources,
+    range_list(0, ledger.members.size),
+    at => width_in(ledger.members, widths, at, sum),
+  )
+  prove total_in(ledger.members, widths, sum)
+    == group.sources.sum(at => width_in(ledger.members, widths, at, sum))
+}
+
+spec fn width_in(members: [Member], widths: [Width], source: Int, sum: Size) -> Int {
+  if members.get(source) is some(member) and member.sums.has(sum) {
+    widths.get(source) else 0
   } else {
     0
   }

@@ -1,9 +1,9 @@
 // The width that each source is heading for, and the order in which they get it.
 
-import ./groups { Group, is_group_of }
+import ./groups { Group, is_group_of, total_in }
 import ./ledger { Ledger, Member, total_floor }
 import ./messages { Width }
-import ./narrowing { Request, narrowed_to_fit }
+import ./narrowing { Request, narrowed_to_fit, total_first_call }
 import ./policy { even_shares }
 import ./quotas { Weight }
 
@@ -21,6 +21,7 @@ pub data Plan {
 // stays, and none for a newcomer.
 pub fn plans_after_change(ledger: Ledger, groups: [Group], kept: [Plan?]) -> List<Plan> {
   require kept.size == ledger.members.size
+  proved require every group in groups { is_group_of(group, ledger) }
 
   claim result.size == kept.size
 
@@ -37,8 +38,9 @@ pub fn plans_after_change(ledger: Ledger, groups: [Group], kept: [Plan?]) -> Lis
     if kept[at] is none {
       plan.width == even[at]
         or (plan.width < even[at] and any sum in ledger.members[at].sums {
-          total_floor(ledger.members, sum) + total_new(ledger.members, kept, even, sum)
-            > ledger.allowances[sum]
+          total_floor(ledger.members, sum) > 0
+            and total_floor(ledger.members, sum) + total_new(ledger.members, kept, even, sum)
+              > ledger.allowances[sum]
         })
     }
   }
@@ -51,6 +53,10 @@ pub fn plans_after_change(ledger: Ledger, groups: [Group], kept: [Plan?]) -> Lis
   }
 
   starting = even_shares(ledger, groups)
+  prove every sum in 0..ledger.allowances.size {
+    total_new(ledger.members, kept, starting, sum) <= total_in(ledger.members, starting, sum)
+  }
+
   var plans = List<Plan>.filled_by(kept.size, at => kept[at]
     else Plan { width: starting[at], goes_first: true })
 
@@ -67,6 +73,15 @@ pub fn plans_after_change(ledger: Ledger, groups: [Group], kept: [Plan?]) -> Lis
     width = plans[at].width
     least = min(width, member.floor)
     requests.push(Request { sums: member.sums, width, least, is_newcomer: kept[at] is none })
+  }
+
+  prove every sum, allowance in ledger.allowances {
+    total_new(ledger.members, kept, even, sum) <= allowance
+  }
+
+  prove every sum in 0..ledger.allowances.size {
+    total_first_call(requests, sum)
+      <= total_floor(ledger.members, sum) + total_new(ledger.members, kept, even, sum)
   }
 
   for at, width in narrowed_to_fit(ledger.allowances, requests) { plans[at].width = width }

@@ -7,7 +7,10 @@
 // same power law, as those of random walks do. A source that jitters is silent until its band is
 // too narrow, and then floods, so the user can give it a floor at which the shrinking stops.
 
-import ./groups { Group, holds_all_of_its_sums, is_group_of, is_group_in_force, members_of }
+import ./groups {
+  Group, holds_all_of_its_sums, is_group_of, is_group_in_force, members_of, total_in,
+  total_in_group,
+}
 import ./ledger { Ledger, Member, total_held }
 import ./messages { Width }
 import ./quotas { Bidder, Weight }
@@ -23,13 +26,50 @@ pub data Target { source: Size, width: Width }
 
 // Each source's width to start with, when no costs are known.
 pub fn even_shares(ledger: Ledger, groups: [Group]) -> List<Width> {
+  proved require every group in groups { is_group_of(group, ledger) }
+
+  claim result.size == ledger.members.size
+  claim every sum, allowance in ledger.allowances {
+    total_in(ledger.members, result, sum) <= allowance
+  }
+
   var widths = List<Width>.filled(ledger.members.size, 0)
 
   // If groups were shared out together, one could affect how another's ties are broken.
   for group in groups {
+    invariant widths.size == ledger.members.size
+    invariant every sum, allowance in ledger.allowances {
+      total_in(ledger.members, widths, sum) <= allowance
+    }
+
     var free: List<Width> = group.sums.map(sum => ledger.allowances[sum]), bidders = List<Bidder>()
-    for sums in group.memberships { bidders.push(Bidder { sums, weight: 1 }) }
-    for at, share in share_out(edit free, bidders) { widths[group.sources[at]] = share }
+    for at, sums in group.memberships {
+      invariant bidders.size == at
+        and every i, bidder in bidders { bidder.sums == group.memberships[i] }
+
+      bidders.push(Bidder { sums, weight: 1 })
+    }
+
+    spec before = widths
+    shares = share_out(edit free, bidders)
+    for at, share in shares {
+      invariant widths.size == before.size
+      invariant every i in 0..at { widths[group.sources[i]] == shares[i] }
+      invariant every i, width in widths { group.sources.has(i) or width == before[i] }
+
+      widths[group.sources[at]] = share
+    }
+
+    prove every position, sum in group.sums {
+      total_in(ledger.members, widths, sum) == total_share(bidders, shares, position)
+    } by {
+      total_in_group(group, ledger, widths, position, sum)
+    }
+
+    prove every sum in 0..ledger.allowances.size {
+      group.sums.has(sum)
+        or total_in(ledger.members, widths, sum) == total_in(ledger.members, before, sum)
+    }
   }
 
   widths
