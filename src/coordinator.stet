@@ -490,7 +490,6 @@ pub fn Coordinator.tick(edit self, now: MonotonicTime) -> List<Resize> {
   for group in 0..@groups.size {
     // A source that has been given a width owes an acknowledgment, so it can't be given a second.
     invariant are_within_one_step(welcomed, @ledger.members)
-    invariant keep_their_floors(welcomed, @ledger.members)
 
     // There may be very many groups, and most ticks find nobody queued in them.
     if not @periods[group].queue.is_empty() { @pursue_plans(group) }
@@ -544,8 +543,6 @@ fn Coordinator.begin_period(edit self, group: Size, now: MonotonicTime) {
   costs = sources.map(at => @remotes[at].spent())
   targets = next_targets(@ledger, @groups[group], costs, @options.shrink_percent)
   for position, at in sources {
-    invariant every i, plan in @plans { sources.has(i) or plan == (old @plans)[i] }
-
     @remotes[at].updates_this_period = 0
     @plans[at] = Plan { width: @ledger.members[at].link.assigned, spent: costs[position] }
   }

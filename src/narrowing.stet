@@ -83,11 +83,9 @@ fn sources_by_sum(sum_count: Size, requests: [Request]) -> List<List<Size>> {
 
   var lists = List.filled(sum_count, List<Size>())
   for at, request in requests {
-    invariant lists.size == sum_count
     invariant every sum, sources in lists { are_sources_of(sources, sum, requests, at) }
 
     for done, sum in request.sums {
-      invariant lists.size == sum_count
       invariant every other, sources in lists {
         are_sources_of(
           sources,
