@@ -74,13 +74,14 @@ includes its `low` and its `high`, which are `i128`s so that no sum overflows.
 | At the coordinator | What it does |
 |-|-|
 | `Coordinator.new(sums, started, options)` | Starts with each allowance shared evenly. |
-| `set_sums(sums)` | Replaces the whole list of sums. Like `new`, it fails if a name is repeated, and then changes nothing. |
+| `set_sums(sums)` | Replaces the whole list of sums. It fails if a name is repeated, as `new` does, or if a sum's floors wouldn't fit, and then changes nothing. |
 | `receive(report)` | Takes a `Report`. It fails for an unknown source, a band that it can't have given, or one from a later coordinator. |
 | `tick(now)` | Returns the `Resize`s to send. Call it many times a period, such as once a second. |
 | `range(sum)` | Answers a sum, or returns none while any of its sources has no band from this coordinator, or a change to it isn't yet in force. |
 | `waiting_for(sum)` | Names the sources that it's waiting for, in the sum's order. |
 | `band(source)` | The band that a source last reported, or none while it has none from this coordinator. |
 | `set_cost(source, cost)` | Says what one of its updates costs, compared with the default of 1. |
+| `set_floor(source, floor)` | Sets the least width that it should have, which is 0 until set. It fails for an unknown source, or if a sum's floors wouldn't fit, and then changes nothing. |
 
 Sums are in one *group* if they share a source, directly or through other sums. Each group has its
 own period, and gets the same `Resize`s and answers as it would from a coordinator of its own. The
@@ -110,7 +111,7 @@ options are common to all groups.
 
 ## Changing the sums
 Give `set_sums` the whole new list. Sums and sources are matched by name, and a source that stays
-keeps its band, its cost and its count of updates. Put this at the end of the program above, to add
+keeps its band, cost, floor and count of updates. Put this at the end of the program above, to add
 a fan and lower the allowance:
 
 ```stet
@@ -147,6 +148,46 @@ waiting for pump, lamp, fan
 - **Groups merge and split** to match, and each one's period is due when the earliest of its
   sources' was. A group that's left as it was isn't affected.
 - **It takes up to about twice as long as `new`,** which is under 0.1 s for 100,000 sources.
+
+## Giving a source a floor
+A meter that jitters is silent until its band shrinks below its noise, and then it floods. A *floor*
+is the least width that it should have. You can set one at any time, about as cheaply as a cost. Put
+this after the change above, for a lamp that jitters by 5 either way:
+
+```stet
+coordinator.set_floor("lamp", 20)
+for second in 602..604 {
+  for resize in coordinator.tick(start + 1s * second) {
+    coordinator.receive(meters[resize.source].receive(resize))
+    Console.print("{second} s: {resize.source} gets {resize.width}")
+  }
+}
+```
+```text
+602 s: pump gets 43
+602 s: fan gets 27
+603 s: lamp gets 20
+```
+
+**For noise of n either way, pick a floor of 4n.** A band is centered on one reading, and not on the
+middle of the noise. That reading may be n too low and the next n too high, so the band has to reach
+2n each way. Any narrower band can be left by noise alone. For noise with no hard limit, take an n
+that it seldom passes.
+
+- **A shrink stops at the floor,** and only what's really taken is shared out. A source at its floor
+  still gets its share.
+- **A source that's planned less than its floor** is planned its floor at the next tick, just after
+  any period that ends then. It uses spare width first, and the others in its sums are narrowed for
+  the rest. It gets freed width first, as a newcomer does.
+- **Where sources are narrowed,** for that or by a change, each keeps its floor. They share the rest
+  in proportion to what they were planned above their floors. Newcomers get no more than the floors
+  leave, which may be nothing.
+- **A sum's floors have to fit its allowance.** Otherwise `set_floor` or `set_sums` fails with
+  `floors_too_wide`, which names the sum. So lower the floors before you lower an allowance past
+  them.
+- **Lowering a floor** moves no width by itself.
+- **A floor lasts** through its source's restarts and through changes, until the source is retired.
+  Like a cost, it has to be set again on a new coordinator.
 
 ## If a source's clock is set back
 A source that restarts with an earlier `started` has its reports taken for late ones. They change no
@@ -185,10 +226,17 @@ each restart gave a later `started`.
   if the sum is in force and each of those reports acknowledges that source's newest `Resize`.
 - A source's latest report is refused exactly when it's in no sum, or its band came from a later
   coordinator.
+- No tick narrows a source below its floor, whether for the end of a period, a change or another's
+  floor. A `Resize` that was made before the floor was set may still be repeated, and obeyed.
 
 **Of any call,** whatever reports were received:
-- `Coordinator.new` and `set_sums` fail exactly when two sums have one name, or a sum lists a source
-  twice. A list that's refused changes nothing.
+- `Coordinator.new` and `set_sums` fail exactly when two sums have one name, a sum lists a source
+  twice, or a sum's floors total more than its allowance. A list that's refused changes nothing.
+- `set_floor` fails exactly when the source is unknown, or the floors in one of its sums would total
+  more than its allowance, and then changes nothing. Otherwise it sets that one floor, and changes
+  no band, planned width, count of updates or period.
+- A floor lasts until you set it again or its source is retired.
+- After a tick, every source is planned at least its floor.
 - A change keeps the band and held width of each source that stays, gives a newcomer neither, and
   makes every other source unknown.
 - A sum that's in force stays so, until you change that sum.
@@ -205,10 +253,12 @@ each restart gave a later `started`.
   joined since the last tick.
 - A source is silent exactly when its value is within its band.
 
-**Of the widths that are planned for a group's period,** given what each source's updates cost:
+**Of the widths that are planned for a group's period,** given what each source's updates cost, and
+before any source is raised to its floor:
 - A source that owes an acknowledgment is neither shrunk nor widened.
 - No band loses more than `shrink_percent` of its width, rounded up, and only a source whose updates
   cost something grows.
+- No band is shrunk below its floor.
 - Of two sources that owe no acknowledgment and are in exactly the same sums, the costlier gets at
   least as much of the freed width.
 - The plan fits every allowance, and wastes no width. Each source that's shrunk, or that has a cost
@@ -216,11 +266,22 @@ each restart gave a later `started`.
 
 **Of the widths that are planned at a change,** given those that were planned before:
 - The plan fits every allowance.
-- A newcomer is planned its starting width, and no other source is planned more than before.
+- A source that stays is planned no more than before, and isn't narrowed below its floor.
+- A newcomer is planned its starting width. It's planned less only if one of its sums has floors,
+  and no room for both those and its newcomers' starting widths.
+
+**Of the widths that are planned when a source is raised to its floor:**
+- The plan fits every allowance in its group, and no other group's plan changes.
+- No source is planned more than before, except to reach its floor.
 
 ## What's only tested
 - That a change narrows sources in proportion and no further than the rules say, that it keeps their
   planned widths, costs, counts and periods, and that newcomers get freed width first.
+- That a source really gets its floor once the network works, that it uses spare width first and
+  gets freed width first, and that the others are narrowed in proportion and no further than the
+  rules say.
+- That floors are planned after a period that ends at the same tick, that no width moves at the tick
+  after one is lowered, and that a floor of 4n silences noise of n.
 - That starting widths are even, and that a newcomer's is what a new coordinator would give it.
 - That a sum comes into force, and that none of its sources is widened until it does.
 - That a change doesn't affect the groups that it leaves alone, and isn't much slower than `new`.

@@ -38,4 +38,13 @@ fn main() {
       Console.print("{second} s: {resize.source} gets {resize.width}")
     }
   }
+
+  // The lamp may jitter by 5 either way, so it needs a band of 20.
+  coordinator.set_floor("lamp", 20)
+  for second in 602..604 {
+    for resize in coordinator.tick(start + 1s * second) {
+      coordinator.receive(meters[resize.source].receive(resize))
+      Console.print("{second} s: {resize.source} gets {resize.width}")
+    }
+  }
 }
