@@ -127,6 +127,7 @@ pub type Coordinator {
   // Only the user changes a floor.
   claim every method except [set_floor, set_sums] {
     have_same_floors((old @ledger).members, @ledger.members)
+      and every name: Text { @floor(name) == (old self).floor(name) }
   }
 
   // Only the user changes the sums and their allowances.
