@@ -210,24 +210,31 @@ fn answer(edit meter: Source, resize: Resize) -> Report {
 - Two live sources with one name would keep superseding each other.
 
 ## What's proved
+A source *holds* the widest band that it may still be using, of those that this coordinator sent it.
+Its *planned* width is the one that it's heading for. It isn't proved that a source ever gets that
+width. It may have to wait for a dead source, and the end of a period replaces any unfinished plan.
+
 **End to end.** proved.stet joins real `Source`s to a real `Coordinator`, by the calls above and the
 names that you gave. These hold however messages are delayed, repeated, reordered, lost or sent to
 the wrong source, however often sources restart, are retired or return, however the sums change, and
-whatever other coordinators send. They assume that every report came from a real source, and that
-each restart gave a later `started`.
+whatever other coordinators send. They assume that every report came from a real source, that each
+restart gave a later `started`, and that no two coordinators have the same `started`.
 - A sum is answered only while the band widths that its sources are using fit the allowance that it
   has now. That leaves out any band that another coordinator gave.
 - Those widths fit for as long as a sum is in force, even with no answer. That also leaves out a
   band from before a source was last retired. Every sum is in force until the first change.
 - A source's width counts against the sums that list it until it acknowledges the narrower band, or
   is retired.
-- Once the latest report of each source that a sum now lists has been passed to `receive`, even
-  while that source was retired, any range that's reported has the true sum in it. There is a range,
-  if the sum is in force and each of those reports acknowledges that source's newest `Resize`.
+- Once the latest report of each of a sum's sources has been passed to `receive`, any answer has the
+  true sum in it. That's so even if a report was refused because its source was retired then.
+- The sum does have an answer then, if it's in force and each of those reports acknowledges its
+  source's newest `Resize`.
 - A source's latest report is refused exactly when it's in no sum, or its band came from a later
   coordinator.
-- No tick narrows a source below its floor, whether for the end of a period, a change or another's
-  floor. A `Resize` that was made before the floor was set may still be repeated, and obeyed.
+- No tick cuts the width that this coordinator last gave a source to below its floor, whether for
+  the end of a period, a change or another's floor. A source can still be sent less than its floor.
+  A `Resize` from before the floor was set may be repeated, and a newcomer starts from no width,
+  even if it's a retired source that returns with its old band.
 
 **Of any call,** whatever reports were received:
 - `Coordinator.new` and `set_sums` fail exactly when two sums have one name, a sum lists a source
@@ -243,8 +250,9 @@ each restart gave a later `started`.
 - Every source is in a group, along with all of its sums and all of their sources.
 - A group's period ends only while all of its sums are in force.
 - `range` adds up the bands of just the sources that you named for that sum, once each, and no
-  answer is wider than its allowance. `waiting_for` names just those of them that have no band, and
-  until the sum is in force, those that hold more than their planned width.
+  answer is wider than its allowance.
+- `waiting_for` names just the sum's sources that have no band, and until the sum is in force, those
+  that hold more than their planned width.
 - A report changes the band and width of no source but the one that it names.
 - A report from an earlier run than the latest heard changes no answer, and frees no width.
 - A source fails with `superseded` exactly when it's given a `Resize` for a later run of itself, and
@@ -253,8 +261,9 @@ each restart gave a later `started`.
   joined since the last tick.
 - A source is silent exactly when its value is within its band.
 
-**Of the widths that are planned for a group's period,** given what each source's updates cost, and
-before any source is raised to its floor:
+**Of the widths that are planned for a group's period,** given what each source's updates cost.
+These don't cover raising a source to its floor, which comes afterwards. That may take more than
+`shrink_percent` from the others, even from one that owes an acknowledgment.
 - A source that owes an acknowledgment is neither shrunk nor widened.
 - No band loses more than `shrink_percent` of its width, rounded up, and only a source whose updates
   cost something grows.
@@ -267,8 +276,8 @@ before any source is raised to its floor:
 **Of the widths that are planned at a change,** given those that were planned before:
 - The plan fits every allowance.
 - A source that stays is planned no more than before, and isn't narrowed below its floor.
-- A newcomer is planned its starting width. It's planned less only if one of its sums has floors,
-  and no room for both those and its newcomers' starting widths.
+- A newcomer is planned its starting width. It's planned less only if the floors in one of its sums
+  leave too little for that sum's newcomers.
 
 **Of the widths that are planned when a source is raised to its floor:**
 - The plan fits every allowance in its group, and no other group's plan changes.
