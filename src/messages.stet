@@ -47,8 +47,10 @@ pub data Report is Json, Bytes {
 pub fn Report.band(self) -> Range {
   claim result.low <= @value <= result.high and result.high - result.low == @width
 
-  low = i128(@value) - @width / 2
-  Range { low, high: low + @width }
+  // Each end comes from the value. Finding `high` from `low` made Stet's prover fail now and then.
+  below = @width / 2
+  above = @width - below
+  Range { low: i128(@value) - i128(below), high: i128(@value) + i128(above) }
 }
 
 // Goes from the coordinator to a source, and gives it a new width.
