@@ -67,3 +67,76 @@ All of it was through callers that aren't committed.
   raise.
 - Reports through JSON and bytes, with odd names, extreme values, and times in microseconds or
   16,000 years away. An empty name, the largest floor, and an endless period and retry.
+
+## 2027-01-07, at f84ed4b
+One bug: README.md's recovery from a clock that's set back can leave a sum wrong, without warning. I
+found no panic or slow call. I looked where the review above didn't, and set cases up as it does.
+
+### Bugs
+**1. A repeated Resize can defeat README.md's recovery from a clock that's set back, and the sum
+stays wrong.**
+- *Input:* A sum has a and b, and an allowance of 100. Both have a `started` of 5,000 ms, and take
+  every Resize through README.md's `answer`, copied as it stands.
+  1. a restarts with a `started` of 1,000 ms, and its report arrives.
+  2. A tick at 10 s returns 50 for a, and `answer` starts it again. One at 11 s gives it its band.
+  3. a restarts with a `started` of 2,000 ms and a value of 9,000, and its report arrives.
+  4. A second copy of the Resize from 10 s reaches a. `answer` starts it again, and that report
+     arrives.
+  5. For two hours nothing is lost, and each second there's a tick and a sends `latest_report`.
+- *Right answer:* 8,950 to 9,050. The true sum is 9,000, and every report has arrived. README.md
+  says that messages "may be late, repeated or out of order", and that "sums come right after a
+  clock is set back, if the source starts again when it's superseded". It warns of an equal
+  `started`, but a's clock never gave the same time twice. It was `answer` that picked 5,001 ms for
+  two runs.
+- *What it did:* It answered -50 to 50 for the whole two hours. No report was refused, and
+  `waiting_for` was empty. If a also sends 1,000 updates before step 3, the answer ends at -47 to
+  48, and over 1,400 Resizes are sent.
+- *With no late or repeated message:* Restarts are counted, as README.md suggests, and a's count is
+  set back from 5 to 4. It recovers through `answer`, and gets its band. Then it restarts twice
+  between two ticks, with counts of 5 and 6 and a value of 9,000. Two hours later the answer is
+  still -50 to 50.
+- *The tests miss it,* since tests/network.tests moves each start on until no run has had it, which
+  a source that saves nothing can't do. With just `heard + 1ms` for a superseded source, three of
+  eight batches of 250 seeds failed its check of the answers after the network heals.
+
+### For the owner to decide
+Each of these follows from the rules as they're written, and each could hurt a user. I saw them all.
+1. **Many small changes take all of their width from the same few sources,** though README.md says
+   that sources are "narrowed in proportion". Each change is rounded as NOTES.md says, with odd
+   units to the widest, so whoever lost the last unit loses the next too.
+   - Four sources share 100. Lowering that to 76 leaves 19 each. Lowering it by 1, 24 times, leaves
+     25, 25, 25 and 1.
+   - 1,000 sources share 40,000. Adding 100 at once leaves each with 36 or 37. Adding one a second
+     leaves 961 with 40, and 76 with no width. If they all then jitter by 2 either way each second,
+     two hours take 6,691 messages, or 438,082 with `shrink_percent: 0`. Added at once, they send
+     none.
+   - Giving 100 of those 1,000 a floor of 60 at once leaves the rest with 37 or 38. Setting one a
+     second leaves 840 with 40, and 40 with no width.
+2. **With narrow bands, adapting costs more than even bands, even when a few sources are much more
+   restless.** 100 sources take a random step each second, five of them of up to 40 and the rest of
+   up to 1, as in the demo. With an allowance of 200, two hours took 249,134 messages, against
+   148,544 with even bands. It lost at 100 and 400 too, and won at 1,000. README.md warns only of
+   sources that are alike.
+3. **It also costs more on a slow link, unless `retry` is raised.** Those sources have 4,000, and
+   every message takes 45 s. Two hours took 33,550 messages, against 18,632 with even bands, and
+   5,434 with `retry: 2m`. README.md doesn't say to keep `retry` above the round trip.
+4. **A high cost on a quiet source all but stops its group from adapting.** A sum has a and b, and
+   100. a goes between 0 and 40 each second, and b never moves. a sends 481 updates in two hours. If
+   b's cost is 1,000, a sends all 7,200, and its band only reaches 55.
+5. **A coordinator that restarts with an equal `started` may never answer.** A sum has a and b, and
+   100. a sends 8 updates, a period ends, and the coordinator restarts. Two hours later it has no
+   answer, and has refused 2,880 reports. README.md does ask for a later `started`.
+
+### What I tried
+All of it was through callers that aren't committed.
+- README.md's three examples, from a new project that added the package, and the demo. Each printed
+  what README.md shows. The demo also took 0, 1 and 2 meters, and refused bad arguments.
+- 2,000 runs of the network test with clocks set back, changes and floors all together, half of them
+  with three coordinators. All passed, with no two runs given the same `started`.
+- One large change against many small ones, for allowances, newcomers and floors.
+- Links that take up to 150 s each way, with every Report and Resize sent as JSON. A floor was
+  always reached, within three trips and a tick.
+- 100,000 sources in up to 100,000 overlapping sums, with costs from 1 to 2^31, a shrink of 100% and
+  0.3 to 3.5 units of width each. Every answer was right, and the slowest period's end took 0.5 s.
+- A million changes, each of which retired a source and added one with a floor. Memory stayed at
+  14 MB, as it was for 10,000.
