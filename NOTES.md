@@ -1,16 +1,7 @@
 # Notes
 
 ## Open questions about the spec
-- **What if a sum's floors would total more than its allowance?** The ticket doesn't say, and
-  keeping them all would break rule 1 or rule 11. I refuse the setting or the change that would
-  cause it, with `floors_too_wide` and the sum's name, so that no floor is ever silently ignored. So
-  to lower an allowance below its floors, you have to lower those first.
-- **What if the floors fit, but leave too little for a newcomer's starting width?** I let the floors
-  win, and the sum's newcomers share what's left. If that's nothing, they report every change until
-  a floor is lowered or the allowance is raised, and a period ends.
-- **Should first Resizes go by floors that were set before them?** I took it that they should, which
-  saves a second Resize for each source. The exception is a tick that also ends the group's period,
-  since first widths are given out before that, and floors are planned after it.
+None.
 
 ## Rules that always hold
 1. A sum is answered only while the band widths behind it fit the allowance that it has now, so no
@@ -117,3 +108,7 @@
 - A source that's planned less than its floor is planned its floor at the next tick, just after any
   period that ends then. It uses spare width first, and for the rest, the others in its sums are
   narrowed as at a change. So it may wait for width that a dead source holds, until that's dropped.
+- Where floors leave a sum's newcomers nothing, they report every change until a floor is lowered or
+  the allowance is raised, and a period ends.
+- First Resizes go by the floors that were set before them, except at a tick that also ends the
+  group's period.
