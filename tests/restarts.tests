@@ -1,8 +1,8 @@
 // A report arrives from an earlier run of its source. It may be late, or from a run that's alive,
 // and whose clock was set back.
 
-import tolerances { Coordinator, Range, Report, Resize, Source, Sum }
-import ./site { Site, jolt, orders, started }
+import tolerances { Coordinator, Range, Resize, Source, Sum }
+import ./site { Site, answer, jolt, orders, started }
 
 const trio = Sum { name: "trio", sources: ["a", "b", "c"], allowance: 300 }
 
@@ -26,24 +26,41 @@ test "a source whose clock was set back is told so, and mends its sum by startin
   expect site.coordinator.range("trio") == Range { low: 8850, high: 9150 }
 }
 
-// This is the recovery that README.md shows.
-fn answer(edit meter: Source, resize: Resize) -> Report {
-  meter.receive(resize) catch :superseded(heard) {
-    meter = Source.new(resize.source, meter.value, heard + 1ms)
-    meter.latest_report
+// Ticks once after a while, and returns the Resizes, which their sources have answered.
+fn recover_after(edit site: Site, wait: Duration) -> List<Resize> {
+  resizes = site.tick_after(wait)
+  for resize in resizes {
+    site.coordinator.receive(answer(edit site.sources[resize.source], resize))
   }
+
+  resizes
+}
+
+test "a sum comes right when a source that has recovered restarts, whatever its clock then says" {
+  var site = Site.connected([Sum { name: "pair", sources: ["a", "b"], allowance: 100 }])
+  restart_a(edit site, 0, Moment.from_ms(1000))
+  repeat = recover_after(edit site, 10s)[0]
+  _ = recover_after(edit site, 1s)
+
+  (clock, is_repeated) = each((2000, true), (500, true), (5001, false))
+  restart_a(edit site, 9000, Moment.from_ms(clock))
+  if is_repeated {
+    site.coordinator.receive(answer(edit site.sources["a"], repeat))
+  }
+
+  for _ in 12..=40 {
+    site.coordinator.receive(site.sources["a"].latest_report)
+    _ = recover_after(edit site, 1s)
+  }
+
+  expect site.coordinator.range("pair") == Range { low: 8950, high: 9050 }
 }
 
 test "it recovers from one power cut after another, though its clock always starts at 0" {
   var site = Site.connected([trio])
   for value in [9000, -400, 7] {
     restart_a(edit site, value, Moment.from_ms(0))
-    for _ in 0..2 {
-      for resize in site.tick_after(5s) {
-        site.coordinator.receive(answer(edit site.sources["a"], resize))
-      }
-    }
-
+    for _ in 0..2 { _ = recover_after(edit site, 5s) }
     expect site.coordinator.range("trio") == Range { low: value - 150, high: value + 150 }
   }
 }

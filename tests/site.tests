@@ -1,6 +1,6 @@
 // A coordinator and its sources, joined by a network that delivers everything at once.
 
-import tolerances { Coordinator, Options, Resize, Source, Sum }
+import tolerances { Coordinator, Options, Report, Resize, Source, Sum }
 
 pub const started = Moment.from_ms(5000)
 
@@ -71,6 +71,14 @@ pub fn Site.observe(edit self, name: Str, value: Int) {
 }
 
 pub fn Site.widths(self) -> List<i128> { @sources.map((_, source) => source.band().width()) }
+
+// This is the recovery that README.md shows.
+pub fn answer(edit meter: Source, resize: Resize) -> Report {
+  meter.receive(resize) catch :superseded(heard) {
+    meter = Source.new(resize.source, meter.value, heard + 1ms)
+    meter.latest_report
+  }
+}
 
 // Makes a source leave its band, however wide that is.
 pub fn jolt(edit site: Site, name: Str, times: Int = 1) {
