@@ -3,7 +3,7 @@
 
 import random
 import tolerances { Coordinator, Options, Report, Resize, Source, Sum }
-import ./site { started }
+import ./site { answer, started }
 
 const names: List<Text> = ["a", "b", "c", "d", "e"]
 
@@ -37,7 +37,7 @@ data World {
   sources: List<Source>,
   now: MonotonicTime,
   restarts: Int = 0,
-  // Whether a source may restart with its clock set back. No two runs start at the same moment.
+  // Whether a source may restart with its clock set back. It never gives the same time twice.
   has_bad_clocks: Bool = false,
   source_starts: Set<Moment> = Set.of([started]),
   has_changes: Bool = false,
@@ -111,16 +111,10 @@ fn Monitor.check_repeats(self, sent: [Resize], one_retry_ago: MonotonicTime) {
   }
 }
 
-// A source that's superseded starts again, just after the run that the coordinator has heard.
+// Only a bad clock can get a source superseded.
 fn World.deliver_resize(edit self, resize: Resize) {
-  at = position(resize.source)
-  answer = @sources[at].receive(resize) catch :superseded(heard) {
-    expect @has_bad_clocks
-    @start_source(at, @sources[at].value, heard + 1ms)
-    return
-  }
-
-  @reports.push(answer)
+  edit source = @sources[position(resize.source)]
+  @reports.push(if @has_bad_clocks { answer(edit source, resize) } else { source.receive(resize) })
 }
 
 fn Monitor.lists(self, name: Str) -> Bool {
@@ -217,11 +211,7 @@ fn World.next_start(edit self) -> Moment {
 fn World.restart_source(edit self, at: Int, edit rng: random.Rng) {
   value = rng.between(-500, 500)
   set_back = if @has_bad_clocks { 1s * rng.below(10) } else { 0s }
-  @start_source(at, value, @next_start() - set_back)
-}
-
-fn World.start_source(edit self, at: Int, value: Int, clock: Moment) {
-  var start = clock
+  var start = @next_start() - set_back
   while @source_starts.has(start) { start += 1ms }
   @source_starts.add(start)
   @sources[at] = Source.new(names[at], value, start)

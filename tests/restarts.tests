@@ -1,7 +1,8 @@
 // A report arrives from an earlier run of its source. It may be late, or from a run that's alive,
 // and whose clock was set back.
 
-import tolerances { Coordinator, Range, Resize, Source, Sum }
+import random
+import tolerances { Coordinator, Range, Report, Resize, Source, Sum }
 import ./site { Site, answer, jolt, orders, started }
 
 const trio = Sum { name: "trio", sources: ["a", "b", "c"], allowance: 300 }
@@ -54,6 +55,36 @@ test "a sum comes right when a source that has recovered restarts, whatever its 
   }
 
   expect site.coordinator.range("pair") == Range { low: 8950, high: 9050 }
+}
+
+// The times are as close as counted restarts are, so that any time that a recovery picks is likely
+// to be one that the clock gives too.
+test "it comes right after any restarts and late messages, if the clock never repeats" (seed: Int) {
+  var rng = random.new(seed), site = Site.connected([trio])
+  var clocks = List.filled_by(9, at => started + 1ms * (at - 4)).filter(clock => clock != started)
+  rng.shuffle(edit clocks)
+
+  var reports = List<Report>(), resizes = List<Resize>()
+  for count, clock in clocks {
+    value = 1000 * (count + 1)
+    site.sources["a"] = Source.new("a", value, clock)
+    reports.push(site.sources["a"].latest_report)
+    for _ in 0..rng.below(12) {
+      if rng.choice(reports) is some(report) { site.coordinator.receive(report) }
+      resizes.append(site.tick_after(3s))
+      if rng.choice(resizes) is some(resize) {
+        reports.push(answer(edit site.sources["a"], resize))
+      }
+    }
+
+    var mended = copy site
+    for _ in 0..2 {
+      mended.coordinator.receive(mended.sources["a"].latest_report)
+      _ = recover_after(edit mended, 5s)
+    }
+
+    expect mended.coordinator.range("trio") == Range { low: value - 150, high: value + 150 }
+  }
 }
 
 test "it recovers from one power cut after another, though its clock always starts at 0" {
