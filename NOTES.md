@@ -13,8 +13,9 @@ None.
    reported.
 4. A source stays silent while its value is within its band, and reports as soon as it leaves.
 5. Messages that are late, repeated or out of order break none of these rules, and nor does a
-   source that restarts with a later `started`. After an earlier one, its sums are stale until it
-   starts again with a later. Another coordinator can't break rule 3, or make an answer too wide.
+   source that restarts with a later `started` than any before. After an earlier one, its sums are
+   stale until it recovers. If its clock never gives the same time twice, they have the true sum
+   once the network works. Another coordinator can't break rule 3, or make an answer too wide.
 6. Freed width goes to the sources whose updates cost the most, after newcomers and those that are
    being raised to their floors.
 7. A report from an earlier run never changes an answer or frees any width. If that run is alive
@@ -62,7 +63,10 @@ None.
   between ticks counts as one period.
 - A source that restarts with a later `started` stays in its sums' answers, unless it then obeys
   another coordinator, and is sent its width again at the next tick.
-- A report with an earlier `started` than the latest heard from its source is accepted, and changes
+- A source that recovers begins a new run, with the `started` of the run that superseded it, one
+  more recovery than that had, and its own clock's time. Runs are ordered by those three in turn.
+  Messages carry the last two in an optional field, and those written without it still read.
+- A report from an earlier run than the latest heard from its source is accepted, and changes
   no band, width, count or answer. It prompts one repeat of that source's newest Resize, at the
   first tick that's at least `retry` after the source was last sent one. Any Resize that it's sent
   serves all the prompts before it. A late or repeated report of the latest run prompts nothing.

@@ -69,6 +69,7 @@ includes its `low` and its `high`, which are `i128`s so that no sum overflows.
 | `latest_report` | The `Report` to send when it starts, and again if one may have been lost. |
 | `observe(value)` | Returns a `Report` to send if the value has left its band. |
 | `receive(resize)` | Takes a `Resize`, and returns the `Report` to send back. It fails if that's meant for another source, or if this one is `superseded`. |
+| `recover(resize)` | Starts again after the run that superseded it, and returns the `Report` to send. |
 | `band()` | The range that it's silent in. |
 
 | At the coordinator | What it does |
@@ -100,8 +101,8 @@ options are common to all groups.
 - **Make up for lost reports.** The coordinator repeats a lost `Resize`, but it can't tell a lost
   update or a dead source from a quiet one. Send `latest_report` again after reconnecting, or on a
   timer if your network loses messages.
-- **Give a later `started` at each restart,** of a source or of the coordinator, and start a source
-  again if it's `superseded`, as shown below. If a clock can't be trusted, you can count restarts
+- **Give a later `started` at each restart,** of a source or of the coordinator, and have a source
+  `recover` if it's `superseded`, as shown below. If a clock can't be trusted, you can count restarts
   and pass `Moment.from_ms(count)`. Different machines' clocks needn't agree, unless one takes over
   from another.
 - **Set `shrink_percent: 0` if your sources are all alike.** Adjusting them only adds messages.
@@ -193,20 +194,18 @@ that it seldom passes.
 A source that restarts with an earlier `started` has its reports taken for late ones. They change no
 answer, but they prompt the coordinator to repeat its newest `Resize`, at most once in each `retry`.
 That fails at the source with `superseded`, which carries the `started` that the coordinator has
-heard. Start the source again with a later one, and send its first report:
+heard. Pass that `Resize` to `recover`, and send the report that it returns:
 
 ```stet
 fn answer(edit meter: Source, resize: Resize) -> Report {
-  meter.receive(resize) catch :superseded(heard) {
-    meter = Source.new(resize.source, meter.value, heard + 1ms)
-    meter.latest_report
-  }
+  meter.receive(resize) catch :superseded(_) { meter.recover(resize) }
 }
 ```
 
 - The source's sums are stale, with no sign of it, until that report arrives. If the repeat is lost,
   it takes another report to prompt the next, such as `latest_report` on a timer.
-- An equal `started` goes unnoticed, so that source's sums can be wrong with no warning.
+- **The clock mustn't give the same `started` twice.** That can go unnoticed, and leave the source's
+  sums wrong with no warning. So don't make up a `started` from the one in `superseded` either.
 - Two live sources with one name would keep superseding each other.
 
 ## What's proved
@@ -217,8 +216,8 @@ width. It may have to wait for a dead source, and the end of a period replaces a
 **End to end.** proved.stet joins real `Source`s to a real `Coordinator`, by the calls above and the
 names that you gave. These hold however messages are delayed, repeated, reordered, lost or sent to
 the wrong source, however often sources restart, are retired or return, however the sums change, and
-whatever other coordinators send. They assume that every report came from a real source, that each
-restart gave a later `started`, and that no two coordinators have the same `started`.
+whatever other coordinators send. They assume that every report came from a real source, that no
+source is given the same `started` twice, and that no two coordinators have the same `started`.
 - A sum is answered only while the band widths that its sources are using fit the allowance that it
   has now. That leaves out any band that another coordinator gave.
 - Those widths fit for as long as a sum is in force, even with no answer. That also leaves out a
@@ -226,7 +225,8 @@ restart gave a later `started`, and that no two coordinators have the same `star
 - A source's width counts against the sums that list it until it acknowledges the narrower band, or
   is retired.
 - Once the latest report of each of a sum's sources has been passed to `receive`, any answer has the
-  true sum in it. That's so even if a report was refused because its source was retired then.
+  true sum in it. That's so even if a report was refused because its source was retired then. If a
+  clock has been set back, it's so once none of them is superseded by a run that has been heard.
 - The sum does have an answer then, if it's in force and each of those reports acknowledges its
   source's newest `Resize`.
 - A source's latest report is refused exactly when it's in no sum, or its band came from a later
@@ -256,7 +256,8 @@ restart gave a later `started`, and that no two coordinators have the same `star
 - A report changes the band and width of no source but the one that it names.
 - A report from an earlier run than the latest heard changes no answer, and frees no width.
 - A source fails with `superseded` exactly when it's given a `Resize` for a later run of itself, and
-  the failure has that run's `started`.
+  the failure has that run's `started`. After `recover`, that `Resize` no longer supersedes it,
+  unless it was forged with the largest count of recoveries.
 - A tick gives a source at most one new width, and only if it has acknowledged the last, or has
   joined since the last tick.
 - A source is silent exactly when its value is within its band.
@@ -307,8 +308,8 @@ These don't cover raising a source to its floor, which comes afterwards. That ma
   groups don't make a tick slow.
 - That lost resizes are repeated, that every sum is answered once the network works, and that the
   newest coordinator then has every source.
-- That an earlier run's report prompts one repeat, on time, and that sums come right after a clock
-  is set back, if the source starts again when it's superseded.
+- That an earlier run's report prompts one repeat, on time, so that a source whose clock was set
+  back does recover once the network works.
 - That messages read back from JSON and bytes.
 
 The proofs cover calls that return. Indexes and overflow are checked at run time wherever the

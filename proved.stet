@@ -3,13 +3,17 @@
 // It joins real Sources to a real Coordinator, through the calls that a user makes, by the worst
 // network there could be: any message that was ever sent may arrive anywhere, at any time, any
 // number of times, or never. Other coordinators, earlier or later, may send whatever they like. The
-// sums may change at any time, and a source that's retired runs on. A Deployment's methods are all
-// that can happen, so its claims hold after any history.
+// sums may change at any time, and a source that's retired runs on. A source's clock may be set
+// back, but never gives the same time twice. A Deployment's methods are all that can happen, so its
+// claims hold after any history.
 
 import ./src/coordinator { Coordinator, Options, Sum, fresh_stamp_of, link_to }
 import ./src/link { Link }
-import ./src/messages { Range, Report, Resize, Stamp, Width }
+import ./src/messages { Range, Report, Resize, Run, Stamp, Width }
 import ./src/source { Source }
+
+// What each source's clock said at its earlier starts, and whether any clock has been set back.
+data Clocks { past: List<(Text, Moment)> = [], is_any_set_back: Bool = false }
 
 pub type Deployment {
   started: Moment,
@@ -19,6 +23,7 @@ pub type Deployment {
   reports: List<Report>,
   resizes: List<Resize> = [],
   delivered: List<Report> = [],
+  clocks: Clocks = Clocks {},
   has_rivals: Bool = false,
   has_changed: Bool = false,
   // The sources that have obeyed a Resize that was sent since they last joined.
@@ -51,18 +56,19 @@ pub type Deployment {
   claim every name, source in @sources {
     if link_to(@coordinator, name) is some(link) {
       is_covered(source.latest_report, link)
-        and (if link.latest is some(heard) { is_in_past(heard, source.latest_report) })
+        and (if link.latest is some(heard) { is_in_past(heard, source.latest_report, @clocks) })
     }
   }
   claim every report in @reports {
-    was_sent(report, @sources) and is_stale(report.acknowledges, fresh_stamp_of(@coordinator))
+    was_sent(report, @sources, @clocks)
+      and is_stale(report.acknowledges, fresh_stamp_of(@coordinator))
   }
-  claim every report in @delivered { was_sent(report, @sources) }
+  claim every report in @delivered { was_sent(report, @sources, @clocks) }
   claim every resize in @resizes {
     if resize.stamp.started == @started {
       is_stale(resize.stamp, fresh_stamp_of(@coordinator))
         and @sources.get(resize.source) is some(source)
-        and if resize.source_started is some(run) { run <= source.latest_report.stamp.started }
+        and if resize.run() is some(run) { has_begun(run, source.latest_report, @clocks) }
     }
   }
   claim every resize in @resizes {
@@ -84,7 +90,9 @@ pub type Deployment {
     if link_to(@coordinator, name) is some(link) {
       if @enrolled.has(name) {
         not is_lapsed(source.latest_report.acknowledges, link)
-          and if @delivered.has(source.latest_report) { link.latest == source.latest_report }
+          and if @delivered.has(source.latest_report) {
+            link.latest == source.latest_report or is_superseded(source.latest_report, link)
+          }
       } else {
         not link.is_confirmed and not link.is_obeyed_in(source.latest_report)
       }
@@ -92,7 +100,19 @@ pub type Deployment {
   }
   claim every report in @reports {
     if link_to(@coordinator, report.source) is some(link) and link.is_obeyed_in(report) {
-      @enrolled.has(report.source)
+      @enrolled.has(report.source) and has_heard_of(link, report.run())
+    }
+  }
+
+  // A run that has ended may come after the live one. If it had a band, then the link had heard of
+  // it first and so has given the live one none. So its late acknowledgment can safely free width.
+  claim every report in @reports {
+    if @sources.get(report.source) is some(source)
+        and link_to(@coordinator, report.source) is some(link)
+        and link.is_obeyed_in(report)
+        and report.run().is_after(source.latest_report.run()) {
+      not link.is_obeyed_in(source.latest_report)
+        and every resize in @resizes { not is_offered(resize, source.latest_report, link) }
     }
   }
 
@@ -156,7 +176,19 @@ pub fn Deployment.observe(edit self, name: Str, value: Int) {
 
 pub fn Deployment.restart_source(edit self, name: Str, value: Int, started: Moment) {
   edit source = @sources.get(name) else return
-  if started > source.latest_report.stamp.started { source = Source.new(name, value, started) }
+  ended = source.latest_report.run()
+  fresh = Source.new(name, value, started)
+  if started == ended.clock() or @clocks.past.has((fresh.latest_report.source, started)) { return }
+  @clocks.past.push((fresh.latest_report.source, ended.clock()))
+  if started <= ended.started { @clocks.is_any_set_back = true }
+  source = fresh
+}
+
+pub fn Deployment.recover(edit self, name: Str, pick: Size) {
+  require pick < @resizes.size
+
+  edit source = @sources.get(name) else return
+  _ = source.recover(@resizes[pick])
 }
 
 pub fn Deployment.send_latest_report(edit self, name: Str) {
@@ -283,9 +315,15 @@ spec fn Deployment.current_width(self, name: Str) -> Int {
   if is_lapsed(source.latest_report.acknowledges, link) { 0 } else { @given_width(name) }
 }
 
+// Each source's latest report has arrived, and none has yet to recover from a clock that's set
+// back.
 spec fn Deployment.is_up_to_date(self, sum: Sum) -> Bool {
   every name in sum.sources {
-    @sources.get(name) is some(source) and @delivered.has(source.latest_report)
+    @sources.get(name) is some(source)
+      and @delivered.has(source.latest_report)
+      and if @clocks.is_any_set_back and link_to(@coordinator, name) is some(link) {
+        not is_superseded(source.latest_report, link)
+      }
   }
 }
 
@@ -318,25 +356,46 @@ spec fn is_lapsed(stamp: Stamp?, link: Link) -> Bool {
 spec fn is_covered(latest: Report, link: Link) -> Bool {
   if obeys_rival(latest, link.stamp.started) or is_lapsed(latest.acknowledges, link) { return true }
   latest.width <= link.held
-    and (latest.width == 0 or has_heard_of(link, latest.stamp.started))
+    and (latest.acknowledges is none or has_heard_of(link, latest.run()))
     and (if latest.acknowledges is some(stamp) { not stamp.is_after(link.stamp) })
     and (if latest.acknowledges == link.stamp { latest.width == link.assigned })
 }
 
-spec fn was_sent(report: Report, sources: Map<Text, Source>) -> Bool {
-  sources.get(report.source) is some(source) and is_in_past(report, source.latest_report)
+spec fn was_sent(report: Report, sources: Map<Text, Source>, clocks: Clocks) -> Bool {
+  sources.get(report.source) is some(source) and is_in_past(report, source.latest_report, clocks)
 }
 
 // The report is the source's latest, or one that it sent before that.
-spec fn is_in_past(report: Report, latest: Report) -> Bool {
-  (report == latest or latest.stamp.is_after(report.stamp))
-    and if report.stamp.started == latest.stamp.started and report.acknowledges is some(stamp) {
+spec fn is_in_past(report: Report, latest: Report, clocks: Clocks) -> Bool {
+  if report.run() != latest.run() { return has_begun(report.run(), latest, clocks) }
+  (report == latest or latest.stamp.number > report.stamp.number)
+    and if report.acknowledges is some(stamp) {
       latest.acknowledges is some(obeyed) and not stamp.is_after(obeyed)
     }
 }
 
+// The run is the source's live one, or else one that no restart or recovery can begin again.
+spec fn has_begun(run: Run, latest: Report, clocks: Clocks) -> Bool {
+  if run.clock() == latest.run().clock() { return not run.is_after(latest.run()) }
+  clocks.past.has((latest.source, run.clock()))
+    and (clocks.is_any_set_back or not run.is_after(latest.run()))
+}
+
+// The link has heard from a later run, so its next Resize would fail with `superseded`.
+spec fn is_superseded(latest: Report, link: Link) -> Bool {
+  link.latest is some(heard) and heard.run().is_after(latest.run())
+}
+
+// The link sent this Resize to the source's live run.
+spec fn is_offered(resize: Resize, latest: Report, link: Link) -> Bool {
+  resize.source == latest.source
+    and resize.run() == latest.run()
+    and resize.stamp.started == link.stamp.started
+    and not is_lapsed(resize.stamp, link)
+}
+
 spec fn is_ignored(resize: Resize, latest: Report) -> Bool {
-  resize.source_started != latest.stamp.started
+  resize.run() != latest.run()
     or (latest.acknowledges is some(obeyed) and not resize.stamp.is_after(obeyed))
 }
 
@@ -345,10 +404,10 @@ spec fn is_harmless(resize: Resize, latest: Report, link: Link) -> Bool {
   (is_ignored(resize, latest) or resize.width <= link.held)
     and not resize.stamp.is_after(link.stamp)
     and (if resize.stamp == link.stamp { resize.width == link.assigned })
-    and if resize.source_started is some(started) { has_heard_of(link, started) }
+    and if resize.run() is some(run) { has_heard_of(link, run) }
 }
 
-// The link has heard from the run that started then, or from a later one.
-spec fn has_heard_of(link: Link, started: Moment) -> Bool {
-  link.latest is some(heard) and heard.stamp.started >= started
+// The link has heard from this run, or from a later one.
+spec fn has_heard_of(link: Link, run: Run) -> Bool {
+  link.latest is some(heard) and not run.is_after(heard.run())
 }

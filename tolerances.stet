@@ -9,8 +9,10 @@ import ./src/policy
 import ./src/source
 
 pub type Range = messages.Range
+pub type Recovery = messages.Recovery
 pub type Report = messages.Report
 pub type Resize = messages.Resize
+pub type Run = messages.Run
 pub type Stamp = messages.Stamp
 pub type Width = messages.Width
 

@@ -422,24 +422,24 @@ pub fn Coordinator.receive(edit self, report: Report) fails CoordinatorError {
   // band came from a later coordinator.
   claim if link_to(old self, report.source) is some(link)
       and link.latest is some(heard)
-      and report.stamp.started < heard.stamp.started {
+      and heard.run().is_after(report.run()) {
     fails == link.is_replaced_in(report)
       and every name: Text { link_to(self, name) == link_to(old self, name) }
   }
 
   at = @source_position(report.source)
-  heard_run = @ledger.members[at].link.latest?.stamp.started
+  heard_run = @ledger.members[at].link.latest?.run()
   updates = @ledger.members[at].link.updates_in(report)
   is_new = @ledger.receive(at, report) catch _ { fail :not_assigned(report.source) }
   if @ledger.members[at].link.is_replaced_in(report) { fail :not_assigned(report.source) }
 
   // That run may be alive, with its clock set back. If so, a Resize tells it that it's superseded.
-  if heard_run is some(heard) and report.stamp.started < heard { @remotes[at].is_prompted = true }
+  if heard_run is some(heard) and heard.is_after(report.run()) { @remotes[at].is_prompted = true }
   if not is_new { return }
   @remotes[at].updates_this_period.add_capped(updates)
 
   // What was sent before this run was heard from wasn't addressed to it.
-  if heard_run != report.stamp.started { @remotes[at].send_at = MonotonicTime.distant_past() }
+  if heard_run != report.run() { @remotes[at].send_at = MonotonicTime.distant_past() }
 }
 
 // Adjusts the bands of each group whose period has ended, hands over any width that has been freed,

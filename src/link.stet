@@ -68,9 +68,7 @@ pub fn Link.is_replaced(self) -> Bool { @latest is some(report) and @is_replaced
 // How many updates a report shows that the source has sent since the latest. Its number tells of
 // those that were lost or overtaken too.
 pub fn Link.updates_in(self, report: Report) -> Size {
-  if @latest is some(latest)
-      and latest.stamp.started == report.stamp.started
-      and @is_obeyed_in(latest) {
+  if @latest is some(latest) and latest.run() == report.run() and @is_obeyed_in(latest) {
     // A source is sent one Resize at a time, so at most one of those reports was an answer.
     answers = if report.acknowledges == latest.acknowledges { 0 } else { 1 }
     return max(report.stamp.number - latest.stamp.number - answers, 0)
@@ -82,7 +80,13 @@ pub fn Link.updates_in(self, report: Report) -> Size {
 }
 
 pub fn Link.resize(self, source: Str) -> Resize {
-  Resize { source, source_started: @latest?.stamp.started, stamp: @stamp, width: @assigned }
+  Resize {
+    source,
+    source_started: @latest?.stamp.started,
+    source_recovery: @latest?.recovery,
+    stamp: @stamp,
+    width: @assigned,
+  }
 }
 
 // A wider band is held from the moment that it's offered, and a narrower one frees nothing yet.
@@ -104,7 +108,7 @@ pub fn Link.receive(edit self, report: Report) -> Bool fails NotAssigned {
   claim if succeeds and result { @latest == report } else { self == old self }
   claim @stamp == old @stamp and @assigned == old @assigned
 
-  if @latest is some(latest) and not report.stamp.is_after(latest.stamp) { return false }
+  if @latest is some(latest) and not report.is_after(latest) { return false }
 
   // Another coordinator's band is never relied on, but it shows that the last one here is stale.
   // The same goes for one from before the source was retired.

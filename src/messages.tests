@@ -1,3 +1,5 @@
+import codec
+
 test "a band is centered on its value, even at the ends of Int" {
   report = Report {
     source: "a",
@@ -34,4 +36,17 @@ test "a message with a negative width can't be read" {
   text = `{"source":"a","stamp":{"started":"2027-01-07T00:00:00.000Z","number":1},"width":4}`
   expect json.try_decode<Resize>(text)?.width == 4
   expect json.try_decode<Resize>(text.replace(":4", ":-4")) is none
+}
+
+test "bytes that were written before messages had a recovery still read" {
+  started = Moment.from_ms(5000)
+  stamp = Stamp { started, number: 1 }
+  expect codec.from_hex("84c60d17321f7998fb82766bc7db011a404b4c41611a404b4c04") is some(resize)
+    and bytes.try_decode<Resize>(resize)
+      == Resize { source: "a", source_started: started, stamp, width: 4 }
+
+  hex = "86c60d1732285b9491dbd998fb82766bc7db011a404b4c4161000782766bc7db011a404b4c04"
+  expect codec.from_hex(hex) is some(report)
+    and bytes.try_decode<Report>(report)
+      == Report { source: "a", stamp, acknowledges: stamp, value: 7, width: 4, is_update: false }
 }

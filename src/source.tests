@@ -57,3 +57,25 @@ test "a resize for another source, or for a later run, is refused" {
   later = Resize { ..resize(1, 4), source_started: started + 1s }
   expect source.receive(later) fails :superseded(heard) and heard == started + 1s
 }
+
+test "a source that recovers gives up its band, and then obeys only what's sent to its new run" {
+  var source = Source.new("a", 100, started)
+  _ = source.receive(resize(1, 10))
+  later = Resize { ..resize(2, 4), source_started: started + 1s }
+  first = source.recover(later)
+  expect first.band() == Range { low: 100, high: 100 } and first.acknowledges is none
+  expect source.receive(each(later, resize(3, 50))) == first
+  expect source.receive(Resize { ..later, source_recovery: first.recovery }).width == 4
+}
+
+test "it doesn't recover from a Resize that's for itself, for another source or forged" {
+  var source = Source.new("a", 100, started)
+  answer = source.receive(resize(1, 10))
+  ignored = each(
+    resize(2, 4),
+    Resize { ..resize(2, 4), source: "b", source_started: started + 1s },
+    Resize { ..resize(2, 4), source_recovery: Recovery { count: Size.largest(), clock: started } },
+  )
+
+  expect source.recover(ignored) == answer
+}

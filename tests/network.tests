@@ -188,14 +188,12 @@ fn Monitor.deliver(edit self, report: Report) {
     expect @coordinator.receive(report) fails :not_assigned(_)
   } else {
     @coordinator.receive(report)
-    if @arrived.get(report.source) is some(newest) and report.stamp.started < newest.stamp.started {
+    if @arrived.get(report.source) is some(newest) and newest.run().is_after(report.run()) {
       @prompted.add(report.source)
     }
   }
 
-  if @arrived.get(report.source) is some(newest) and not report.stamp.is_after(newest.stamp) {
-    return
-  }
+  if @arrived.get(report.source) is some(newest) and not report.is_after(newest) { return }
 
   @arrived[report.source] = report
   if report.acknowledges is some(stamp) and edit @open_offers.get(report.source) is some(offers) {

@@ -96,6 +96,14 @@ test "it recovers from one power cut after another, though its clock always star
   }
 }
 
+test "it recovers after its clock has given the last time that there is" {
+  var site = Site.connected([trio])
+  restart_a(edit site, 0, started + Duration.from_ms(Int.max_value()))
+  restart_a(edit site, 9000, started + 1s)
+  for _ in 0..2 { _ = recover_after(edit site, 5s) }
+  expect site.coordinator.range("trio") == Range { low: 8850, high: 9150 }
+}
+
 test "one that doesn't start again is told once in each retry, for as long as it reports" {
   var site = Site.connected([trio]), sent = List<Text>()
   restart_a(edit site, 9000, Moment.from_ms(2000))

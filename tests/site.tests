@@ -74,10 +74,7 @@ pub fn Site.widths(self) -> List<i128> { @sources.map((_, source) => source.band
 
 // This is the recovery that README.md shows.
 pub fn answer(edit meter: Source, resize: Resize) -> Report {
-  meter.receive(resize) catch :superseded(heard) {
-    meter = Source.new(resize.source, meter.value, heard + 1ms)
-    meter.latest_report
-  }
+  meter.receive(resize) catch :superseded(_) { meter.recover(resize) }
 }
 
 // Makes a source leave its band, however wide that is.
