@@ -34,7 +34,7 @@ fn scaled(amounts: Map<Text, Int>, room: Int) -> Map<Text, Int> {
 
   names = amounts.keys()
   var shares = Map.of(names, name => (name, room * amounts[name] / total))
-  in_turn = names.sorted_by(name => (2 * (room * amounts[name] % total) < total, -amounts[name]))
+  in_turn = names.sorted_by(name => (-(room * amounts[name] % total), -amounts[name]))
   for name in in_turn {
     if shares.values().sum() < room and room * amounts[name] % total > 0 { shares[name] += 1 }
   }
