@@ -32,6 +32,8 @@ None.
 13. Neither the end of a period, a change nor another's floor narrows a source below its floor.
 14. The floors of a sum's sources never total more than its allowance. A setting that's refused
     changes nothing.
+15. Newcomers aside, two sources with the same sums and floor, and planned widths within a unit of
+    each other, are still within a unit after a change or a floor narrows them.
 
 ## Other rules that a user would notice
 - Values are whole numbers in a unit that the user picks, so that rounding can never put the true
@@ -97,9 +99,10 @@ None.
   even if they were in different groups then.
 - Where a sum's plan would pass its allowance, each source keeps its floor, or its planned width if
   that's less. Its newcomers keep their widths, or else share what's left in proportion to them. The
-  others share the rest in proportion to what they were planned above their floors. That's rounded
-  like freed width, with the largest amount for the costliest, and the first named in the whole new
-  list. Each sum is worked out separately, and a source gets the narrowest of its results.
+  others share the rest in proportion to what they were planned above their floors. In both, odd
+  units go first to those that lost the most by rounding down, then to the largest amount, and then
+  to the first named in the whole new list. Each sum is worked out separately, and a source gets the
+  narrowest of its results.
 - At a later change, or when another is raised to its floor, a newcomer is narrowed like any other.
 - Putting a group's sums or sources in another order changes only how its later ties are broken.
 - A sum that isn't in force waits for the sources that hold more than their planned width, as well

@@ -2,8 +2,7 @@
 
 import ./messages { Width }
 import ./proofs/subsets { is_distinct, sum_of_subset }
-import ./quotas { Bidder }
-import ./sharing { is_ascending, share_out }
+import ./sharing { is_ascending }
 
 // A source asks for `width`, and is sure of `least`. Newcomers are served before the others.
 pub data Request { sums: [Size], width: Width, least: Width, is_newcomer: Bool = false }
@@ -119,16 +118,22 @@ fn divide(allowance: Width, requests: [Request]) -> List<Width> {
   List<Width>.filled_by(requests.size, at => requests[at].least + to_newcomers[at] + to_others[at])
 }
 
-const only_sum: List<Size> = [0]
-
 // If the widths total more than `room`, shares that out in proportion to them.
 fn scaled_to_fit(take widths: List<Width>, room: Width) -> List<Width> {
   claim result.size == (old widths).size and result.sum() <= room
   claim if (old widths).sum() <= room { result == old widths }
 
-  if widths.sum(width => i128(width)) <= room { return widths }
-  var free: List<Width> = [room]
-  share_out(edit free, widths.map(width => Bidder { sums: only_sum, weight: width }))
+  total = widths.sum(width => i128(width))
+  if total <= room { return widths }
+  var shares: List<Width> = widths.map(width => Width(i128(room) * width / total))
+  losses = widths.map(width => i128(room) * width % total)
+
+  // If the widest came first, as the costliest does for freed width, then whoever lost a unit to
+  // one small change would lose another to the next.
+  var order = List<Size>.filled_by(widths.size, at => at)
+  order.sort_by(at => (-losses[at], -widths[at]))
+  for at in order[..room - shares.sum()] { shares[at] += 1 }
+  shares
 }
 
 // The claims are written in terms of these definitions.

@@ -24,8 +24,9 @@ test "a newcomer's share is only what its tightest sum would start it with" {
   expect replanned([120, 10], [([0], 60), ([0], 60), ([0, 1], none)]) == [55, 55, 10]
 }
 
-test "odd units go to those that lost half a unit, then the widest, then the first named" {
+test "odd units go to those that lost the most, then the widest, then the first named" {
   expect replanned([9], [([0], 70), ([0], 30)]) == [6, 3]
+  expect replanned([73], [([0], 25), ([0], 25), ([0], 24)]) == [25, 24, 24]
   expect replanned([50], [([0], 45), ([0], 55)]) == [22, 28]
   expect replanned([51], [([0], 50), ([0], 50)]) == [26, 25]
 }
