@@ -1,7 +1,8 @@
 // A period ends while a source is still owed width.
 
-import tolerances { Sum }
-import ./site { Site, orders, started, swing }
+import random
+import tolerances { Options, Percent, Sum }
+import ./site { Site, jolt, orders, started, swing }
 
 const trio = Sum { name: "load", sources: ["a", "b", "c"], allowance: 300 }
 
@@ -32,4 +33,56 @@ test "width that's freed for a floor just before the period ends isn't shared ou
   site.coordinator.set_floor("c", 150)
   expect site.exchange_after(59s) == ["a=75", "b=75"]
   expect site.exchange_after(1s) == ["b=67", "c=150"] and site.exchange_after(1s) == ["a=83"]
+}
+
+const names: List<Text> = ["a", "b", "c", "d", "e", "f"]
+
+// The sums overlap, and each has room for two floors of 100.
+fn random_sums(edit rng: random.Rng) -> List<Sum> {
+  List<Sum>.filled_by(rng.between(1, 3), at => Sum {
+    name: "sum {at}",
+    sources: names.filter(_ => at == 0 or rng.chance(0.5)),
+    allowance: rng.between(200, 400),
+  })
+}
+
+fn random_site(sums: [Sum], edit rng: random.Rng) -> Site {
+  shrink_percent = Percent(10 * rng.below(11))
+  var site = Site.new(sums, Options { min_updates_per_source: 0, shrink_percent })
+  site.settle()
+  site
+}
+
+// Ends a period with the updates that the seed gives, and carries out its plan.
+fn run_period(edit site: Site, dead: [Text], seed: Int) {
+  var rng = random.new(seed)
+  for name in names {
+    if not dead.has(name) { jolt(edit site, name, rng.below(3)) }
+  }
+
+  for wait in [1m, 0s, 0s] { _ = exchange_without(edit site, dead, wait) }
+}
+
+fn width_of(site: Site, name: Str) -> Int { site.sources[name].latest_report.width }
+
+test "once the width for floors is free, periods go as if it had been handed over" (seed: Int) {
+  var rng = random.new(seed)
+  var late = random_site(random_sums(edit rng), edit rng)
+  for name in ["b", "d"] { late.coordinator.set_floor(name, rng.between(50, 100)) }
+
+  var early = copy late
+  early.settle()
+  dead = names.filter(name => name is "b" | "d" and width_of(late, name) < 50 and rng.chance(0.5))
+  for name in dead {
+    early.start(name, 0, started + 1s)
+    late.start(name, 0, started + 1s)
+  }
+
+  _ = exchange_without(edit late, dead, 0s)
+  for _ in 0..3 {
+    updates = rng.below(1_000_000)
+    run_period(edit early, dead, updates)
+    run_period(edit late, dead, updates)
+    expect late.widths() == early.widths()
+  }
 }
