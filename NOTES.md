@@ -34,6 +34,8 @@ None.
     changes nothing.
 15. Newcomers aside, two sources with the same sums and floor, and planned widths within a unit of
     each other, are still within a unit after a change or a floor narrows them.
+16. The end of a period never shares out free width that a source already raised to its floor is
+    still owed.
 
 ## Other rules that a user would notice
 - Values are whole numbers in a unit that the user picks, so that rounding can never put the true
@@ -119,3 +121,12 @@ None.
   the allowance is raised, and a period ends.
 - First Resizes go by the floors that were set before them, except at a tick that also ends the
   group's period.
+- A source that was raised to its floor is owed that width until it has been given it, or just its
+  new floor if that's lowered. A floor that its plan already covered raises nothing, so it isn't
+  owed until a period's end plans less.
+- When a period ends, each sum sets aside the free width that's owed, even to a source that's held
+  up in another sum. Such a source isn't shrunk, and stays at the front. Its share goes on top of
+  what it holds and the owed width that's free in all of its sums. While one behind it is owed too,
+  it gets what it's owed in one Resize, and the rest in a later one.
+- While a source can't take the free width that it's owed, others may use that to reach their own
+  planned widths sooner. It comes free again as the rest acknowledge theirs.

@@ -9,7 +9,7 @@ import ./ledger {
 }
 import ./link { Link, after_report, is_reassigned }
 import ./messages { Range, Report, Resize, Stamp, Width }
-import ./plans { Plan, plans_after_change, queue_of, raise_to_floors }
+import ./plans { Plan, add_owed_width, plans_after_change, queue_of, raise_to_floors }
 import ./policy { Percent, even_shares, next_targets }
 import ./proofs/subsets { is_distinct, sum_of_subset }
 import ./quotas { Weight }
@@ -542,10 +542,15 @@ fn Coordinator.begin_period(edit self, group: Size, now: MonotonicTime) {
 
   sources = @groups[group].sources
   costs = sources.map(at => @remotes[at].spent())
-  targets = next_targets(@ledger, @groups[group], costs, @options.shrink_percent)
+  promises = sources.map(at => @plans[at].unkept_promise(@ledger.members[at]))
+  targets = next_targets(@ledger, @groups[group], costs, promises, @options.shrink_percent)
   for position, at in sources {
     @remotes[at].updates_this_period = 0
-    @plans[at] = Plan { width: @ledger.members[at].link.assigned, spent: costs[position] }
+    @plans[at] = Plan {
+      width: @ledger.members[at].link.assigned,
+      promised: promises[position],
+      spent: costs[position],
+    }
   }
 
   for target in targets {
@@ -554,7 +559,10 @@ fn Coordinator.begin_period(edit self, group: Size, now: MonotonicTime) {
     @plans[sources[target.source]].width = target.width
   }
 
-  queue = if raise_to_floors(edit @plans, @groups[group], @ledger) {
+  is_any_owed = promises.any(promised => promised > 0)
+  if is_any_owed { add_owed_width(edit @plans, @groups[group], @ledger) }
+  is_any_raised = raise_to_floors(edit @plans, @groups[group], @ledger)
+  queue = if is_any_owed or is_any_raised {
     queue_of(@groups[group], @ledger, @plans)
   } else {
     targets.map(target => sources[target.source])
@@ -591,8 +599,13 @@ fn Coordinator.pursue_plans(edit self, group: Size) {
   claim stays_in_force(old @ledger, @ledger)
 
   edit queue = @periods[group].queue
-  for at in queue {
-    if @ledger.members[at].link.is_settled() and @ledger.assign(at, @plans[at].width) {
+  last_owed = queue.find_last_where(at => @plans[at].is_owed_to(@ledger.members[at]))
+  for position, at in queue {
+    // What's planned on top of one source's promise mustn't use up the width for the next one's.
+    plan = @plans[at]
+    is_held_back = plan.is_owed_to(@ledger.members[at]) and position != last_owed
+    wanted = if is_held_back { plan.promised } else { plan.width }
+    if @ledger.members[at].link.is_settled() and @ledger.assign(at, wanted) {
       @remotes[at].send_at = MonotonicTime.distant_past()
     }
   }

@@ -6,15 +6,34 @@ import ./messages { Width }
 import ./narrowing { Request, narrowed_to_fit, total_first_call }
 import ./policy { even_shares }
 import ./quotas { Weight }
+import ./sharing { draw }
 
 // One source's part in its group's plan, which lasts until the period ends.
 pub data Plan {
   // The width that it has, or is still to be given.
   width: Width,
-  // Whether it gets freed width before the rest, as a newcomer or one that was raised to its floor.
-  goes_first: Bool = false,
+  // The floor that it was raised to. Until it has been given that, this outlasts the period.
+  promised: Width = 0,
+  is_newcomer: Bool = false,
   // What its updates cost in the last period.
   spent: Weight = 0,
+}
+
+fn Plan.set_width(edit self, width: Width) {
+  @width = width
+  @promised = min(@promised, width)
+}
+
+// Whether it gets freed width before the rest.
+fn Plan.goes_first(self) -> Bool { @is_newcomer or @promised > 0 }
+
+pub fn Plan.is_owed_to(self, member: Member) -> Bool { member.link.assigned < @promised }
+
+// The promise that's carried into the next period, or 0 if there's none.
+pub fn Plan.unkept_promise(self, member: Member) -> Width {
+  // The floor may have been lowered since.
+  promised = min(@promised, member.floor)
+  if member.link.assigned < promised { promised } else { 0 }
 }
 
 // Plans each source's width under a new list of sums. `kept` has the plan of each source that
@@ -58,7 +77,7 @@ pub fn plans_after_change(ledger: Ledger, groups: [Group], kept: [Plan?]) -> Lis
   }
 
   var plans = List<Plan>.filled_by(kept.size, at => kept[at]
-    else Plan { width: starting[at], goes_first: true })
+    else Plan { width: starting[at], is_newcomer: true })
 
   var requests = List<Request>()
   for at, member in ledger.members {
@@ -84,8 +103,19 @@ pub fn plans_after_change(ledger: Ledger, groups: [Group], kept: [Plan?]) -> Lis
       <= total_floor(ledger.members, sum) + total_new(ledger.members, kept, even, sum)
   }
 
-  for at, width in narrowed_to_fit(ledger.allowances, requests) { plans[at].width = width }
+  for at, width in narrowed_to_fit(ledger.allowances, requests) { plans[at].set_width(width) }
   plans
+}
+
+// Adds the free width that each of a group's sources is owed to its plan for a new period.
+pub fn add_owed_width(edit plans: [Plan], group: Group, ledger: Ledger) {
+  claim every at, plan in plans { group.sources.has(at) or plan == (old plans)[at] }
+
+  var free: List<Width> = group.sums.map(sum => ledger.unheld(sum))
+  for position, at in group.sources {
+    owed = ledger.members[at].short_of(plans[at].promised)
+    plans[at].width += draw(edit free, group.memberships[position], owed)
+  }
 }
 
 // Plans its floor for each of a group's sources that's planned less, and narrows the others where
@@ -138,8 +168,8 @@ pub fn raise_to_floors(edit plans: [Plan], group: Group, ledger: Ledger) -> Bool
     invariant every i in 0..position { plans[group.sources[i]].width == widths[i] }
     invariant every i, plan in plans { group.sources.has(i) or plan == (old plans)[i] }
 
-    if widths[position] > plans[at].width { plans[at].goes_first = true }
-    plans[at].width = widths[position]
+    if widths[position] > plans[at].width { plans[at].promised = widths[position] }
+    plans[at].set_width(widths[position])
   }
 
   true
@@ -149,7 +179,7 @@ pub fn raise_to_floors(edit plans: [Plan], group: Group, ledger: Ledger) -> Bool
 // first come the costliest.
 pub fn queue_of(group: Group, ledger: Ledger, plans: [Plan]) -> List<Size> {
   var queue = group.sources.filter(at => ledger.members[at].link.assigned != plans[at].width)
-  queue.sort_by(at => (not plans[at].goes_first, -plans[at].spent))
+  queue.sort_by(at => (not plans[at].goes_first(), -plans[at].spent))
   queue
 }
 

@@ -76,7 +76,8 @@ pub fn even_shares(ledger: Ledger, groups: [Group]) -> List<Width> {
 }
 
 // Returns the widths in a group that should change, with the costliest source's first. `costs` has
-// what the updates of each of its sources cost in the last period.
+// what the updates of each of its sources cost in the last period. `promises` has any width that
+// each is still to be given, or 0. It isn't shrunk below that, and what it's owed isn't shared out.
 //
 // Shrinking and growing are worked out together, so a source needs one Resize for both, and none if
 // it would get back just what it gave up.
@@ -84,9 +85,10 @@ pub fn next_targets(
   ledger: Ledger,
   group: Group,
   costs: [Weight],
+  promises: [Width],
   shrink: Percent,
 ) -> List<Target> {
-  require costs.size == group.sources.size
+  require costs.size == group.sources.size, promises.size == group.sources.size
   proved require is_group_of(group, ledger) and is_group_in_force(group, ledger)
 
   spec members = members_of(group, ledger.members)
@@ -101,7 +103,7 @@ pub fn next_targets(
 
   // No band loses more than its cut, and only one whose updates cost something grows.
   claim every at, member in members {
-    gain(members, result, shrink, at) >= 0
+    gain(members, promises, result, shrink, at) >= 0
       and (costs[at] > 0 or planned(members, result, at) <= member.link.held)
   }
 
@@ -117,22 +119,27 @@ pub fn next_targets(
       if members[a].link.is_settled()
           and members[a].sums == members[b].sums
           and costs[a] > costs[b] {
-        gain(members, result, shrink, a) >= gain(members, result, shrink, b)
+        gain(members, promises, result, shrink, a) >= gain(members, promises, result, shrink, b)
       }
     }
   }
 
-  // Every target can be met. No width is left idle that a costly source could use, or that a source
-  // was shrunk to free.
+  // Every target can be met, without any of the free width that's owed.
   claim every sum in 0..group.sums.size {
-    total_planned(members, result, sum) <= ledger.allowances[group.sums[sum]]
+    total_planned(members, result, sum)
+        + free_but_owed(members, promises, sum, ledger.allowances[group.sums[sum]])
+      <= ledger.allowances[group.sums[sum]]
   }
 
+  // No other width is left idle that a costly source could use, or that a source was shrunk to
+  // free.
   claim every at, member in members {
     if (member.link.is_settled() and costs[at] > 0)
         or planned(members, result, at) < member.link.held {
       any sum in member.sums {
-        total_planned(members, result, sum) == ledger.allowances[group.sums[sum]]
+        total_planned(members, result, sum)
+            + free_but_owed(members, promises, sum, ledger.allowances[group.sums[sum]])
+          == ledger.allowances[group.sums[sum]]
       }
     }
   }
@@ -142,7 +149,7 @@ pub fn next_targets(
     invariant bidders.size == at and cuts.size == at
     invariant every i in 0..at {
       bidders[i].sums == members[i].sums
-        and cuts[i] == cut_of(members[i], shrink)
+        and cuts[i] == cut_of(members[i], promises[i], shrink)
         and bidders[i].weight == if members[i].link.is_settled() { costs[i] } else { 0 }
     }
 
@@ -150,7 +157,8 @@ pub fn next_targets(
     // from it may never come, and width that's given to it may never come back.
     member = ledger.members[group.sources[at]]
     is_answering = member.link.is_settled()
-    cuts.push(if is_answering { cut_from(member.link.assigned, member.floor, shrink) } else { 0 })
+    least = max(member.floor, promises[at])
+    cuts.push(if is_answering { cut_from(member.link.assigned, least, shrink) } else { 0 })
     bidders.push(Bidder { sums, weight: if is_answering { costs[at] } else { 0 } })
   }
 
@@ -159,6 +167,16 @@ pub fn next_targets(
     free[sum] == ledger.allowances[group.sums[sum]] - total_held(members, sum)
   } by {
     holds_all_of_its_sums(group, ledger, sum, group.sums[sum])
+  }
+
+  owed = List<Width>.filled_by(
+    promises.size,
+    at => ledger.members[group.sources[at]].short_of(promises[at]),
+  )
+  set_aside(edit free, bidders, owed)
+  prove every sum in 0..free.size {
+    free[sum] + free_but_owed(members, promises, sum, ledger.allowances[group.sums[sum]])
+      == ledger.allowances[group.sums[sum]] - total_held(members, sum)
   }
 
   shares = share_cuts(edit free, bidders, cuts)
@@ -205,6 +223,35 @@ fn cut_from(width: Width, floor: Width, shrink: Percent) -> Width {
 
 // Rounds up, so that a narrow band can shrink to nothing.
 fn percent_of(width: Width, percent: Percent) -> Width { Int((i128(width) * percent + 99) / 100) }
+
+// Takes what each bidder is owed out of the free width, as far as that goes. One sum's part is set
+// aside even while the bidder is still waiting for another's.
+fn set_aside(edit free: [Width], bidders: [Bidder], owed: [Width]) {
+  proved require owed.size == bidders.size and every bidder in bidders { is_ascending(bidder.sums) }
+
+  claim every sum, left in free {
+    left == max((old free)[sum] - total_share(bidders, owed, sum), 0)
+  }
+
+  for at, bidder in bidders {
+    invariant every sum, left in free {
+      left == max(
+        (old free)[sum]
+          - range_list(0, at).sum(i => if bidders[i].sums.has(sum) { owed[i] } else { 0 }),
+        0,
+      )
+    }
+
+    spec before = free
+    for done, sum in bidder.sums {
+      invariant every other, left in free {
+        left == max(before[other] - if bidder.sums[..done].has(other) { owed[at] } else { 0 }, 0)
+      }
+
+      free[sum] -= min(free[sum], owed[at])
+    }
+  }
+}
 
 // Adds each bidder's cut to the free width, and returns how much of the whole each of them gets.
 fn share_cuts(edit free: [Width], bidders: [Bidder], cuts: [Width]) -> List<Width> {
@@ -267,16 +314,33 @@ spec fn total_planned(members: [Member], targets: [Target], sum: Size) -> Int {
     .sum(at => if members[at].sums.has(sum) { planned(members, targets, at) } else { 0 })
 }
 
+// How much of a sum's free width its sources need, to hold what they've been promised.
+spec fn free_but_owed(members: [Member], promises: [Width], sum: Size, allowance: Int) -> Int {
+  require promises.size == members.size
+
+  owed = range_list(0, members.size).sum(at => if members[at].sums.has(sum) {
+    max(promises[at] - members[at].link.held, 0)
+  } else {
+    0
+  })
+
+  min(owed, max(allowance - total_held(members, sum), 0))
+}
+
 // The width that's taken from a source to be shared out again.
-spec fn cut_of(member: Member, shrink: Int) -> Int {
+spec fn cut_of(member: Member, promised: Int, shrink: Int) -> Int {
   if not member.link.is_settled() { return 0 }
-  min((member.link.held * shrink + 99) / 100, max(member.link.held - member.floor, 0))
+  min(
+    (member.link.held * shrink + 99) / 100,
+    max(member.link.held - max(member.floor, promised), 0),
+  )
 }
 
 // How much of the freed width a source gets, including any of its own.
-spec fn gain(members: [Member], targets: [Target], shrink: Int, at: Int) -> Int {
+spec fn gain(members: [Member], promises: [Width], targets: [Target], shrink: Int, at: Int) -> Int {
   member = members.get(at) else return 0
-  planned(members, targets, at) - (member.link.held - cut_of(member, shrink))
+  planned(members, targets, at)
+    - (member.link.held - cut_of(member, promises.get(at) else 0, shrink))
 }
 
 spec fn is_costliest_first(targets: [Target], costs: [Weight]) -> Bool {

@@ -27,12 +27,51 @@ test "a source that dies before it gets its floor has the others narrowed only o
   }
 }
 
-test "width that's freed for a floor just before the period ends isn't shared out" {
+// The width for c's floor of 150 is freed a second before the period ends.
+fn freed_for_c(restless: Str) -> Site {
   var site = Site.connected([trio])
-  swing(edit site, "a", 12)
+  swing(edit site, restless, 12)
   site.coordinator.set_floor("c", 150)
   expect site.exchange_after(59s) == ["a=75", "b=75"]
+  site
+}
+
+test "width that's freed for a floor just before the period ends isn't shared out" {
+  var site = freed_for_c("a")
   expect site.exchange_after(1s) == ["b=67", "c=150"] and site.exchange_after(1s) == ["a=83"]
+}
+
+test "a source that's owed its floor gets its share on top, in the same Resize" {
+  var site = freed_for_c("c")
+  site.change([Sum { ..trio, allowance: 310 }])
+  expect site.exchange_after(1s) == ["a=67", "b=67", "c=160"]
+    and site.exchange_after(1s) == ["c=176"]
+}
+
+test "a floor that's set again before the period ends is owed only the lower of the two" {
+  var site = freed_for_c("a")
+  (floor, widths) = each((0, [143, 67, 90]), (120, [113, 67, 120]), (180, [66, 54, 180]))
+  site.coordinator.set_floor("c", floor)
+  site.settle(1s)
+  expect site.widths() == widths.map(width => i128(width))
+}
+
+test "one source's share doesn't use up the free width that another is owed" {
+  var site = Site.connected([trio])
+  swing(edit site, "a", 12)
+  for name in ["a", "b"] { site.coordinator.set_floor(name, 120) }
+  expect site.exchange_after(59s) == ["c=60"]
+  expect site.exchange_after(1s) == ["a=120", "b=120", "c=54"]
+    and site.exchange_after(1s) == ["a=126"]
+}
+
+test "what's owed in one sum is kept while a dead source holds up another" {
+  left = Sum { name: "left", sources: ["a", "b", "c"], allowance: 300 }
+  var site = Site.connected([left, Sum { name: "right", sources: ["c", "d"], allowance: 200 }])
+  site.coordinator.set_floor("c", 150)
+  expect exchange_without(edit site, ["d"], 10s) == ["a=75", "b=75", "d=50"]
+  swing(edit site, "a", 16)
+  expect exchange_without(edit site, ["d"], 50s) == ["a=83", "b=67", "d=50"]
 }
 
 const names: List<Text> = ["a", "b", "c", "d", "e", "f"]
