@@ -74,6 +74,27 @@ test "what's owed in one sum is kept while a dead source holds up another" {
   expect exchange_without(edit site, ["d"], 50s) == ["a=83", "b=67", "d=50"]
 }
 
+// The sources are alike, and c joins when the period is ready to end.
+fn joined_by_c(shrink_percent: Percent) -> Site {
+  sum = Sum { ..trio, allowance: 100 }
+  var site = Site.new([Sum { ..sum, sources: ["a", "b"] }], Options { shrink_percent })
+  site.settle()
+  for name in ["a", "b"] { swing(edit site, name, 6) }
+  site.change([sum])
+  site
+}
+
+test "a newcomer keeps its plan when its first tick ends the period" {
+  var site = joined_by_c(0)
+  expect site.exchange_after(1m) == ["a=34", "b=33", "c=0"] and site.exchange_after(1s) == ["c=33"]
+}
+
+test "width that's freed for a newcomer just before the period ends isn't shared out" {
+  var site = joined_by_c(0)
+  expect site.exchange_after(59s) == ["a=34", "b=33", "c=0"]
+  expect site.exchange_after(1s) == ["c=33"] and site.exchange_after(1s).is_empty()
+}
+
 const names: List<Text> = ["a", "b", "c", "d", "e", "f"]
 
 // The sums overlap, and each has room for two floors of 100.
