@@ -123,6 +123,15 @@ fn run_period(edit site: Site, dead: [Text], seed: Int) {
   for wait in [1m, 0s, 0s] { _ = exchange_without(edit site, dead, wait) }
 }
 
+fn compare_periods(edit late: Site, edit early: Site, dead: [Text], edit rng: random.Rng) {
+  for _ in 0..3 {
+    updates = rng.below(1_000_000)
+    run_period(edit early, dead, updates)
+    run_period(edit late, dead, updates)
+    expect late.widths() == early.widths()
+  }
+}
+
 fn width_of(site: Site, name: Str) -> Int { site.sources[name].latest_report.width }
 
 test "once the width for floors is free, periods go as if it had been handed over" (seed: Int) {
@@ -139,10 +148,53 @@ test "once the width for floors is free, periods go as if it had been handed ove
   }
 
   _ = exchange_without(edit late, dead, 0s)
-  for _ in 0..3 {
-    updates = rng.below(1_000_000)
-    run_period(edit early, dead, updates)
-    run_period(edit late, dead, updates)
-    expect late.widths() == early.widths()
+  compare_periods(edit late, edit early, dead, edit rng)
+}
+
+// A period has made the widths uneven, and then b and d have been added, with no tick since.
+fn with_newcomers(edit rng: random.Rng) -> Site {
+  sums = random_sums(edit rng)
+  earlier =
+    sums.map(sum => Sum { ..sum, sources: sum.sources.filter(name => name is not "b" | "d") })
+  var site = random_site(earlier, edit rng)
+  run_period(edit site, ["b", "d"], rng.below(1_000_000))
+  site.change(sums)
+  site
+}
+
+test "a newcomer only widens until it has its planned width, however many periods end first" (
+  seed: Int,
+) {
+  var rng = random.new(seed)
+  var site = with_newcomers(edit rng), unhindered = copy site
+  unhindered.settle()
+
+  newcomer = each("b", "d")
+  for turn in 0..20 {
+    // The network works for the last few turns.
+    unreachable = names.filter(_ => turn < 14 and rng.chance(0.5))
+    before = width_of(site, newcomer)
+    for name in names { jolt(edit site, name, rng.below(2)) }
+    _ = exchange_without(
+      edit site,
+      unreachable,
+      if turn < 14 and rng.chance(0.5) { 1m } else { 5s },
+    )
+    if width_of(site, newcomer) >= width_of(unhindered, newcomer) { break }
+    expect width_of(site, newcomer) >= before
   }
+
+  expect width_of(site, newcomer) >= width_of(unhindered, newcomer)
+}
+
+test "newcomers that never answer cost the others no more than if they had taken their widths" (
+  seed: Int,
+) {
+  var rng = random.new(seed)
+  var late = with_newcomers(edit rng), early = copy late
+  early.settle()
+  dead: List<Text> = ["b", "d"]
+  for name in dead { early.start(name, 0, started + 1s) }
+  _ = exchange_without(edit late, dead, 0s)
+  compare_periods(edit late, edit early, dead, edit rng)
 }
