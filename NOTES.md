@@ -34,8 +34,8 @@ None.
     changes nothing.
 15. Newcomers aside, two sources with the same sums and floor, and planned widths within a unit of
     each other, are still within a unit after a change or a floor narrows them.
-16. The end of a period never shares out free width that a source already raised to its floor is
-    still owed.
+16. The end of a period never shares out free width that a newcomer, or a source already raised to
+    its floor, is still owed.
 
 ## Other rules that a user would notice
 - Values are whole numbers in a unit that the user picks, so that rounding can never put the true
@@ -87,7 +87,7 @@ None.
   won back. One of a later coordinator's band fails with `not_assigned`, and the source is sent no
   more until it restarts with a later `started`.
 - Spare width, as from a raised allowance, a source that left or a late acknowledgment, is shared
-  out when the period ends. That replaces any unfinished plan, even a newcomer's.
+  out when the period ends. That replaces any unfinished plan, apart from width that's owed.
 - Two sums with one name are refused, and so is a source that's listed twice in a sum. A sum with no
   sources is exactly 0.
 - A change matches sums and sources by name. A source that stays keeps its band, cost, floor, count
@@ -105,7 +105,8 @@ None.
   units go first to those that lost the most by rounding down, then to the largest amount, and then
   to the first named in the whole new list. Each sum is worked out separately, and a source gets the
   narrowest of its results.
-- At a later change, or when another is raised to its floor, a newcomer is narrowed like any other.
+- At a later change, or when another is raised to its floor at a tick that doesn't end the period, a
+  newcomer is narrowed like any other.
 - Putting a group's sums or sources in another order changes only how its later ties are broken.
 - A sum that isn't in force waits for the sources that hold more than their planned width, as well
   as for those with no band.
@@ -124,6 +125,10 @@ None.
 - A source that was raised to its floor is owed that width until it has been given it, or just its
   new floor if that's lowered. A floor that its plan already covered raises nothing, so it isn't
   owed until a period's end plans less.
+- A newcomer is owed its planned width until it has been given it, however many periods end, and
+  even if it's dead. Where a period's end leaves too little, the others are narrowed as at a change,
+  in one step for floors and newcomers. Floors come first, even those first planned at that tick,
+  and then what newcomers are owed.
 - When a period ends, each sum sets aside the free width that's owed, even to a source that's held
   up in another sum. Such a source isn't shrunk, and stays at the front. Its share goes on top of
   what it holds and the owed width that's free in all of its sums. While one behind it is owed too,

@@ -139,7 +139,9 @@ waiting for pump, lamp, fan
 - **A change only plans widths,** and ticks give them out. A newcomer is planned what a new
   coordinator would start it with, and gets freed width first. The others keep their planned widths,
   or are narrowed in proportion where a sum would pass its allowance. Spare width is shared when the
-  period ends, which replaces any unfinished plan.
+  period ends, which replaces any unfinished plan but a newcomer's.
+- **A newcomer keeps its plan** until it has been given that width, and free width that it's owed
+  isn't spare. So drop one that's never going to start.
 - **A new or changed sum is *in force*** as soon as the widths that its sources hold fit its
   allowance. Until then it has no answer, none of its sources is widened, and its group's period
   doesn't end. `waiting_for` then also names those that hold more than their planned width. If one
@@ -179,7 +181,7 @@ that it seldom passes.
   still gets its share.
 - **A source that's planned less than its floor** is planned its floor at the next tick, just after
   any period that ends then. It uses spare width first, and the others in its sums are narrowed for
-  the rest. It gets freed width first, as a newcomer does.
+  the rest. It gets freed width first, and free width that it's owed isn't spare, as for a newcomer.
 - **Where sources are narrowed,** for that or by a change, each keeps its floor. They share the rest
   in proportion to what they were planned above their floors. Newcomers get no more than the floors
   leave, which may be nothing.
@@ -211,7 +213,7 @@ fn answer(edit meter: Source, resize: Resize) -> Report {
 ## What's proved
 A source *holds* the widest band that it may still be using, of those that this coordinator sent it.
 Its *planned* width is the one that it's heading for. It isn't proved that a source ever gets that
-width. It may have to wait for a dead source, and the end of a period replaces any unfinished plan.
+width. It may have to wait for a dead source, and the end of a period may replace its plan.
 
 **End to end.** proved.stet joins real `Source`s to a real `Coordinator`, by the calls above and the
 names that you gave. These hold however messages are delayed, repeated, reordered, lost or sent to

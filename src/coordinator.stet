@@ -9,7 +9,7 @@ import ./ledger {
 }
 import ./link { Link, after_report, is_reassigned }
 import ./messages { Range, Report, Resize, Stamp, Width }
-import ./plans { Plan, add_owed_width, plans_after_change, queue_of, raise_to_floors }
+import ./plans { Plan, add_owed_width, plans_after_change, queue_of, raise_plans }
 import ./policy { Percent, even_shares, next_targets }
 import ./proofs/subsets { is_distinct, sum_of_subset }
 import ./quotas { Weight }
@@ -549,6 +549,7 @@ fn Coordinator.begin_period(edit self, group: Size, now: MonotonicTime) {
     @plans[at] = Plan {
       width: @ledger.members[at].link.assigned,
       promised: promises[position],
+      is_newcomer: @plans[at].is_newcomer and promises[position] > 0,
       spent: costs[position],
     }
   }
@@ -561,7 +562,7 @@ fn Coordinator.begin_period(edit self, group: Size, now: MonotonicTime) {
 
   is_any_owed = promises.any(promised => promised > 0)
   if is_any_owed { add_owed_width(edit @plans, @groups[group], @ledger) }
-  is_any_raised = raise_to_floors(edit @plans, @groups[group], @ledger)
+  is_any_raised = raise_plans(edit @plans, @groups[group], @ledger, is_new_period: true)
   queue = if is_any_owed or is_any_raised {
     queue_of(@groups[group], @ledger, @plans)
   } else {
@@ -584,7 +585,7 @@ fn Coordinator.plan_new_floors(edit self) {
 }
 
 fn Coordinator.plan_floors(edit self, group: Size) {
-  if raise_to_floors(edit @plans, @groups[group], @ledger) {
+  if raise_plans(edit @plans, @groups[group], @ledger) {
     @periods[group].queue = queue_of(@groups[group], @ledger, @plans)
   }
 }

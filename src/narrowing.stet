@@ -4,11 +4,10 @@ import ./messages { Width }
 import ./proofs/subsets { is_distinct, sum_of_subset }
 import ./sharing { is_ascending }
 
-// A source asks for `width`, and is sure of `least`. Newcomers are served before the others.
-pub data Request { sums: [Size], width: Width, least: Width, is_newcomer: Bool = false }
-  where least <= width
-
-fn Request.extra(self) -> Width { @width - @least }
+// A source asks for `width`, and is sure of `least`. Each one's `first_call`, such as a newcomer's
+// starting width, is served before anything above those.
+pub data Request { sums: [Size], width: Width, least: Width, first_call: Width }
+  where least <= first_call <= width
 
 // Returns each source's width. Every allowance has to cover what its sources are sure of.
 pub fn narrowed_to_fit(allowances: [Width], requests: [Request]) -> List<Width> {
@@ -18,9 +17,9 @@ pub fn narrowed_to_fit(allowances: [Width], requests: [Request]) -> List<Width> 
   claim every at, request in requests { request.least <= result[at] <= request.width }
   claim every sum, allowance in allowances { total_width(requests, result, sum) <= allowance }
 
-  // A newcomer is narrowed only for a sum that has nothing else to take.
+  // A first call is cut only for a sum that has nothing else to take.
   claim every at, request in requests {
-    result[at] >= first_call(request) or is_crowded(request.sums, allowances, requests)
+    result[at] >= request.first_call or is_crowded(request.sums, allowances, requests)
   }
 
   // Each sum starts from what's asked for, and not from what an earlier sum has left of that.
@@ -30,7 +29,7 @@ pub fn narrowed_to_fit(allowances: [Width], requests: [Request]) -> List<Width> 
     invariant widths.size == requests.size
     invariant every at, request in requests { request.least <= widths[at] <= request.width }
     invariant every at, request in requests {
-      widths[at] >= first_call(request) or is_crowded(request.sums, allowances, requests)
+      widths[at] >= request.first_call or is_crowded(request.sums, allowances, requests)
     }
 
     invariant every done in 0..sum { total_at(widths, lists[done]) <= allowances[done] }
@@ -39,11 +38,11 @@ pub fn narrowed_to_fit(allowances: [Width], requests: [Request]) -> List<Width> 
     asking = sources.map(at => requests[at])
     shares = divide(allowances[sum], asking)
     proof total_by_position(requests, sum, sources, at => first_call_at(requests, at))
-    prove asking.sum(request => first_call(request))
+    prove asking.sum(request => request.first_call)
       == sources.sum(at => first_call_at(requests, at))
-    prove asking.sum(request => first_call(request)) == total_first_call(requests, sum)
+    prove asking.sum(request => request.first_call) == total_first_call(requests, sum)
     prove every position, at in sources {
-      shares[position] >= first_call(requests[at])
+      shares[position] >= requests[at].first_call
         or is_crowded(requests[at].sums, allowances, requests)
     }
 
@@ -51,7 +50,7 @@ pub fn narrowed_to_fit(allowances: [Width], requests: [Request]) -> List<Width> 
       invariant widths.size == requests.size
       invariant every i, request in requests { request.least <= widths[i] <= before[i] }
       invariant every i, request in requests {
-        widths[i] >= first_call(request) or is_crowded(request.sums, allowances, requests)
+        widths[i] >= request.first_call or is_crowded(request.sums, allowances, requests)
       }
 
       invariant every done in 0..position { widths[sources[done]] <= shares[done] }
@@ -105,17 +104,14 @@ fn sources_by_sum(sum_count: Size, requests: [Request]) -> List<List<Size>> {
 fn divide(allowance: Width, requests: [Request]) -> List<Width> {
   claim result.size == requests.size and result.sum() <= allowance
   claim every at, request in requests { result[at] >= request.least }
-  claim if requests.sum(request => first_call(request)) <= allowance {
-    every at, request in requests { result[at] >= first_call(request) }
+  claim if requests.sum(request => request.first_call) <= allowance {
+    every at, request in requests { result[at] >= request.first_call }
   }
 
   room = allowance - requests.sum(request => request.least)
-  to_newcomers =
-    scaled_to_fit(requests.map(each => if each.is_newcomer { each.extra() } else { 0 }), room)
-  rest = room - to_newcomers.sum()
-  to_others =
-    scaled_to_fit(requests.map(each => if each.is_newcomer { 0 } else { each.extra() }), rest)
-  List<Width>.filled_by(requests.size, at => requests[at].least + to_newcomers[at] + to_others[at])
+  first = scaled_to_fit(requests.map(each => each.first_call - each.least), room)
+  second = scaled_to_fit(requests.map(each => each.width - each.first_call), room - first.sum())
+  List<Width>.filled_by(requests.size, at => requests[at].least + first[at] + second[at])
 }
 
 // If the widths total more than `room`, shares that out in proportion to them.
@@ -143,18 +139,13 @@ pub spec fn total_width(requests: [Request], widths: [Width], sum: Size) -> Int 
     .sum(at => if requests[at].sums.has(sum) { widths.get(at) else 0 } else { 0 })
 }
 
-// The width that a source has first call on.
-pub spec fn first_call(request: Request) -> Int {
-  if request.is_newcomer { request.width } else { request.least }
-}
-
 spec fn first_call_at(requests: [Request], at: Int) -> Int {
-  if requests.get(at) is some(request) { first_call(request) } else { 0 }
+  if requests.get(at) is some(request) { request.first_call } else { 0 }
 }
 
 pub spec fn total_first_call(requests: [Request], sum: Size) -> Int {
   range_list(0, requests.size)
-    .sum(at => if requests[at].sums.has(sum) { first_call(requests[at]) } else { 0 })
+    .sum(at => if requests[at].sums.has(sum) { requests[at].first_call } else { 0 })
 }
 
 // One of these sums can't meet all of the first calls on it.

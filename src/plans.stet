@@ -12,7 +12,8 @@ import ./sharing { draw }
 pub data Plan {
   // The width that it has, or is still to be given.
   width: Width,
-  // The floor that it was raised to. Until it has been given that, this outlasts the period.
+  // A newcomer's planned width, or the floor that a source was raised to. Unless that's 0, it gets
+  // freed width before the rest. Until it has been given that much, this outlasts the period.
   promised: Width = 0,
   is_newcomer: Bool = false,
   // What its updates cost in the last period.
@@ -24,15 +25,12 @@ fn Plan.set_width(edit self, width: Width) {
   @promised = min(@promised, width)
 }
 
-// Whether it gets freed width before the rest.
-fn Plan.goes_first(self) -> Bool { @is_newcomer or @promised > 0 }
-
 pub fn Plan.is_owed_to(self, member: Member) -> Bool { member.link.assigned < @promised }
 
 // The promise that's carried into the next period, or 0 if there's none.
 pub fn Plan.unkept_promise(self, member: Member) -> Width {
-  // The floor may have been lowered since.
-  promised = min(@promised, member.floor)
+  // The floor that a source was raised to may have been lowered since.
+  promised = if @is_newcomer { @promised } else { min(@promised, member.floor) }
   if member.link.assigned < promised { promised } else { 0 }
 }
 
@@ -77,7 +75,7 @@ pub fn plans_after_change(ledger: Ledger, groups: [Group], kept: [Plan?]) -> Lis
   }
 
   var plans = List<Plan>.filled_by(kept.size, at => kept[at]
-    else Plan { width: starting[at], is_newcomer: true })
+    else Plan { width: starting[at], promised: starting[at], is_newcomer: true })
 
   var requests = List<Request>()
   for at, member in ledger.members {
@@ -85,13 +83,14 @@ pub fn plans_after_change(ledger: Ledger, groups: [Group], kept: [Plan?]) -> Lis
       request.sums == ledger.members[i].sums
         and request.width == plans[i].width
         and request.least == min(plans[i].width, ledger.members[i].floor)
-        and request.is_newcomer == (kept[i] is none)
+        and request.first_call == if kept[i] is none { request.width } else { request.least }
     }
 
     // A floor that was set since the last tick may be above the plan. That's for a tick to raise.
     width = plans[at].width
     least = min(width, member.floor)
-    requests.push(Request { sums: member.sums, width, least, is_newcomer: kept[at] is none })
+    first_call = if kept[at] is none { width } else { least }
+    requests.push(Request { sums: member.sums, width, least, first_call })
   }
 
   prove every sum, allowance in ledger.allowances {
@@ -119,21 +118,31 @@ pub fn add_owed_width(edit plans: [Plan], group: Group, ledger: Ledger) {
 }
 
 // Plans its floor for each of a group's sources that's planned less, and narrows the others where
-// there's too little to spare. Returns whether any was raised.
-pub fn raise_to_floors(edit plans: [Plan], group: Group, ledger: Ledger) -> Bool {
+// there's too little to spare. In a new period it plans what newcomers were promised too, as far as
+// the floors allow. Returns whether any was short.
+pub fn raise_plans(
+  edit plans: [Plan],
+  group: Group,
+  ledger: Ledger,
+  is_new_period: Bool = false,
+) -> Bool {
   proved require is_group_of(group, ledger) and plans.size == ledger.members.size
 
-  // Each source ends up with at least its floor, and is widened no further than that.
+  // Each source ends up with at least its floor, and is widened no further than it's due.
   claim every at, plan in plans {
     if group.sources.has(at) {
-      ledger.members[at].floor <= plan.width <= max((old plans)[at].width, ledger.members[at].floor)
+      ledger.members[at].floor
+        <= plan.width
+        <= max((old plans)[at].width, (old plans)[at].due(ledger.members[at], is_new_period))
     } else {
       plan == (old plans)[at]
     }
   }
 
-  // It changes nothing unless a source is below its floor, and then the plan fits every allowance.
-  claim result == group.sources.any(at => (old plans)[at].width < ledger.members[at].floor)
+  // It changes nothing unless a source is short, and then the plan fits every allowance.
+  claim result == group.sources.any(
+    at => (old plans)[at].width < (old plans)[at].due(ledger.members[at], is_new_period)
+  )
   claim if not result { plans == old plans }
   claim if result {
     every position, sum in group.sums {
@@ -145,21 +154,26 @@ pub fn raise_to_floors(edit plans: [Plan], group: Group, ledger: Ledger) -> Bool
     }
   }
 
-  if group.sources.all(at => plans[at].width >= ledger.members[at].floor) { return false }
+  if group.sources.all(at => plans[at].width >= plans[at].due(ledger.members[at], is_new_period)) {
+    return false
+  }
 
   var requests = List<Request>()
   for position, at in group.sources {
     invariant requests.size == position and every i, request in requests {
       request.sums == group.memberships[i]
         and request.least == ledger.members[group.sources[i]].floor
-        and request.width == max(plans[group.sources[i]].width, request.least)
+        and request.first_call
+          == plans[group.sources[i]].due(ledger.members[group.sources[i]], is_new_period)
+        and request.width == max(plans[group.sources[i]].width, request.first_call)
     }
 
-    least = ledger.members[at].floor
+    first_call = plans[at].due(ledger.members[at], is_new_period)
     requests.push(Request {
       sums: group.memberships[position],
-      width: max(plans[at].width, least),
-      least,
+      width: max(plans[at].width, first_call),
+      least: ledger.members[at].floor,
+      first_call,
     })
   }
 
@@ -168,18 +182,28 @@ pub fn raise_to_floors(edit plans: [Plan], group: Group, ledger: Ledger) -> Bool
     invariant every i in 0..position { plans[group.sources[i]].width == widths[i] }
     invariant every i, plan in plans { group.sources.has(i) or plan == (old plans)[i] }
 
-    if widths[position] > plans[at].width { plans[at].promised = widths[position] }
-    plans[at].set_width(widths[position])
+    edit plan = plans[at]
+    if widths[position] > plan.width {
+      // One that has had its starting width is now owed only its floor.
+      if not plan.is_owed_to(ledger.members[at]) { plan.is_newcomer = false }
+      plan.promised = widths[position]
+    }
+
+    plan.set_width(widths[position])
   }
 
   true
+}
+
+fn Plan.due(self, member: Member, is_new_period: Bool) -> Width {
+  if is_new_period { max(member.floor, @promised) } else { member.floor }
 }
 
 // Returns a group's sources that have yet to be assigned their planned width. After those that go
 // first come the costliest.
 pub fn queue_of(group: Group, ledger: Ledger, plans: [Plan]) -> List<Size> {
   var queue = group.sources.filter(at => ledger.members[at].link.assigned != plans[at].width)
-  queue.sort_by(at => (not plans[at].goes_first(), -plans[at].spent))
+  queue.sort_by(at => (plans[at].promised == 0, -plans[at].spent))
   queue
 }
 

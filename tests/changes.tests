@@ -250,15 +250,15 @@ test "a newcomer's first Resize has what's free, even at the tick that ends the 
   expect site.exchange_after(1m) == ["b=45", "c=50"]
 }
 
-test "the end of a period replaces a newcomer's unfinished plan" {
+test "the others are narrowed for a newcomer in the proportions that the period's end gave them" {
   var site = Site.connected([pair])
   swing(edit site, "a", 12)
   site.change([Sum { ..trio, allowance: 100 }])
   site.settle(1m)
-  expect site.widths() == [55, 45, 0]
+  expect site.widths() == [37, 30, 33]
   swing(edit site, "c", 12)
   site.settle(1m)
-  expect site.widths() == [49, 40, 11]
+  expect site.widths() == [33, 27, 40]
 }
 
 test "a merged period is due when the earliest was, however often the sums change" {

@@ -164,8 +164,10 @@ test "a newcomer with a floor gets it, even if it joins a full sum as the period
   var site = Site.connected([pair])
   swing(edit site, "a", 12)
   site.change([Sum { ..trio, allowance: 100 }])
-  site.coordinator.set_floor("c", 20)
-  expect site.exchange_after(1m) == ["a=44", "b=36", "c=0"] and site.exchange_after(1s) == ["c=20"]
+  (floor, a, b, c) = each((20, 37, 30, 33), (40, 33, 27, 40))
+  site.coordinator.set_floor("c", floor)
+  expect site.exchange_after(1m) == ["a={a}", "b={b}", "c=0"]
+  expect site.exchange_after(1s) == ["c={c}"]
 }
 
 test "a source that's raised gets freed width before the costliest, even after a change" {

@@ -95,6 +95,32 @@ test "width that's freed for a newcomer just before the period ends isn't shared
   expect site.exchange_after(1s) == ["c=33"] and site.exchange_after(1s).is_empty()
 }
 
+test "floors come before a newcomer's plan, and the others' widths after it" {
+  var site = joined_by_c(0)
+  (floor, widths) = each((60, [7, 60, 33]), (80, [0, 80, 20]))
+  site.coordinator.set_floor("b", floor)
+  site.settle(1m)
+  expect site.widths() == widths.map(width => i128(width))
+}
+
+test "a newcomer stays ahead of the costliest when a period ends" {
+  var site = joined_by_c(50)
+  swing(edit site, "a", 96)
+  expect site.exchange_after(59s) == ["a=34", "b=33", "c=0"]
+  expect site.exchange_after(1s) == ["b=18", "c=33"] and site.exchange_after(1s) == ["a=49"]
+}
+
+test "a restless newcomer that's held up by a dead source still gets its share" {
+  var site = joined_by_c(10)
+  for _ in 0..2 { _ = exchange_without(edit site, ["a"], 1s) }
+  expect site.widths() == [50, 33, 17]
+  swing(edit site, "c", 6)
+  for wait in [1m, 1s] { _ = exchange_without(edit site, ["a"], wait) }
+  expect site.widths() == [50, 31, 19]
+  site.settle(5s)
+  expect site.widths() == [34, 31, 33]
+}
+
 const names: List<Text> = ["a", "b", "c", "d", "e", "f"]
 
 // The sums overlap, and each has room for two floors of 100.
