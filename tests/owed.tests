@@ -2,7 +2,7 @@
 
 import random
 import tolerances { Options, Percent, Sum }
-import ./site { Site, jolt, orders, started, swing }
+import ./site { Site, jolt, orders, started, swing, width_of }
 
 const trio = Sum { name: "load", sources: ["a", "b", "c"], allowance: 300 }
 
@@ -157,8 +157,6 @@ fn compare_periods(edit late: Site, edit early: Site, dead: [Text], edit rng: ra
     expect late.widths() == early.widths()
   }
 }
-
-fn width_of(site: Site, name: Str) -> Int { site.sources[name].latest_report.width }
 
 test "once the width for floors is free, periods go as if it had been handed over" (seed: Int) {
   var rng = random.new(seed)

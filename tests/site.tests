@@ -72,6 +72,8 @@ pub fn Site.observe(edit self, name: Str, value: Int) {
 
 pub fn Site.widths(self) -> List<i128> { @sources.map((_, source) => source.band().width()) }
 
+pub fn width_of(site: Site, name: Str) -> Int { site.sources[name].latest_report.width }
+
 // This is the recovery that README.md shows.
 pub fn answer(edit meter: Source, resize: Resize) -> Report {
   meter.receive(resize) catch :superseded(_) { meter.recover(resize) }
