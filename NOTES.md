@@ -1,7 +1,12 @@
 # Notes
 
 ## Open questions about the spec
-None.
+- **Does a newcomer's first Resize wait its turn?** It's meant to have as much as is free, but also
+  to get freed width in the order of naming. I let the order win, so it leaves what earlier sources
+  at the front are owed and can take at that tick.
+- **Does a floor that's first planned as a period ends narrow a newcomer that's still waiting?** At
+  other ticks it narrows newcomers like the rest. I took "keep that plan" to mean that here the
+  others pay first, and the newcomer only if the floors leave too little.
 
 ## Rules that always hold
 1. A sum is answered only while the band widths behind it fit the allowance that it has now, so no
@@ -95,7 +100,7 @@ None.
 - A newcomer, which was in no sum, has a cost of 1, and is planned the width that a new coordinator
   would start it with. Its first Resize has as much of that as is free at the next tick, even none,
   and even if that tick ends the period. It holds nothing until then, and nor do a new coordinator's
-  sources.
+  sources. Width that goes to a source ahead of it at that tick doesn't count as free.
 - Newcomers, and sources that were raised to their floors, get freed width first until their period
   ends, in the order that they're named. The rest follow by what they cost in their last period,
   even if they were in different groups then.

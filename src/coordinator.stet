@@ -13,6 +13,7 @@ import ./plans { Plan, add_owed_width, plans_after_change, queue_of, raise_plans
 import ./policy { Percent, even_shares, next_targets }
 import ./proofs/subsets { is_distinct, sum_of_subset }
 import ./quotas { Weight }
+import ./sharing { draw }
 
 // A total that the user wants, with the widest range that they'll accept as its answer. A source
 // may be in any number of sums.
@@ -514,8 +515,15 @@ fn Coordinator.assign_first_widths(edit self) {
   claim are_first_steps((old @ledger).members, @ledger.members, @fresh_stamp)
   claim stays_in_force(old @ledger, @ledger)
 
+  var free = List<Width>.filled_by(@sums.size, sum => @ledger.unheld(sum))
   for at in 0..@names.size {
-    if @ledger.members[at].link.stamp == @fresh_stamp { _ = @ledger.assign(at, @plans[at].width) }
+    member = @ledger.members[at]
+    is_first = member.link.stamp == @fresh_stamp
+    if not is_first and not member.link.is_settled() { continue }
+
+    // Any other source's part is left for it to take later in this tick.
+    part = draw(edit free, member.sums, member.short_of(@plans[at].promised))
+    if is_first { _ = @ledger.assign(at, part) }
   }
 }
 

@@ -199,11 +199,11 @@ fn Plan.due(self, member: Member, is_new_period: Bool) -> Width {
   if is_new_period { max(member.floor, @promised) } else { member.floor }
 }
 
-// Returns a group's sources that have yet to be assigned their planned width. After those that go
-// first come the costliest.
+// Returns a group's sources that have yet to be assigned their planned width. Those with a promise
+// come first, in the order that they're named, and then the costliest.
 pub fn queue_of(group: Group, ledger: Ledger, plans: [Plan]) -> List<Size> {
   var queue = group.sources.filter(at => ledger.members[at].link.assigned != plans[at].width)
-  queue.sort_by(at => (plans[at].promised == 0, -plans[at].spent))
+  queue.sort_by(at => if plans[at].promised > 0 { (0, i128(0)) } else { (1, -plans[at].spent) })
   queue
 }
 
