@@ -264,31 +264,42 @@ source is given the same `started` twice, and that no two coordinators have the 
   joined since the last tick.
 - A source is silent exactly when its value is within its band.
 
-**Of the widths that are planned for a group's period,** given what each source's updates cost.
-These don't cover raising a source to its floor, which comes afterwards. That may take more than
-`shrink_percent` from the others, even from one that owes an acknowledgment.
+**Of the widths that are planned for a group's period,** given what each source's updates cost, and
+what it's still owed as a newcomer or for its floor. These don't cover planning those widths, which
+comes afterwards. That may take more than `shrink_percent` from the others, even from one that owes
+an acknowledgment.
 - A source that owes an acknowledgment is neither shrunk nor widened.
 - No band loses more than `shrink_percent` of its width, rounded up, and only a source whose updates
   cost something grows.
 - No band is shrunk below its floor.
 - Of two sources that owe no acknowledgment and are in exactly the same sums, the costlier gets at
   least as much of the freed width.
-- The plan fits every allowance, and wastes no width. Each source that's shrunk, or that has a cost
-  and owes no acknowledgment, is in a sum whose whole allowance is planned.
+- The plan fits every allowance, and shares out none of the free width that's owed.
+- It wastes no other width. Each source that's shrunk, or that has a cost and owes no
+  acknowledgment, is in a sum whose whole allowance is planned or owed.
 
 **Of the widths that are planned at a change,** given those that were planned before:
 - The plan fits every allowance.
 - A source that stays is planned no more than before, and isn't narrowed below its floor.
 - A newcomer is planned its starting width. It's planned less only if the floors in one of its sums
   leave too little for that sum's newcomers.
+- Two sources that stay, with the same sums and floor, are planned within a unit of each other if
+  they were before.
 
-**Of the widths that are planned when a source is raised to its floor:**
+**Of the widths that are planned when a source is raised to its floor,** or to what it's owed just
+after a period ends:
 - The plan fits every allowance in its group, and no other group's plan changes.
-- No source is planned more than before, except to reach its floor.
+- No source is planned more than before, except to reach its floor or what it's owed.
+- After a period, each is planned what it's owed, unless that and the floors total more than one of
+  its sums allows.
+- Two sources with the same sums and floor are planned within a unit of each other if they were
+  before, unless one is a newcomer that's owed width just after a period.
 
 ## What's only tested
 - That a change narrows sources in proportion and no further than the rules say, that it keeps their
   planned widths, costs, counts and periods, and that newcomers get freed width first.
+- Keeping track of what each source is owed from one period to the next, and that those who are owed
+  get freed width in the order that they're named.
 - That a source really gets its floor once the network works, that it uses spare width first and
   gets freed width first, and that the others are narrowed in proportion and no further than the
   rules say.

@@ -22,6 +22,8 @@ pub fn narrowed_to_fit(allowances: [Width], requests: [Request]) -> List<Width> 
     result[at] >= request.first_call or is_crowded(request.sums, allowances, requests)
   }
 
+  claim stay_close(requests, result)
+
   // Each sum starts from what's asked for, and not from what an earlier sum has left of that.
   var widths: List<Width> = requests.map(request => request.width)
   lists = sources_by_sum(allowances.size, requests)
@@ -33,6 +35,7 @@ pub fn narrowed_to_fit(allowances: [Width], requests: [Request]) -> List<Width> 
     }
 
     invariant every done in 0..sum { total_at(widths, lists[done]) <= allowances[done] }
+    invariant stay_close(requests, widths)
 
     spec before = widths
     asking = sources.map(at => requests[at])
@@ -53,7 +56,11 @@ pub fn narrowed_to_fit(allowances: [Width], requests: [Request]) -> List<Width> 
         widths[i] >= request.first_call or is_crowded(request.sums, allowances, requests)
       }
 
-      invariant every done in 0..position { widths[sources[done]] <= shares[done] }
+      invariant every done in 0..position {
+        widths[sources[done]] == min(before[sources[done]], shares[done])
+      }
+
+      invariant every i, width in widths { sources[..position].has(i) or width == before[i] }
 
       widths[at] = min(widths[at], shares[position])
     }
@@ -108,16 +115,26 @@ fn divide(allowance: Width, requests: [Request]) -> List<Width> {
     every at, request in requests { result[at] >= request.first_call }
   }
 
+  claim stay_close(requests, result)
+
   room = allowance - requests.sum(request => request.least)
   first = scaled_to_fit(requests.map(each => each.first_call - each.least), room)
   second = scaled_to_fit(requests.map(each => each.width - each.first_call), room - first.sum())
+  prove (every at, each in requests { first[at] == each.first_call - each.least })
+    or every share in second { share == 0 }
+
   List<Width>.filled_by(requests.size, at => requests[at].least + first[at] + second[at])
 }
 
 // If the widths total more than `room`, shares that out in proportion to them.
 fn scaled_to_fit(take widths: List<Width>, room: Width) -> List<Width> {
-  claim result.size == (old widths).size and result.sum() <= room
+  claim result.size == (old widths).size and result.sum() == min((old widths).sum(), room)
   claim if (old widths).sum() <= room { result == old widths }
+  claim every a in 0..result.size {
+    every b in 0..result.size {
+      if (old widths)[a] <= (old widths)[b] + 1 { result[a] <= result[b] + 1 }
+    }
+  }
 
   total = widths.sum(width => i128(width))
   if total <= room { return widths }
@@ -128,7 +145,26 @@ fn scaled_to_fit(take widths: List<Width>, room: Width) -> List<Width> {
   // one small change would lose another to the next.
   var order = List<Size>.filled_by(widths.size, at => at)
   order.sort_by(at => (-losses[at], -widths[at]))
-  for at in order[..room - shares.sum()] { shares[at] += 1 }
+  spec rounded = shares
+  prove every a in 0..widths.size {
+    every b in 0..widths.size {
+      if widths[a] <= widths[b] + 1 {
+        rounded[a] <= rounded[b] or (rounded[a] == rounded[b] + 1 and losses[a] < losses[b])
+      }
+    }
+  } by {
+    scales_closely(widths[a], widths[b], room, total)
+  }
+
+  for count, at in order[..room - shares.sum()] {
+    invariant shares.sum() == rounded.sum() + count
+    invariant every i, share in shares {
+      share == rounded[i] + if order[..count].has(i) { 1 } else { 0 }
+    }
+
+    shares[at] += 1
+  }
+
   shares
 }
 
@@ -137,6 +173,21 @@ fn scaled_to_fit(take widths: List<Width>, room: Width) -> List<Width> {
 pub spec fn total_width(requests: [Request], widths: [Width], sum: Size) -> Int {
   range_list(0, requests.size)
     .sum(at => if requests[at].sums.has(sum) { widths.get(at) else 0 } else { 0 })
+}
+
+// Of two sources that differ only in what they ask for, one that asks for at most a unit more gets
+// at most a unit more.
+pub spec fn stay_close(requests: [Request], widths: [Width]) -> Bool {
+  widths.size == requests.size and every a, one in requests {
+    every b, other in requests {
+      if one.sums == other.sums
+          and one.least == other.least
+          and one.first_call == other.first_call
+          and one.width <= other.width + 1 {
+        widths[a] <= widths[b] + 1
+      }
+    }
+  }
 }
 
 spec fn first_call_at(requests: [Request], at: Int) -> Int {
@@ -175,4 +226,14 @@ proof fn total_by_position(requests: [Request], sum: Size, sources: [Size], f: f
   prove every at in sources { range_list(0, requests.size)[at] == at }
 
   sum_of_subset(sources, range_list(0, requests.size), f)
+}
+
+// A unit more of width is worth less than a unit more of share.
+proof fn scales_closely(a: Int, b: Int, room: Int, total: Int) {
+  require 0 <= a, 0 <= b, 0 <= room < total
+
+  claim if a <= b + 1 {
+    room * a / total <= room * b / total
+      or (room * a / total == room * b / total + 1 and room * a % total < room * b % total)
+  }
 }

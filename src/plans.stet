@@ -62,6 +62,19 @@ pub fn plans_after_change(ledger: Ledger, groups: [Group], kept: [Plan?]) -> Lis
     }
   }
 
+  // Two that stay, and have the same sums and floor, don't drift apart.
+  claim every a, one in ledger.members {
+    every b, other in ledger.members {
+      if one.sums == other.sums
+          and one.floor == other.floor
+          and kept[a] is some(first)
+          and kept[b] is some(second)
+          and first.width <= second.width + 1 {
+        result[a].width <= result[b].width + 1
+      }
+    }
+  }
+
   // The plan fits every allowance, or a sum might never come into force.
   claim every sum, allowance in ledger.allowances {
     range_list(0, kept.size)
@@ -128,21 +141,20 @@ pub fn raise_plans(
 ) -> Bool {
   proved require is_group_of(group, ledger) and plans.size == ledger.members.size
 
+  spec due =
+    range_list(0, plans.size).map(at => (old plans)[at].due(ledger.members[at], is_new_period))
+
   // Each source ends up with at least its floor, and is widened no further than it's due.
   claim every at, plan in plans {
     if group.sources.has(at) {
-      ledger.members[at].floor
-        <= plan.width
-        <= max((old plans)[at].width, (old plans)[at].due(ledger.members[at], is_new_period))
+      ledger.members[at].floor <= plan.width <= max((old plans)[at].width, due[at])
     } else {
       plan == (old plans)[at]
     }
   }
 
   // It changes nothing unless a source is short, and then the plan fits every allowance.
-  claim result == group.sources.any(
-    at => (old plans)[at].width < (old plans)[at].due(ledger.members[at], is_new_period)
-  )
+  claim result == group.sources.any(at => (old plans)[at].width < due[at])
   claim if not result { plans == old plans }
   claim if result {
     every position, sum in group.sums {
@@ -151,6 +163,25 @@ pub fn raise_plans(
       } else {
         0
       }) <= ledger.allowances[sum]
+    }
+  }
+
+  // Each has all that it's due, unless floors and promises total more than one of its sums allows.
+  claim every position, at in group.sources {
+    plans[at].width >= due[at] or any sum in group.memberships[position] {
+      total_in_sum(group, due, sum) > ledger.allowances[group.sums[sum]]
+    }
+  }
+
+  // Two with the same sums and floor don't drift apart, unless one is due more than the other.
+  claim every i, a in group.sources {
+    every j, b in group.sources {
+      if group.memberships[i] == group.memberships[j]
+          and ledger.members[a].floor == ledger.members[b].floor
+          and due[a] == due[b]
+          and (old plans)[a].width <= (old plans)[b].width + 1 {
+        plans[a].width <= plans[b].width + 1
+      }
     }
   }
 
@@ -175,6 +206,10 @@ pub fn raise_plans(
       least: ledger.members[at].floor,
       first_call,
     })
+  }
+
+  prove every sum in 0..group.sums.size {
+    total_first_call(requests, sum) == total_in_sum(group, due, sum)
   }
 
   widths = narrowed_to_fit(group.sums.map(sum => ledger.allowances[sum]), requests)
@@ -215,4 +250,12 @@ spec fn total_new(members: [Member], kept: [Plan?], widths: [Width], sum: Size) 
 
   range_list(0, members.size)
     .sum(at => if kept[at] is none and members[at].sums.has(sum) { widths[at] } else { 0 })
+}
+
+// The total of these widths over the sum at this position in the group.
+spec fn total_in_sum(group: Group, widths: [Int], sum: Size) -> Int {
+  require group.memberships.size == group.sources.size
+
+  range_list(0, group.sources.size)
+    .sum(i => if group.memberships[i].has(sum) { widths.get(group.sources[i]) else 0 } else { 0 })
 }
