@@ -25,6 +25,13 @@ fn grid(names: [Text]) -> List<Sum> {
 data Inaccurate { sum: Text }
 data DidNotAdapt {}
 data BelowFloor { source: Text }
+data Starved { source: Text }
+
+fn exchange(edit coordinator: Coordinator, edit sources: Map<Text, Source>, now: MonotonicTime) {
+  for resize in coordinator.tick(now) {
+    coordinator.receive(sources[resize.source].receive(resize))
+  }
+}
 
 fn check_answers(coordinator: Coordinator, sources: Map<Text, Source>) {
   for sum in coordinator.sums {
@@ -44,9 +51,7 @@ fn main() {
   for period in 1..=5 {
     for _ in 0..3 {
       now += 20s
-      for resize in coordinator.tick(now) {
-        coordinator.receive(sources[resize.source].receive(resize))
-      }
+      exchange(edit coordinator, edit sources, now)
     }
 
     // One source in seven jumps about, and the rest barely move.
@@ -66,22 +71,34 @@ fn main() {
 
   // The sources trade places, and one exchange brings every changed sum into force.
   coordinator.set_sums(grid(names.reversed()))
-  for resize in coordinator.tick(now) {
-    coordinator.receive(sources[resize.source].receive(resize))
-  }
+  exchange(edit coordinator, edit sources, now)
 
   check_answers(coordinator, sources)
 
   // These floors fill the tightest sums. One exchange frees the width, and the next hands it over.
   for name in names { coordinator.set_floor(name, 10) }
-  for _ in 0..2 {
-    for resize in coordinator.tick(now) {
-      coordinator.receive(sources[resize.source].receive(resize))
-    }
-  }
+  for _ in 0..2 { exchange(edit coordinator, edit sources, now) }
 
   check_answers(coordinator, sources)
   for name, source in sources {
     if source.band().width() < 10 { fail BelowFloor { source: name } }
+  }
+
+  // As many again join one full sum, at a tick that ends the period.
+  newcomers = names.map(name => "new {name}")
+  coordinator.set_sums([Sum { name: "total", sources: names, allowance: 12 * size }])
+  exchange(edit coordinator, edit sources, now)
+  coordinator.set_sums([Sum { name: "total", sources: names + newcomers, allowance: 12 * size }])
+  for name in newcomers {
+    sources[name] = Source.new(name, 0, started)
+    coordinator.receive(sources[name].latest_report)
+  }
+
+  for _ in 0..2 { exchange(edit coordinator, edit sources, now + 1m) }
+  check_answers(coordinator, sources)
+
+  // They share what the floors leave.
+  for name in newcomers {
+    if sources[name].band().width() != 2 { fail Starved { source: name } }
   }
 }
