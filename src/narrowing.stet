@@ -28,10 +28,10 @@ pub fn narrowed_to_fit(allowances: [Width], requests: [Request]) -> List<Width> 
   var widths: List<Width> = requests.map(request => request.width)
   lists = sources_by_sum(allowances.size, requests)
   for sum, sources in lists {
-    invariant widths.size == requests.size
-    invariant every at, request in requests { request.least <= widths[at] <= request.width }
-    invariant every at, request in requests {
-      widths[at] >= request.first_call or is_crowded(request.sums, allowances, requests)
+    // What's claimed of the result holds after each sum.
+    invariant widths.size == requests.size and every at, request in requests {
+      request.least <= widths[at] <= request.width
+        and (widths[at] >= request.first_call or is_crowded(request.sums, allowances, requests))
     }
 
     invariant every done in 0..sum { total_at(widths, lists[done]) <= allowances[done] }
@@ -44,18 +44,9 @@ pub fn narrowed_to_fit(allowances: [Width], requests: [Request]) -> List<Width> 
     prove asking.sum(request => request.first_call)
       == sources.sum(at => first_call_at(requests, at))
     prove asking.sum(request => request.first_call) == total_first_call(requests, sum)
-    prove every position, at in sources {
-      shares[position] >= requests[at].first_call
-        or is_crowded(requests[at].sums, allowances, requests)
-    }
 
     for position, at in sources {
-      invariant widths.size == requests.size
       invariant every i, request in requests { request.least <= widths[i] <= before[i] }
-      invariant every i, request in requests {
-        widths[i] >= request.first_call or is_crowded(request.sums, allowances, requests)
-      }
-
       invariant every done in 0..position {
         widths[sources[done]] == min(before[sources[done]], shares[done])
       }
@@ -66,9 +57,6 @@ pub fn narrowed_to_fit(allowances: [Width], requests: [Request]) -> List<Width> 
     }
 
     prove total_at(widths, sources) <= shares.sum()
-    prove every done in 0..sum {
-      total_at(widths, lists[done]) <= total_at(before, lists[done])
-    }
   }
 
   prove every sum, sources in lists {
