@@ -70,15 +70,16 @@
 - A group of only newcomers, as each is at the start, begins its first period at the next tick.
   After a change, any other's is due when the earliest of its sources' periods was. A long gap
   between ticks counts as one period.
-- A source that restarts with a later `started` stays in its sums' answers, unless it then obeys
-  another coordinator, and is sent its width again at the next tick.
+- A source that recovers, or restarts with a later `started`, stays in its sums' answers, unless it
+  then obeys another coordinator, and is sent its width again at the next tick.
 - A source that recovers begins a new run, with the `started` of the run that superseded it, one
   more recovery than that had, and its own clock's time. Runs are ordered by those three in turn.
-  Messages carry the last two in an optional field, and those written without it still read.
-- A report from an earlier run than the latest heard from its source is accepted, and changes
-  no band, width, count or answer. It prompts one repeat of that source's newest Resize, at the
-  first tick that's at least `retry` after the source was last sent one. Any Resize that it's sent
-  serves all the prompts before it. A late or repeated report of the latest run prompts nothing.
+  Messages carry the last two in an optional field. Those from a build without it still read, but
+  such a build can't read today's bytes or follow a recovery, so upgrade both sides together.
+- A report from an earlier run than the latest heard from its source is accepted, and changes no
+  band, width, count or answer. It prompts one repeat of that source's newest Resize, at the first
+  tick that's at least `retry` after the source was last sent one. Any Resize that it's sent serves
+  all the prompts before it. A late or repeated report of the latest run prompts nothing.
 - Nothing is saved, at a source or at a coordinator. One that restarts gives a later `started`, and
   the two sides catch up by messages.
 - A new coordinator starts from even shares, and rules 1 and 2 cover only the bands that it gave.
@@ -125,6 +126,7 @@
   narrowed as at a change. So it may wait for width that a dead source holds, until that's dropped.
 - Where floors leave a sum's newcomers nothing, they report every change until a floor is lowered or
   the allowance is raised, and a period ends.
+- A width counts as given once it has been put in a Resize, even if that's never acknowledged.
 - First Resizes go by the floors that were set before them, except at a tick that also ends the
   group's period.
 - A source that was raised to its floor is owed that width until it has been given it, or just its

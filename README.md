@@ -208,6 +208,7 @@ fn answer(edit meter: Source, resize: Resize) -> Report {
   it takes another report to prompt the next, such as `latest_report` on a timer.
 - **The clock mustn't give the same `started` twice.** That can go unnoticed, and leave the source's
   sums wrong with no warning. So don't make up a `started` from the one in `superseded` either.
+- If you carry the messages in a format of your own, include `recovery` and `source_recovery`.
 - Two live sources with one name would keep superseding each other.
 
 ## What's proved
@@ -228,7 +229,8 @@ source is given the same `started` twice, and that no two coordinators have the 
   is retired.
 - Once the latest report of each of a sum's sources has been passed to `receive`, any answer has the
   true sum in it. That's so even if a report was refused because its source was retired then. If a
-  clock has been set back, it's so once none of them is superseded by a run that has been heard.
+  clock has been set back, it's so unless the coordinator has heard from a run that supersedes one
+  of them, which then has yet to recover.
 - The sum does have an answer then, if it's in force and each of those reports acknowledges its
   source's newest `Resize`.
 - A source's latest report is refused exactly when it's in no sum, or its band came from a later
