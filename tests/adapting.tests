@@ -1,6 +1,6 @@
 import random
 import tolerances { Coordinator, Options, Percent, Report, Resize, Source, Stamp, Sum }
-import ./site { Site, jolt, orders, started }
+import ./site { Site, jolt, orders, started, swing }
 
 const trio = Sum { name: "trio", sources: ["a", "b", "c"], allowance: 300 }
 
@@ -240,6 +240,24 @@ test "a costly source's updates end a stretched period sooner" {
   expect site.tick_after(1m).is_empty()
   jolt(edit site, "a")
   expect not site.tick_after(1s).is_empty()
+}
+
+test "a high cost on a quiet source stretches its group's period" {
+  var site = Site.connected([Sum { name: "load", sources: ["a", "b"], allowance: 100 }])
+  site.coordinator.set_cost("b", 1000)
+  swing(edit site, "a", 4003)
+  expect site.exchange_after(1m).is_empty()
+  site.observe("a", 0)
+  expect site.exchange_after(1s) == ["b=45"] and site.exchange_after(1s) == ["a=55"]
+}
+
+test "with no shrink, spare width is still shared out when the period ends" {
+  pair = Sum { name: "load", sources: ["a", "b"], allowance: 100 }
+  var site = settled([pair], Options { shrink_percent: 0 })
+  swing(edit site, "a", 6)
+  swing(edit site, "b", 2)
+  site.change([Sum { ..pair, allowance: 140 }])
+  expect site.exchange_after(59s).is_empty() and site.exchange_after(1s) == ["a=80", "b=60"]
 }
 
 test "a long gap between ticks counts as one period" {

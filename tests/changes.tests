@@ -137,6 +137,15 @@ test "two changes make one Resize, and a raised allowance waits for the period t
   expect site.exchange_after(1s) == ["a=119"]
 }
 
+test "listing the sources in another order changes only how later ties are broken" {
+  var site = Site.connected([pair])
+  (sum, narrowing) = each((Sum { ..pair, sources: ["b", "a"] }, "a=49"), (pair, "b=49"))
+  site.change([sum])
+  expect site.exchange_after(1s).is_empty()
+  site.change([Sum { ..sum, allowance: 99 }])
+  expect site.exchange_after(1s) == [narrowing]
+}
+
 test "a bad list changes nothing, even if its fault comes last" {
   var site = Site.connected([pair])
   twice = Sum { name: "twice", sources: ["c", "c"], allowance: 10 }

@@ -104,6 +104,20 @@ test "newcomers share what the floors leave, if that's less than their starting 
   expect site.coordinator.range("load") is not none
 }
 
+test "a newcomer that the floors leave nothing waits until one is lowered and a period ends" {
+  var site = Site.connected([pair])
+  for name in pair.sources { site.coordinator.set_floor(name, 50) }
+  site.change([Sum { ..trio, allowance: 100 }])
+  expect site.exchange_after(1s) == ["c=0"]
+  swing(edit site, "c", 12)
+  expect site.exchange_after(59s).is_empty()
+
+  site.coordinator.set_floor("b", 0)
+  expect site.exchange_after(10s).is_empty()
+  swing(edit site, "c", 12)
+  expect site.exchange_after(50s) == ["b=45"] and site.exchange_after(1s) == ["c=5"]
+}
+
 test "a source is raised to its floor, and the others give up what's above theirs in proportion" {
   var site = Site.connected([trio])
   site.coordinator.set_floor("c", 150)
@@ -194,6 +208,16 @@ test "a source that's still short of its floor when a period ends is planned it 
   expect orders(narrowings) == ["a=20"] and site.tick_after(50s) == narrowings
   site.deliver(narrowings[0])
   expect site.exchange_after(1s) == ["b=80"]
+}
+
+test "a lost Resize is repeated as it was, even if that's below a floor that has been set since" {
+  var site = Site.connected([pair])
+  swing(edit site, "a", 8)
+  expect orders(site.tick_after(1m)) == ["b=45"]
+  site.coordinator.set_floor("b", 50)
+  expect site.exchange_after(4s).is_empty()
+  expect site.exchange_after(1s) == ["b=45"] and site.exchange_after(1s) == ["b=50"]
+  expect site.exchange_after(1s).is_empty()
 }
 
 test "a source isn't widened to its floor until its sums are in force" {

@@ -1,7 +1,7 @@
 // A period ends while a source is still owed width.
 
 import random
-import tolerances { Options, Percent, Sum }
+import tolerances { Options, Percent, Range, Sum }
 import ./site { Site, jolt, orders, started, swing, width_of }
 
 const trio = Sum { name: "load", sources: ["a", "b", "c"], allowance: 300 }
@@ -25,6 +25,19 @@ test "a source that dies before it gets its floor has the others narrowed only o
     swing(edit site, "a", 12)
     expect exchange_without(edit site, ["c"], wait) == ["a={a}", "b={b}", "c=100"]
   }
+}
+
+test "a dead source holds up a floor until it's dropped, though the sum is waiting for nobody" {
+  var site = Site.connected([trio])
+  site.coordinator.set_floor("c", 150)
+  expect exchange_without(edit site, ["a"], 10s) == ["a=75", "b=75"]
+  expect exchange_without(edit site, ["a"], 1s) == ["c=125"]
+  expect site.coordinator.range("load") == Range { low: -149, high: 151 }
+  expect site.coordinator.waiting_for("load").is_empty()
+
+  site.change([Sum { ..trio, sources: ["b", "c"] }])
+  expect site.exchange_after(1s) == ["c=150"]
+  expect site.coordinator.range("load") == Range { low: -112, high: 113 }
 }
 
 // The width for c's floor of 150 is freed a second before the period ends.

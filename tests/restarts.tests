@@ -57,6 +57,21 @@ test "a sum comes right when a source that has recovered restarts, whatever its 
   expect site.coordinator.range("pair") == Range { low: 8950, high: 9050 }
 }
 
+test "a later coordinator takes over a source that has recovered, and has none of the old floors" {
+  pair = Sum { name: "load", sources: ["a", "b"], allowance: 100 }
+  var site = Site.connected([pair])
+  site.coordinator.set_floor("b", 50)
+  restart_a(edit site, 9000, Moment.from_ms(1000))
+  for wait in [10s, 1s] { expect orders(recover_after(edit site, wait)) == ["a=50"] }
+  expect site.coordinator.range("load") == Range { low: 8950, high: 9050 }
+
+  site.coordinator = Coordinator.new([Sum { ..pair, allowance: 60 }], started + 1s)
+  for _, source in site.sources { site.coordinator.receive(source.latest_report) }
+  expect site.coordinator.range("load") is none
+  expect site.exchange_after(1s) == ["a=30", "b=30"]
+  expect site.coordinator.range("load") == Range { low: 8970, high: 9030 }
+}
+
 // The times are as close as counted restarts are, so that any time that a recovery picks is likely
 // to be one that the clock gives too.
 test "it comes right after any restarts and late messages, if the clock never repeats" (seed: Int) {
