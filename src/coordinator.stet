@@ -522,9 +522,16 @@ fn Coordinator.assign_first_widths(edit self) {
     if not is_first and not member.link.is_settled() { continue }
 
     // Any other source's part is left for it to take later in this tick.
-    part = draw(edit free, member.sums, member.short_of(@plans[at].promised))
-    if is_first { _ = @ledger.assign(at, part) }
+    part = draw(edit free, member.sums, @plans[at].owed.unheld(member.link))
+    if is_first { @assign(at, part) }
   }
+}
+
+// Gives a source as much of `wanted` as is free, to be sent at this tick.
+fn Coordinator.assign(edit self, at: Size, wanted: Width) {
+  if not @ledger.assign(at, wanted) { return }
+  if @ledger.members[at].link.assigned >= @plans[at].owed.width() { @plans[at].owed = :nothing }
+  @remotes[at].send_at = MonotonicTime.distant_past()
 }
 
 fn Coordinator.is_period_over(self, group: Size, now: MonotonicTime) -> Bool {
@@ -550,14 +557,14 @@ fn Coordinator.begin_period(edit self, group: Size, now: MonotonicTime) {
 
   sources = @groups[group].sources
   costs = sources.map(at => @remotes[at].spent())
-  promises = sources.map(at => @plans[at].unkept_promise(@ledger.members[at]))
-  targets = next_targets(@ledger, @groups[group], costs, promises, @options.shrink_percent)
+  owed = sources.map(at => @plans[at].owed.carried_over(@ledger.members[at]))
+  targets = next_targets(@ledger, @groups[group], costs, owed, @options.shrink_percent)
   for position, at in sources {
     @remotes[at].updates_this_period = 0
     @plans[at] = Plan {
       width: @ledger.members[at].link.assigned,
-      promised: promises[position],
-      is_newcomer: @plans[at].is_newcomer and promises[position] > 0,
+      owed: owed[position],
+      is_at_front: owed[position] is not :nothing,
       spent: costs[position],
     }
   }
@@ -568,7 +575,7 @@ fn Coordinator.begin_period(edit self, group: Size, now: MonotonicTime) {
     @plans[sources[target.source]].width = target.width
   }
 
-  is_any_owed = promises.any(promised => promised > 0)
+  is_any_owed = owed.any(each => each is not :nothing)
   if is_any_owed { add_owed_width(edit @plans, @groups[group], @ledger) }
   is_any_raised = raise_plans(edit @plans, @groups[group], @ledger, is_new_period: true)
   queue = if is_any_owed or is_any_raised {
@@ -607,19 +614,18 @@ fn Coordinator.pursue_plans(edit self, group: Size) {
   claim keep_their_floors((old @ledger).members, @ledger.members)
   claim stays_in_force(old @ledger, @ledger)
 
-  edit queue = @periods[group].queue
-  last_owed = queue.find_last_where(at => @plans[at].is_owed_to(@ledger.members[at]))
+  var queue = replace(edit @periods[group].queue, [])
+  last_owed = queue.find_last_where(at => @plans[at].owed is not :nothing)
   for position, at in queue {
-    // What's planned on top of one source's promise mustn't use up the width for the next one's.
+    // What's planned on top of what one source is owed mustn't use up what the next one is owed.
     plan = @plans[at]
-    is_held_back = plan.is_owed_to(@ledger.members[at]) and position != last_owed
-    wanted = if is_held_back { plan.promised } else { plan.width }
-    if @ledger.members[at].link.is_settled() and @ledger.assign(at, wanted) {
-      @remotes[at].send_at = MonotonicTime.distant_past()
-    }
+    is_held_back = plan.owed is not :nothing and position != last_owed
+    wanted = if is_held_back { plan.owed.width() } else { plan.width }
+    if @ledger.members[at].link.is_settled() { @assign(at, wanted) }
   }
 
   queue.retain(at => @ledger.members[at].link.assigned != @plans[at].width)
+  @periods[group].queue = queue
 }
 
 fn Coordinator.due_resizes(edit self, now: MonotonicTime) -> List<Resize> {

@@ -11,9 +11,6 @@ pub type SumList = List<Size>
 // `floor` is the least width that the source should have.
 pub data Member { link: Link, sums: SumList, floor: Width = 0 }
 
-// How much more it would have to hold, to have this width.
-pub fn Member.short_of(self, width: Width) -> Width { max(width - @link.held, 0) }
-
 // The floors in this sum would total more than its allowance.
 pub data FloorsTooWide { sum: Size }
 

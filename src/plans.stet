@@ -2,8 +2,10 @@
 
 import ./groups { Group, is_group_of, total_in }
 import ./ledger { Ledger, Member, total_floor }
+import ./link { Link }
 import ./messages { Width }
 import ./narrowing { Request, narrowed_to_fit, total_first_call }
+import ./owed { Owed }
 import ./policy { even_shares }
 import ./quotas { Weight }
 import ./sharing { draw }
@@ -12,26 +14,24 @@ import ./sharing { draw }
 pub data Plan {
   // The width that it has, or is still to be given.
   width: Width,
-  // A newcomer's planned width, or the floor that a source was raised to. Unless that's 0, it gets
-  // freed width before the rest. Until it has been given that much, this outlasts the period.
-  promised: Width = 0,
-  is_newcomer: Bool = false,
+  owed: Owed = :nothing,
+  // Whether it gets freed width before the costliest. One that's put there because it's owed width
+  // stays for the rest of the period, even once it has had that.
+  is_at_front: Bool = false,
   // What its updates cost in the last period.
   spent: Weight = 0,
 }
 
-fn Plan.set_width(edit self, width: Width) {
+// A source is never owed more than it's planned.
+fn Plan.narrow_to(edit self, width: Width, link: Link) {
   @width = width
-  @promised = min(@promised, width)
+  @owed = @owed.with_width(min(@owed.width(), width), link)
 }
 
-pub fn Plan.is_owed_to(self, member: Member) -> Bool { member.link.assigned < @promised }
-
-// The promise that's carried into the next period, or 0 if there's none.
-pub fn Plan.unkept_promise(self, member: Member) -> Width {
-  // The floor that a source was raised to may have been lowered since.
-  promised = if @is_newcomer { @promised } else { min(@promised, member.floor) }
-  if member.link.assigned < promised { promised } else { 0 }
+fn Plan.raise_to(edit self, width: Width, link: Link) {
+  @width = width
+  @owed = @owed.with_width(width, link)
+  @is_at_front = true
 }
 
 // Plans each source's width under a new list of sums. `kept` has the plan of each source that
@@ -88,7 +88,7 @@ pub fn plans_after_change(ledger: Ledger, groups: [Group], kept: [Plan?]) -> Lis
   }
 
   var plans = List<Plan>.filled_by(kept.size, at => kept[at]
-    else Plan { width: starting[at], promised: starting[at], is_newcomer: true })
+    else Plan { width: starting[at], owed: :as_newcomer(starting[at]), is_at_front: true })
 
   var requests = List<Request>()
   for at, member in ledger.members {
@@ -115,7 +115,10 @@ pub fn plans_after_change(ledger: Ledger, groups: [Group], kept: [Plan?]) -> Lis
       <= total_floor(ledger.members, sum) + total_new(ledger.members, kept, even, sum)
   }
 
-  for at, width in narrowed_to_fit(ledger.allowances, requests) { plans[at].set_width(width) }
+  for at, width in narrowed_to_fit(ledger.allowances, requests) {
+    plans[at].narrow_to(width, ledger.members[at].link)
+  }
+
   plans
 }
 
@@ -125,7 +128,7 @@ pub fn add_owed_width(edit plans: [Plan], group: Group, ledger: Ledger) {
 
   var free: List<Width> = group.sums.map(sum => ledger.unheld(sum))
   for position, at in group.sources {
-    owed = ledger.members[at].short_of(plans[at].promised)
+    owed = plans[at].owed.unheld(ledger.members[at].link)
     plans[at].width += draw(edit free, group.memberships[position], owed)
   }
 }
@@ -217,28 +220,25 @@ pub fn raise_plans(
     invariant every i in 0..position { plans[group.sources[i]].width == widths[i] }
     invariant every i, plan in plans { group.sources.has(i) or plan == (old plans)[i] }
 
-    edit plan = plans[at]
-    if widths[position] > plan.width {
-      // One that has had its starting width is now owed only its floor.
-      if not plan.is_owed_to(ledger.members[at]) { plan.is_newcomer = false }
-      plan.promised = widths[position]
+    if widths[position] > plans[at].width {
+      plans[at].raise_to(widths[position], ledger.members[at].link)
+    } else {
+      plans[at].narrow_to(widths[position], ledger.members[at].link)
     }
-
-    plan.set_width(widths[position])
   }
 
   true
 }
 
 fn Plan.due(self, member: Member, is_new_period: Bool) -> Width {
-  if is_new_period { max(member.floor, @promised) } else { member.floor }
+  if is_new_period { max(member.floor, @owed.width()) } else { member.floor }
 }
 
-// Returns a group's sources that have yet to be assigned their planned width. Those with a promise
+// Returns a group's sources that have yet to be assigned their planned width. Those at the front
 // come first, in the order that they're named, and then the costliest.
 pub fn queue_of(group: Group, ledger: Ledger, plans: [Plan]) -> List<Size> {
   var queue = group.sources.filter(at => ledger.members[at].link.assigned != plans[at].width)
-  queue.sort_by(at => if plans[at].promised > 0 { (0, i128(0)) } else { (1, -plans[at].spent) })
+  queue.sort_by(at => if plans[at].is_at_front { (0, i128(0)) } else { (1, -plans[at].spent) })
   queue
 }
 

@@ -13,6 +13,7 @@ import ./groups {
 }
 import ./ledger { Ledger, Member, total_held }
 import ./messages { Width }
+import ./owed { Owed }
 import ./quotas { Bidder, Weight }
 import ./sharing {
   give, heaviest_first, is_ascending, is_blocked, is_in_order_of_weight, is_moved, share_out,
@@ -76,8 +77,8 @@ pub fn even_shares(ledger: Ledger, groups: [Group]) -> List<Width> {
 }
 
 // Returns the widths in a group that should change, with the costliest source's first. `costs` has
-// what the updates of each of its sources cost in the last period. `promises` has any width that
-// each is still to be given, or 0. It isn't shrunk below that, and what it's owed isn't shared out.
+// what the updates of each of its sources cost in the last period. No source is shrunk below what
+// it's `owed`, and the free width that it needs for that isn't shared out.
 //
 // Shrinking and growing are worked out together, so a source needs one Resize for both, and none if
 // it would get back just what it gave up.
@@ -85,10 +86,10 @@ pub fn next_targets(
   ledger: Ledger,
   group: Group,
   costs: [Weight],
-  promises: [Width],
+  owed: [Owed],
   shrink: Percent,
 ) -> List<Target> {
-  require costs.size == group.sources.size, promises.size == group.sources.size
+  require costs.size == group.sources.size, owed.size == group.sources.size
   proved require is_group_of(group, ledger) and is_group_in_force(group, ledger)
 
   spec members = members_of(group, ledger.members)
@@ -103,7 +104,7 @@ pub fn next_targets(
 
   // No band loses more than its cut, and only one whose updates cost something grows.
   claim every at, member in members {
-    gain(members, promises, result, shrink, at) >= 0
+    gain(members, owed, result, shrink, at) >= 0
       and (costs[at] > 0 or planned(members, result, at) <= member.link.held)
   }
 
@@ -119,7 +120,7 @@ pub fn next_targets(
       if members[a].link.is_settled()
           and members[a].sums == members[b].sums
           and costs[a] > costs[b] {
-        gain(members, promises, result, shrink, a) >= gain(members, promises, result, shrink, b)
+        gain(members, owed, result, shrink, a) >= gain(members, owed, result, shrink, b)
       }
     }
   }
@@ -127,7 +128,7 @@ pub fn next_targets(
   // Every target can be met, without any of the free width that's owed.
   claim every sum in 0..group.sums.size {
     total_planned(members, result, sum)
-        + free_but_owed(members, promises, sum, ledger.allowances[group.sums[sum]])
+        + free_but_owed(members, owed, sum, ledger.allowances[group.sums[sum]])
       <= ledger.allowances[group.sums[sum]]
   }
 
@@ -138,7 +139,7 @@ pub fn next_targets(
         or planned(members, result, at) < member.link.held {
       any sum in member.sums {
         total_planned(members, result, sum)
-            + free_but_owed(members, promises, sum, ledger.allowances[group.sums[sum]])
+            + free_but_owed(members, owed, sum, ledger.allowances[group.sums[sum]])
           == ledger.allowances[group.sums[sum]]
       }
     }
@@ -149,15 +150,15 @@ pub fn next_targets(
     invariant bidders.size == at and cuts.size == at
     invariant every i in 0..at {
       bidders[i].sums == members[i].sums
-        and cuts[i] == cut_of(members[i], promises[i], shrink)
+        and cuts[i] == cut_of(members[i], owed[i].width(), shrink)
         and bidders[i].weight == if members[i].link.is_settled() { costs[i] } else { 0 }
     }
 
-    // A source that owes an answer sits this period out. It may be gone, so width that's promised
+    // A source that owes an answer sits this period out. It may be gone, so width that's expected
     // from it may never come, and width that's given to it may never come back.
     member = ledger.members[group.sources[at]]
     is_answering = member.link.is_settled()
-    least = max(member.floor, promises[at])
+    least = max(member.floor, owed[at].width())
     cuts.push(if is_answering { cut_from(member.link.assigned, least, shrink) } else { 0 })
     bidders.push(Bidder { sums, weight: if is_answering { costs[at] } else { 0 } })
   }
@@ -169,13 +170,11 @@ pub fn next_targets(
     holds_all_of_its_sums(group, ledger, sum, group.sums[sum])
   }
 
-  owed = List<Width>.filled_by(
-    promises.size,
-    at => ledger.members[group.sources[at]].short_of(promises[at]),
-  )
-  set_aside(edit free, bidders, owed)
+  needs =
+    List<Width>.filled_by(owed.size, at => owed[at].unheld(ledger.members[group.sources[at]].link))
+  set_aside(edit free, bidders, needs)
   prove every sum in 0..free.size {
-    free[sum] + free_but_owed(members, promises, sum, ledger.allowances[group.sums[sum]])
+    free[sum] + free_but_owed(members, owed, sum, ledger.allowances[group.sums[sum]])
       == ledger.allowances[group.sums[sum]] - total_held(members, sum)
   }
 
@@ -217,8 +216,8 @@ pub fn next_targets(
   targets
 }
 
-fn cut_from(width: Width, floor: Width, shrink: Percent) -> Width {
-  if width > floor { min(percent_of(width, shrink), width - floor) } else { 0 }
+fn cut_from(width: Width, least: Width, shrink: Percent) -> Width {
+  if width > least { min(percent_of(width, shrink), width - least) } else { 0 }
 }
 
 // Rounds up, so that a narrow band can shrink to nothing.
@@ -314,33 +313,30 @@ spec fn total_planned(members: [Member], targets: [Target], sum: Size) -> Int {
     .sum(at => if members[at].sums.has(sum) { planned(members, targets, at) } else { 0 })
 }
 
-// How much of a sum's free width its sources need, to hold what they've been promised.
-spec fn free_but_owed(members: [Member], promises: [Width], sum: Size, allowance: Int) -> Int {
-  require promises.size == members.size
+// How much of a sum's free width its sources need, to hold what they're owed.
+spec fn free_but_owed(members: [Member], owed: [Owed], sum: Size, allowance: Int) -> Int {
+  require owed.size == members.size
 
-  owed = range_list(0, members.size).sum(at => if members[at].sums.has(sum) {
-    max(promises[at] - members[at].link.held, 0)
+  needed = range_list(0, members.size).sum(at => if members[at].sums.has(sum) {
+    max(owed[at].width() - members[at].link.held, 0)
   } else {
     0
   })
 
-  min(owed, max(allowance - total_held(members, sum), 0))
+  min(needed, max(allowance - total_held(members, sum), 0))
 }
 
 // The width that's taken from a source to be shared out again.
-spec fn cut_of(member: Member, promised: Int, shrink: Int) -> Int {
+spec fn cut_of(member: Member, owed: Int, shrink: Int) -> Int {
   if not member.link.is_settled() { return 0 }
-  min(
-    (member.link.held * shrink + 99) / 100,
-    max(member.link.held - max(member.floor, promised), 0),
-  )
+  min((member.link.held * shrink + 99) / 100, max(member.link.held - max(member.floor, owed), 0))
 }
 
 // How much of the freed width a source gets, including any of its own.
-spec fn gain(members: [Member], promises: [Width], targets: [Target], shrink: Int, at: Int) -> Int {
+spec fn gain(members: [Member], owed: [Owed], targets: [Target], shrink: Int, at: Int) -> Int {
   member = members.get(at) else return 0
   planned(members, targets, at)
-    - (member.link.held - cut_of(member, promises.get(at) else 0, shrink))
+    - (member.link.held - cut_of(member, owed.get(at)?.width() else 0, shrink))
 }
 
 spec fn is_costliest_first(targets: [Target], costs: [Weight]) -> Bool {
