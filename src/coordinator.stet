@@ -562,28 +562,16 @@ fn Coordinator.begin_period(edit self, group: Size, now: MonotonicTime) {
   for position, at in sources {
     @remotes[at].updates_this_period = 0
     @plans[at] = Plan {
-      width: @ledger.members[at].link.assigned,
+      width: targets[position],
       owed: owed[position],
       is_at_front: owed[position] is not :nothing,
       spent: costs[position],
     }
   }
 
-  for target in targets {
-    invariant every i, plan in @plans { sources.has(i) or plan == (old @plans)[i] }
-
-    @plans[sources[target.source]].width = target.width
-  }
-
-  is_any_owed = owed.any(each => each is not :nothing)
-  if is_any_owed { add_owed_width(edit @plans, @groups[group], @ledger) }
-  is_any_raised = raise_plans(edit @plans, @groups[group], @ledger, is_new_period: true)
-  queue = if is_any_owed or is_any_raised {
-    queue_of(@groups[group], @ledger, @plans)
-  } else {
-    targets.map(target => sources[target.source])
-  }
-
+  if owed.any(each => each is not :nothing) { add_owed_width(edit @plans, @groups[group], @ledger) }
+  _ = raise_plans(edit @plans, @groups[group], @ledger, is_new_period: true)
+  queue = queue_of(@groups[group], @ledger, @plans)
   @periods[group] = Period { ends: now + @options.period, queue }
 }
 

@@ -237,12 +237,20 @@ fn Plan.due(self, member: Member, is_new_period: Bool) -> Width {
 // Returns a group's sources that have yet to be assigned their planned width. Those at the front
 // come first, in the order that they're named, and then the costliest.
 pub fn queue_of(group: Group, ledger: Ledger, plans: [Plan]) -> List<Size> {
+  claim every later in 0..result.size {
+    every earlier in 0..later { may_go_before(plans[result[earlier]], plans[result[later]]) }
+  }
+
   var queue = group.sources.filter(at => ledger.members[at].link.assigned != plans[at].width)
-  queue.sort_by(at => if plans[at].is_at_front { (0, i128(0)) } else { (1, -plans[at].spent) })
+  queue.sort_by(at => if plans[at].is_at_front { i128.min_value() } else { -plans[at].spent })
   queue
 }
 
 // The claims are written in terms of these definitions.
+
+spec fn may_go_before(one: Plan, other: Plan) -> Bool {
+  one.is_at_front or (not other.is_at_front and one.spent >= other.spent)
+}
 
 // The total of these widths over a sum's newcomers.
 spec fn total_new(members: [Member], kept: [Plan?], widths: [Width], sum: Size) -> Int {

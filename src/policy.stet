@@ -16,14 +16,10 @@ import ./messages { Width }
 import ./owed { Owed }
 import ./quotas { Bidder, Weight }
 import ./sharing {
-  give, heaviest_first, is_ascending, is_blocked, is_in_order_of_weight, is_moved, share_out,
-  total_share,
+  give, is_ascending, is_blocked, is_in_order_of_weight, is_moved, share_out, total_share,
 }
 
 pub type Percent = Int where 0 <= it <= 100
-
-// The source is a position in its group.
-pub data Target { source: Size, width: Width }
 
 // Each source's width to start with, when no costs are known.
 pub fn even_shares(ledger: Ledger, groups: [Group]) -> List<Width> {
@@ -76,9 +72,9 @@ pub fn even_shares(ledger: Ledger, groups: [Group]) -> List<Width> {
   widths
 }
 
-// Returns the widths in a group that should change, with the costliest source's first. `costs` has
-// what the updates of each of its sources cost in the last period. No source is shrunk below what
-// it's `owed`, and the free width that it needs for that isn't shared out.
+// Returns the width that each of a group's sources should have in the next period. `costs` has what
+// the updates of each cost in the last one. No source is shrunk below what it's `owed`, and the
+// free width that it needs for that isn't shared out.
 //
 // Shrinking and growing are worked out together, so a source needs one Resize for both, and none if
 // it would get back just what it gave up.
@@ -88,19 +84,17 @@ pub fn next_targets(
   costs: [Weight],
   owed: [Owed],
   shrink: Percent,
-) -> List<Target> {
+) -> List<Width> {
   require costs.size == group.sources.size, owed.size == group.sources.size
   proved require is_group_of(group, ledger) and is_group_in_force(group, ledger)
 
   spec members = members_of(group, ledger.members)
 
-  // A source that owes an acknowledgment is left alone, and no other gets two targets.
-  claim every target in result {
-    target.source < members.size and members[target.source].link.is_settled()
+  // A source that owes an acknowledgment is left alone.
+  claim result.size == members.size
+  claim every at, member in members {
+    member.link.is_settled() or result[at] == member.link.assigned
   }
-
-  claim result.all_distinct(target => target.source)
-  claim is_costliest_first(result, costs)
 
   // No band loses more than its cut, and only one whose updates cost something grows.
   claim every at, member in members {
@@ -109,9 +103,7 @@ pub fn next_targets(
   }
 
   // The end of a period never narrows a source below its floor.
-  claim every target in result {
-    target.width >= min(members[target.source].link.assigned, members[target.source].floor)
-  }
+  claim every at, member in members { result[at] >= min(member.link.assigned, member.floor) }
 
   // Of two answering sources in the same sums, the costlier gets at least as much of the freed
   // width.
@@ -179,28 +171,10 @@ pub fn next_targets(
   }
 
   shares = share_cuts(edit free, bidders, cuts)
-  var targets = List<Target>()
-  order = heaviest_first(bidders)
-  for count, source in order {
-    invariant every target in targets {
-      order[..count].has(target.source)
-        and shares[target.source] != cuts[target.source]
-        and target.width
-          == members[target.source].link.held - cuts[target.source] + shares[target.source]
-    }
-
-    invariant every done in order[..count] {
-      shares[done] == cuts[done] or targets.any(target => target.source == done)
-    }
-
-    invariant targets.all_distinct(target => target.source)
-
-    change = shares[source] - cuts[source]
-    if change != 0 {
-      width = ledger.members[group.sources[source]].link.assigned + change
-      targets.push(Target { source, width })
-    }
-  }
+  targets = List<Width>.filled_by(
+    shares.size,
+    at => ledger.members[group.sources[at]].link.assigned - cuts[at] + shares[at],
+  )
 
   prove every at, member in members {
     planned(members, targets, at) == member.link.held - cuts[at] + shares[at]
@@ -302,13 +276,14 @@ fn share_cuts(edit free: [Width], bidders: [Bidder], cuts: [Width]) -> List<Widt
 
 // The claims are written in terms of these definitions.
 
-// What a source will hold once it has acknowledged its target, if it has one.
-spec fn planned(members: [Member], targets: [Target], at: Int) -> Int {
-  if targets.first_where(target => target.source == at) is some(target) { return target.width }
-  members.get(at)?.link.held else 0
+// What a source will hold once it has acknowledged its target. One that sits out keeps what it
+// holds.
+spec fn planned(members: [Member], targets: [Width], at: Int) -> Int {
+  member = members.get(at) else return 0
+  if member.link.is_settled() { targets.get(at) else 0 } else { member.link.held }
 }
 
-spec fn total_planned(members: [Member], targets: [Target], sum: Size) -> Int {
+spec fn total_planned(members: [Member], targets: [Width], sum: Size) -> Int {
   range_list(0, members.size)
     .sum(at => if members[at].sums.has(sum) { planned(members, targets, at) } else { 0 })
 }
@@ -333,16 +308,8 @@ spec fn cut_of(member: Member, owed: Int, shrink: Int) -> Int {
 }
 
 // How much of the freed width a source gets, including any of its own.
-spec fn gain(members: [Member], owed: [Owed], targets: [Target], shrink: Int, at: Int) -> Int {
+spec fn gain(members: [Member], owed: [Owed], targets: [Width], shrink: Int, at: Int) -> Int {
   member = members.get(at) else return 0
   planned(members, targets, at)
     - (member.link.held - cut_of(member, owed.get(at)?.width() else 0, shrink))
-}
-
-spec fn is_costliest_first(targets: [Target], costs: [Weight]) -> Bool {
-  (every target in targets { target.source < costs.size }) and every later in 0..targets.size {
-    every earlier in 0..later {
-      costs[targets[earlier].source] >= costs[targets[later].source]
-    }
-  }
 }

@@ -125,7 +125,7 @@ pub fn draw(edit free: [Width], sums: [Size], wanted: Width) -> Width {
 }
 
 // Returns the bidders' positions. Ties keep their order.
-pub fn heaviest_first(bidders: [Bidder]) -> List<Size> {
+fn heaviest_first(bidders: [Bidder]) -> List<Size> {
   claim is_heaviest_first(result, bidders)
   claim every at in 0..bidders.size { result.has(at) }
   claim result.all_distinct(at => at)
