@@ -9,7 +9,7 @@ import ./ledger {
 }
 import ./link { Link, after_report, is_reassigned }
 import ./messages { Range, Report, Resize, Stamp, Width }
-import ./plans { Plan, add_owed_width, plans_after_change, queue_of, raise_plans }
+import ./plans { Plan, plans_after_change, queue_of, raise_plans }
 import ./policy { Percent, even_shares, next_targets }
 import ./proofs/subsets { is_distinct, sum_of_subset }
 import ./quotas { Weight }
@@ -562,14 +562,13 @@ fn Coordinator.begin_period(edit self, group: Size, now: MonotonicTime) {
   for position, at in sources {
     @remotes[at].updates_this_period = 0
     @plans[at] = Plan {
-      width: targets[position],
+      width: targets[position].width + targets[position].reserved,
       owed: owed[position],
       is_at_front: owed[position] is not :nothing,
       spent: costs[position],
     }
   }
 
-  if owed.any(each => each is not :nothing) { add_owed_width(edit @plans, @groups[group], @ledger) }
   _ = raise_plans(edit @plans, @groups[group], @ledger, is_new_period: true)
   queue = queue_of(@groups[group], @ledger, @plans)
   @periods[group] = Period { ends: now + @options.period, queue }

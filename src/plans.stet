@@ -8,7 +8,6 @@ import ./narrowing { Request, narrowed_to_fit, total_first_call }
 import ./owed { Owed }
 import ./policy { even_shares }
 import ./quotas { Weight }
-import ./sharing { draw }
 
 // One source's part in its group's plan, which lasts until the period ends.
 pub data Plan {
@@ -120,17 +119,6 @@ pub fn plans_after_change(ledger: Ledger, groups: [Group], kept: [Plan?]) -> Lis
   }
 
   plans
-}
-
-// Adds the free width that each of a group's sources is owed to its plan for a new period.
-pub fn add_owed_width(edit plans: [Plan], group: Group, ledger: Ledger) {
-  claim every at, plan in plans { group.sources.has(at) or plan == (old plans)[at] }
-
-  var free: List<Width> = group.sums.map(sum => ledger.unheld(sum))
-  for position, at in group.sources {
-    owed = plans[at].owed.unheld(ledger.members[at].link)
-    plans[at].width += draw(edit free, group.memberships[position], owed)
-  }
 }
 
 // Plans its floor for each of a group's sources that's planned less, and narrows the others where

@@ -16,10 +16,14 @@ import ./messages { Width }
 import ./owed { Owed }
 import ./quotas { Bidder, Weight }
 import ./sharing {
-  give, is_ascending, is_blocked, is_in_order_of_weight, is_moved, share_out, total_share,
+  draw, give, is_ascending, is_blocked, is_in_order_of_weight, is_moved, share_out, total_share,
 }
 
 pub type Percent = Int where 0 <= it <= 100
+
+// What the end of a period leaves a source. `reserved` is its part of the width that was set aside
+// for those who are owed, and goes on top of `width`.
+pub data Target { width: Width, reserved: Width }
 
 // Each source's width to start with, when no costs are known.
 pub fn even_shares(ledger: Ledger, groups: [Group]) -> List<Width> {
@@ -84,7 +88,7 @@ pub fn next_targets(
   costs: [Weight],
   owed: [Owed],
   shrink: Percent,
-) -> List<Width> {
+) -> List<Target> {
   require costs.size == group.sources.size, owed.size == group.sources.size
   proved require is_group_of(group, ledger) and is_group_in_force(group, ledger)
 
@@ -93,7 +97,7 @@ pub fn next_targets(
   // A source that owes an acknowledgment is left alone.
   claim result.size == members.size
   claim every at, member in members {
-    member.link.is_settled() or result[at] == member.link.assigned
+    member.link.is_settled() or result[at].width == member.link.assigned
   }
 
   // No band loses more than its cut, and only one whose updates cost something grows.
@@ -103,7 +107,7 @@ pub fn next_targets(
   }
 
   // The end of a period never narrows a source below its floor.
-  claim every at, member in members { result[at] >= min(member.link.assigned, member.floor) }
+  claim every at, member in members { result[at].width >= min(member.link.assigned, member.floor) }
 
   // Of two answering sources in the same sums, the costlier gets at least as much of the freed
   // width.
@@ -164,17 +168,17 @@ pub fn next_targets(
 
   needs =
     List<Width>.filled_by(owed.size, at => owed[at].unheld(ledger.members[group.sources[at]].link))
-  set_aside(edit free, bidders, needs)
+  reserved = set_aside(edit free, bidders, needs)
   prove every sum in 0..free.size {
     free[sum] + free_but_owed(members, owed, sum, ledger.allowances[group.sums[sum]])
       == ledger.allowances[group.sums[sum]] - total_held(members, sum)
   }
 
   shares = share_cuts(edit free, bidders, cuts)
-  targets = List<Width>.filled_by(
-    shares.size,
-    at => ledger.members[group.sources[at]].link.assigned - cuts[at] + shares[at],
-  )
+  targets = List<Target>.filled_by(shares.size, at => Target {
+    width: ledger.members[group.sources[at]].link.assigned - cuts[at] + shares[at],
+    reserved: reserved[at],
+  })
 
   prove every at, member in members {
     planned(members, targets, at) == member.link.held - cuts[at] + shares[at]
@@ -197,20 +201,25 @@ fn cut_from(width: Width, least: Width, shrink: Percent) -> Width {
 // Rounds up, so that a narrow band can shrink to nothing.
 fn percent_of(width: Width, percent: Percent) -> Width { Int((i128(width) * percent + 99) / 100) }
 
-// Takes what each bidder is owed out of the free width, as far as that goes. One sum's part is set
-// aside even while the bidder is still waiting for another's.
-fn set_aside(edit free: [Width], bidders: [Bidder], owed: [Width]) {
-  proved require owed.size == bidders.size and every bidder in bidders { is_ascending(bidder.sums) }
+// Takes what each bidder still needs of its owed width out of the free width, as far as that goes,
+// and returns how much of that each can have now. That may be less than was taken: a sum keeps its
+// part for a bidder that's held up in another sum, but a band needs the width in all of them.
+fn set_aside(edit free: [Width], bidders: [Bidder], take needs: List<Width>) -> List<Width> {
+  proved require needs.size == bidders.size
+    and every bidder in bidders { is_ascending(bidder.sums) }
 
   claim every sum, left in free {
-    left == max((old free)[sum] - total_share(bidders, owed, sum), 0)
+    left == max((old free)[sum] - total_share(bidders, old needs, sum), 0)
   }
 
+  if needs.all(need => need == 0) { return needs }
+
+  var reserves = List<Width>.filled(free.size, 0)
   for at, bidder in bidders {
     invariant every sum, left in free {
       left == max(
         (old free)[sum]
-          - range_list(0, at).sum(i => if bidders[i].sums.has(sum) { owed[i] } else { 0 }),
+          - range_list(0, at).sum(i => if bidders[i].sums.has(sum) { needs[i] } else { 0 }),
         0,
       )
     }
@@ -218,12 +227,17 @@ fn set_aside(edit free: [Width], bidders: [Bidder], owed: [Width]) {
     spec before = free
     for done, sum in bidder.sums {
       invariant every other, left in free {
-        left == max(before[other] - if bidder.sums[..done].has(other) { owed[at] } else { 0 }, 0)
+        left == max(before[other] - if bidder.sums[..done].has(other) { needs[at] } else { 0 }, 0)
       }
 
-      free[sum] -= min(free[sum], owed[at])
+      taken = min(free[sum], needs[at])
+      free[sum] -= taken
+      reserves[sum] += taken
     }
   }
+
+  for at, edit need in needs { need = draw(edit reserves, bidders[at].sums, need) }
+  needs
 }
 
 // Adds each bidder's cut to the free width, and returns how much of the whole each of them gets.
@@ -278,12 +292,12 @@ fn share_cuts(edit free: [Width], bidders: [Bidder], cuts: [Width]) -> List<Widt
 
 // What a source will hold once it has acknowledged its target. One that sits out keeps what it
 // holds.
-spec fn planned(members: [Member], targets: [Width], at: Int) -> Int {
+spec fn planned(members: [Member], targets: [Target], at: Int) -> Int {
   member = members.get(at) else return 0
-  if member.link.is_settled() { targets.get(at) else 0 } else { member.link.held }
+  if member.link.is_settled() { targets.get(at)?.width else 0 } else { member.link.held }
 }
 
-spec fn total_planned(members: [Member], targets: [Width], sum: Size) -> Int {
+spec fn total_planned(members: [Member], targets: [Target], sum: Size) -> Int {
   range_list(0, members.size)
     .sum(at => if members[at].sums.has(sum) { planned(members, targets, at) } else { 0 })
 }
@@ -308,7 +322,7 @@ spec fn cut_of(member: Member, owed: Int, shrink: Int) -> Int {
 }
 
 // How much of the freed width a source gets, including any of its own.
-spec fn gain(members: [Member], owed: [Owed], targets: [Width], shrink: Int, at: Int) -> Int {
+spec fn gain(members: [Member], owed: [Owed], targets: [Target], shrink: Int, at: Int) -> Int {
   member = members.get(at) else return 0
   planned(members, targets, at)
     - (member.link.held - cut_of(member, owed.get(at)?.width() else 0, shrink))
