@@ -9,8 +9,8 @@ import ./ledger {
 }
 import ./link { Link, after_report, is_reassigned }
 import ./messages { Range, Report, Resize, Stamp, Width }
-import ./plans { Plan, plans_after_change, queue_of, raise_plans }
-import ./policy { Percent, even_shares, next_targets }
+import ./plans { Plan, plan_floors, plan_period, plans_after_change, queue_of }
+import ./policy { Percent }
 import ./proofs/subsets { is_distinct, sum_of_subset }
 import ./quotas { Weight }
 import ./sharing { draw }
@@ -557,19 +557,8 @@ fn Coordinator.begin_period(edit self, group: Size, now: MonotonicTime) {
 
   sources = @groups[group].sources
   costs = sources.map(at => @remotes[at].spent())
-  owed = sources.map(at => @plans[at].owed.carried_over(@ledger.members[at]))
-  targets = next_targets(@ledger, @groups[group], costs, owed, @options.shrink_percent)
-  for position, at in sources {
-    @remotes[at].updates_this_period = 0
-    @plans[at] = Plan {
-      width: targets[position].width + targets[position].reserved,
-      owed: owed[position],
-      is_at_front: owed[position] is not :nothing,
-      spent: costs[position],
-    }
-  }
-
-  _ = raise_plans(edit @plans, @groups[group], @ledger, is_new_period: true)
+  for at in sources { @remotes[at].updates_this_period = 0 }
+  plan_period(edit @plans, @groups[group], @ledger, costs, @options.shrink_percent)
   queue = queue_of(@groups[group], @ledger, @plans)
   @periods[group] = Period { ends: now + @options.period, queue }
 }
@@ -587,7 +576,7 @@ fn Coordinator.plan_new_floors(edit self) {
 }
 
 fn Coordinator.plan_floors(edit self, group: Size) {
-  if raise_plans(edit @plans, @groups[group], @ledger) {
+  if plan_floors(edit @plans, @groups[group], @ledger) {
     @periods[group].queue = queue_of(@groups[group], @ledger, @plans)
   }
 }

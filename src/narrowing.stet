@@ -4,10 +4,10 @@ import ./messages { Width }
 import ./proofs/subsets { is_distinct, sum_of_subset }
 import ./sharing { is_ascending }
 
-// A source asks for `width`, and is sure of `least`. Each one's `first_call`, such as a newcomer's
-// starting width, is served before anything above those.
-pub data Request { sums: [Size], width: Width, least: Width, first_call: Width }
-  where least <= first_call <= width
+// A source asks for `width`, and is sure of `least`. What each is `owed` is served before anything
+// above that. For one that has no claim to go before the others, it's just `least`.
+pub data Request { sums: [Size], width: Width, least: Width, owed: Width }
+  where least <= owed <= width
 
 // Returns each source's width. Every allowance has to cover what its sources are sure of.
 pub fn narrowed_to_fit(allowances: [Width], requests: [Request]) -> List<Width> {
@@ -17,9 +17,9 @@ pub fn narrowed_to_fit(allowances: [Width], requests: [Request]) -> List<Width> 
   claim every at, request in requests { request.least <= result[at] <= request.width }
   claim every sum, allowance in allowances { total_width(requests, result, sum) <= allowance }
 
-  // A first call is cut only for a sum that has nothing else to take.
+  // Owed width is cut only for a sum that has nothing else to take.
   claim every at, request in requests {
-    result[at] >= request.first_call or is_crowded(request.sums, allowances, requests)
+    result[at] >= request.owed or is_crowded(request.sums, allowances, requests)
   }
 
   claim stay_close(requests, result)
@@ -31,7 +31,7 @@ pub fn narrowed_to_fit(allowances: [Width], requests: [Request]) -> List<Width> 
     // What's claimed of the result holds after each sum.
     invariant widths.size == requests.size and every at, request in requests {
       request.least <= widths[at] <= request.width
-        and (widths[at] >= request.first_call or is_crowded(request.sums, allowances, requests))
+        and (widths[at] >= request.owed or is_crowded(request.sums, allowances, requests))
     }
 
     invariant every done in 0..sum { total_at(widths, lists[done]) <= allowances[done] }
@@ -40,10 +40,9 @@ pub fn narrowed_to_fit(allowances: [Width], requests: [Request]) -> List<Width> 
     spec before = widths
     asking = sources.map(at => requests[at])
     shares = divide(allowances[sum], asking)
-    proof total_by_position(requests, sum, sources, at => first_call_at(requests, at))
-    prove asking.sum(request => request.first_call)
-      == sources.sum(at => first_call_at(requests, at))
-    prove asking.sum(request => request.first_call) == total_first_call(requests, sum)
+    proof total_by_position(requests, sum, sources, at => owed_at(requests, at))
+    prove asking.sum(request => request.owed) == sources.sum(at => owed_at(requests, at))
+    prove asking.sum(request => request.owed) == total_owed(requests, sum)
 
     for position, at in sources {
       invariant every i, request in requests { request.least <= widths[i] <= before[i] }
@@ -99,16 +98,16 @@ fn sources_by_sum(sum_count: Size, requests: [Request]) -> List<List<Size>> {
 fn divide(allowance: Width, requests: [Request]) -> List<Width> {
   claim result.size == requests.size and result.sum() <= allowance
   claim every at, request in requests { result[at] >= request.least }
-  claim if requests.sum(request => request.first_call) <= allowance {
-    every at, request in requests { result[at] >= request.first_call }
+  claim if requests.sum(request => request.owed) <= allowance {
+    every at, request in requests { result[at] >= request.owed }
   }
 
   claim stay_close(requests, result)
 
   room = allowance - requests.sum(request => request.least)
-  first = scaled_to_fit(requests.map(each => each.first_call - each.least), room)
-  second = scaled_to_fit(requests.map(each => each.width - each.first_call), room - first.sum())
-  prove (every at, each in requests { first[at] == each.first_call - each.least })
+  first = scaled_to_fit(requests.map(each => each.owed - each.least), room)
+  second = scaled_to_fit(requests.map(each => each.width - each.owed), room - first.sum())
+  prove (every at, each in requests { first[at] == each.owed - each.least })
     or every share in second { share == 0 }
 
   List<Width>.filled_by(requests.size, at => requests[at].least + first[at] + second[at])
@@ -170,7 +169,7 @@ pub spec fn stay_close(requests: [Request], widths: [Width]) -> Bool {
     every b, other in requests {
       if one.sums == other.sums
           and one.least == other.least
-          and one.first_call == other.first_call
+          and one.owed == other.owed
           and one.width <= other.width + 1 {
         widths[a] <= widths[b] + 1
       }
@@ -178,19 +177,19 @@ pub spec fn stay_close(requests: [Request], widths: [Width]) -> Bool {
   }
 }
 
-spec fn first_call_at(requests: [Request], at: Int) -> Int {
-  if requests.get(at) is some(request) { request.first_call } else { 0 }
+spec fn owed_at(requests: [Request], at: Int) -> Int {
+  if requests.get(at) is some(request) { request.owed } else { 0 }
 }
 
-pub spec fn total_first_call(requests: [Request], sum: Size) -> Int {
+pub spec fn total_owed(requests: [Request], sum: Size) -> Int {
   range_list(0, requests.size)
-    .sum(at => if requests[at].sums.has(sum) { requests[at].first_call } else { 0 })
+    .sum(at => if requests[at].sums.has(sum) { requests[at].owed } else { 0 })
 }
 
-// One of these sums can't meet all of the first calls on it.
+// One of these sums can't cover all that its sources are owed.
 pub spec fn is_crowded(sums: [Size], allowances: [Width], requests: [Request]) -> Bool {
   any sum in sums {
-    sum < allowances.size and total_first_call(requests, sum) > allowances[sum]
+    sum < allowances.size and total_owed(requests, sum) > allowances[sum]
   }
 }
 

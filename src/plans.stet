@@ -1,12 +1,12 @@
 // The width that each source is heading for, and the order in which they get it.
 
-import ./groups { Group, is_group_of, total_in }
+import ./groups { Group, is_group_in_force, is_group_of, total_in }
 import ./ledger { Ledger, Member, total_floor }
 import ./link { Link }
 import ./messages { Width }
-import ./narrowing { Request, narrowed_to_fit, total_first_call }
+import ./narrowing { Request, narrowed_to_fit, total_owed }
 import ./owed { Owed }
-import ./policy { even_shares }
+import ./policy { Percent, even_shares, next_targets }
 import ./quotas { Weight }
 
 // One source's part in its group's plan, which lasts until the period ends.
@@ -95,14 +95,14 @@ pub fn plans_after_change(ledger: Ledger, groups: [Group], kept: [Plan?]) -> Lis
       request.sums == ledger.members[i].sums
         and request.width == plans[i].width
         and request.least == min(plans[i].width, ledger.members[i].floor)
-        and request.first_call == if kept[i] is none { request.width } else { request.least }
+        and request.owed == if kept[i] is none { request.width } else { request.least }
     }
 
     // A floor that was set since the last tick may be above the plan. That's for a tick to raise.
     width = plans[at].width
     least = min(width, member.floor)
-    first_call = if kept[at] is none { width } else { least }
-    requests.push(Request { sums: member.sums, width, least, first_call })
+    owed = if kept[at] is none { width } else { least }
+    requests.push(Request { sums: member.sums, width, least, owed })
   }
 
   prove every sum, allowance in ledger.allowances {
@@ -110,7 +110,7 @@ pub fn plans_after_change(ledger: Ledger, groups: [Group], kept: [Plan?]) -> Lis
   }
 
   prove every sum in 0..ledger.allowances.size {
-    total_first_call(requests, sum)
+    total_owed(requests, sum)
       <= total_floor(ledger.members, sum) + total_new(ledger.members, kept, even, sum)
   }
 
@@ -121,31 +121,68 @@ pub fn plans_after_change(ledger: Ledger, groups: [Group], kept: [Plan?]) -> Lis
   plans
 }
 
-// Plans its floor for each of a group's sources that's planned less, and narrows the others where
-// there's too little to spare. In a new period it plans what newcomers were promised too, as far as
-// the floors allow. Returns whether any was short.
-pub fn raise_plans(
+// Replaces a group's plans when its period ends. `costs` has what each of its sources' updates
+// cost.
+pub fn plan_period(
   edit plans: [Plan],
   group: Group,
   ledger: Ledger,
-  is_new_period: Bool = false,
+  costs: [Weight],
+  shrink: Percent,
+) {
+  proved require is_group_of(group, ledger) and is_group_in_force(group, ledger)
+  proved require plans.size == ledger.members.size
+
+  claim has_planned_floors(old plans, plans, group, ledger.members)
+
+  owed = group.sources.map(at => plans[at].owed.carried_over(ledger.members[at]))
+  targets = next_targets(ledger, group, costs, owed, shrink)
+  for position, at in group.sources {
+    plans[at] = Plan {
+      width: targets[position].width + targets[position].reserved,
+      owed: owed[position],
+      is_at_front: owed[position] is not :nothing,
+      spent: costs[position],
+    }
+  }
+
+  // The targets use only width that's free or was shrunk, which may leave a source short.
+  _ = raise_plans(edit plans, group, ledger, (plan, floor) => max(floor, plan.owed.width()))
+}
+
+// Raises each of a group's sources to its floor, and returns whether any was below it.
+pub fn plan_floors(edit plans: [Plan], group: Group, ledger: Ledger) -> Bool {
+  proved require is_group_of(group, ledger) and plans.size == ledger.members.size
+
+  claim has_planned_floors(old plans, plans, group, ledger.members)
+
+  raise_plans(edit plans, group, ledger, (_, floor) => floor)
+}
+
+// Plans each of a group's sources at least its minimum, and narrows the others where there's too
+// little to spare. Returns whether any was short. `minimum` is given a source's plan and floor.
+fn raise_plans(
+  edit plans: [Plan],
+  group: Group,
+  ledger: Ledger,
+  minimum: pure fn(Plan, Width) -> Width,
 ) -> Bool {
   proved require is_group_of(group, ledger) and plans.size == ledger.members.size
 
-  spec due =
-    range_list(0, plans.size).map(at => (old plans)[at].due(ledger.members[at], is_new_period))
+  spec minimums =
+    range_list(0, plans.size).map(at => minimum((old plans)[at], ledger.members[at].floor))
 
-  // Each source ends up with at least its floor, and is widened no further than it's due.
+  // Each source ends up with at least its floor, and is widened no further than its minimum.
   claim every at, plan in plans {
     if group.sources.has(at) {
-      ledger.members[at].floor <= plan.width <= max((old plans)[at].width, due[at])
+      ledger.members[at].floor <= plan.width <= max((old plans)[at].width, minimums[at])
     } else {
       plan == (old plans)[at]
     }
   }
 
   // It changes nothing unless a source is short, and then the plan fits every allowance.
-  claim result == group.sources.any(at => (old plans)[at].width < due[at])
+  claim result == group.sources.any(at => (old plans)[at].width < minimums[at])
   claim if not result { plans == old plans }
   claim if result {
     every position, sum in group.sums {
@@ -157,26 +194,26 @@ pub fn raise_plans(
     }
   }
 
-  // Each has all that it's due, unless floors and promises total more than one of its sums allows.
+  // Each has its minimum, unless those total more than one of its sums allows.
   claim every position, at in group.sources {
-    plans[at].width >= due[at] or any sum in group.memberships[position] {
-      total_in_sum(group, due, sum) > ledger.allowances[group.sums[sum]]
+    plans[at].width >= minimums[at] or any sum in group.memberships[position] {
+      total_in_sum(group, minimums, sum) > ledger.allowances[group.sums[sum]]
     }
   }
 
-  // Two with the same sums and floor don't drift apart, unless one is due more than the other.
+  // Two with the same sums and floor don't drift apart, unless their minimums differ.
   claim every i, a in group.sources {
     every j, b in group.sources {
       if group.memberships[i] == group.memberships[j]
           and ledger.members[a].floor == ledger.members[b].floor
-          and due[a] == due[b]
+          and minimums[a] == minimums[b]
           and (old plans)[a].width <= (old plans)[b].width + 1 {
         plans[a].width <= plans[b].width + 1
       }
     }
   }
 
-  if group.sources.all(at => plans[at].width >= plans[at].due(ledger.members[at], is_new_period)) {
+  if group.sources.all(at => plans[at].width >= minimum(plans[at], ledger.members[at].floor)) {
     return false
   }
 
@@ -185,22 +222,21 @@ pub fn raise_plans(
     invariant requests.size == position and every i, request in requests {
       request.sums == group.memberships[i]
         and request.least == ledger.members[group.sources[i]].floor
-        and request.first_call
-          == plans[group.sources[i]].due(ledger.members[group.sources[i]], is_new_period)
-        and request.width == max(plans[group.sources[i]].width, request.first_call)
+        and request.owed == minimums[group.sources[i]]
+        and request.width == max(plans[group.sources[i]].width, request.owed)
     }
 
-    first_call = plans[at].due(ledger.members[at], is_new_period)
+    owed = minimum(plans[at], ledger.members[at].floor)
     requests.push(Request {
       sums: group.memberships[position],
-      width: max(plans[at].width, first_call),
+      width: max(plans[at].width, owed),
       least: ledger.members[at].floor,
-      first_call,
+      owed,
     })
   }
 
   prove every sum in 0..group.sums.size {
-    total_first_call(requests, sum) == total_in_sum(group, due, sum)
+    total_owed(requests, sum) == total_in_sum(group, minimums, sum)
   }
 
   widths = narrowed_to_fit(group.sums.map(sum => ledger.allowances[sum]), requests)
@@ -218,10 +254,6 @@ pub fn raise_plans(
   true
 }
 
-fn Plan.due(self, member: Member, is_new_period: Bool) -> Width {
-  if is_new_period { max(member.floor, @owed.width()) } else { member.floor }
-}
-
 // Returns a group's sources that have yet to be assigned their planned width. Those at the front
 // come first, in the order that they're named, and then the costliest.
 pub fn queue_of(group: Group, ledger: Ledger, plans: [Plan]) -> List<Size> {
@@ -235,6 +267,13 @@ pub fn queue_of(group: Group, ledger: Ledger, plans: [Plan]) -> List<Size> {
 }
 
 // The claims are written in terms of these definitions.
+
+// Each of the group's sources is now planned at least its floor, and no other plan has changed.
+spec fn has_planned_floors(was: [Plan], now: [Plan], group: Group, members: [Member]) -> Bool {
+  now.size == was.size and now.size == members.size and every at, plan in now {
+    if group.sources.has(at) { plan.width >= members[at].floor } else { plan == was[at] }
+  }
+}
 
 spec fn may_go_before(one: Plan, other: Plan) -> Bool {
   one.is_at_front or (not other.is_at_front and one.spent >= other.spent)
