@@ -104,8 +104,8 @@ pub type Coordinator {
   // What a newcomer's link begins with. It's after every Resize that has been sent, so a retired
   // source can return without anything having been kept for it.
   fresh_stamp: Stamp,
-  // Whether the sums have been set since the last tick.
-  is_changed: Bool = false,
+  // Whether a source has joined since the last tick.
+  has_new_sources: Bool = false,
   // Whether a floor has been set above its source's planned width since the last tick.
   has_new_floors: Bool = false,
 }
@@ -264,7 +264,7 @@ pub fn Coordinator.set_sums(edit self, sums: [Sum]) fails SetupError {
     groups,
     periods,
     fresh_stamp: @fresh_stamp,
-    is_changed: true,
+    has_new_sources: @has_new_sources or origins.has(none),
     has_new_floors: @has_new_floors,
   }
 }
@@ -468,39 +468,27 @@ pub fn Coordinator.tick(edit self, now: MonotonicTime) -> List<Resize> {
     link_to(self, resize.source)?.resize(resize.source) == resize
   }
 
-  // This comes first, so that the end of a period can't cost a newcomer the width that's free.
-  if replace(edit @is_changed, false) {
-    // First widths go by the floors, except where those have to wait for a period that ends now.
-    for group in 0..@groups.size {
-      if @has_new_floors and not @is_period_over(group, now) { @plan_floors(group) }
-    }
-
-    @assign_first_widths()
-  }
-
+  // Where a period goes on, new floors are planned first, so that first widths go by them. Where
+  // one is ending, they wait for the new plan, or the others would be narrowed in the old
+  // proportions.
+  var ending = List<Size>()
   for group in 0..@groups.size {
-    if @periods[group].ends is none {
-      @periods[group].ends = now + @options.period
-    } else if @is_period_over(group, now) {
-      @begin_period(group, now)
-    }
+    if @is_period_over(group, now) { ending.push(group) } else { @continue_period(group, now) }
   }
 
-  if @has_new_floors { @plan_new_floors() }
+  // Newcomers take the width that's free before the end of a period can plan it for others.
+  if @has_new_sources { @assign_first_widths() }
+  for group in ending { @begin_period(group, now) }
+  @has_new_sources = false
+  @has_new_floors = false
 
-  spec welcomed = @ledger.members
-  for group in 0..@groups.size {
-    // A source that has been given a width owes an acknowledgment, so it can't be given a second.
-    invariant are_within_one_step(welcomed, @ledger.members)
-
-    // There may be very many groups, and most ticks find nobody queued in them.
-    if not @periods[group].queue.is_empty() { @pursue_plans(group) }
-  }
+  // Every plan is now final, so a source needs only one Resize for all that has changed.
+  @pursue_plans()
+  resizes = @due_resizes(now)
 
   // A link's stamp has gone at most one past this. Counting ticks, and not Resizes, keeps each
   // group's stamps from depending on the others.
   @fresh_stamp.number += 2
-  resizes = @due_resizes(now)
   prove every at, sum in @sums {
     if (old self).is_in_force(sum) { @is_in_force(sum) }
   } by {
@@ -552,6 +540,14 @@ fn Coordinator.is_all_in_force(self, group: Size) -> Bool {
   @groups[group].sums.all(sum => @ledger.is_in_force(sum))
 }
 
+fn Coordinator.continue_period(edit self, group: Size, now: MonotonicTime) {
+  edit period = @periods[group]
+  if period.ends is none { period.ends = now + @options.period }
+  if @has_new_floors and plan_floors(edit @plans, @groups[group], @ledger) {
+    period.queue = queue_of(@groups[group], @ledger, @plans)
+  }
+}
+
 fn Coordinator.begin_period(edit self, group: Size, now: MonotonicTime) {
   proved require group < @groups.size and is_group_in_force(@groups[group], @ledger)
 
@@ -563,27 +559,25 @@ fn Coordinator.begin_period(edit self, group: Size, now: MonotonicTime) {
   @periods[group] = Period { ends: now + @options.period, queue }
 }
 
-fn Coordinator.plan_new_floors(edit self) {
+fn Coordinator.pursue_plans(edit self) {
+  proved require not @has_new_floors
+
+  claim are_within_one_step((old @ledger).members, @ledger.members)
+  claim keep_their_floors((old @ledger).members, @ledger.members)
+  claim stays_in_force(old @ledger, @ledger)
+
   for group in 0..@groups.size {
-    invariant every done in @groups[..group] {
-      every at in done.sources { @plans[at].width >= @ledger.members[at].floor }
-    }
+    // A source that has been given a width owes an acknowledgment, so it can't be given a second.
+    invariant are_within_one_step((old @ledger).members, @ledger.members)
 
-    @plan_floors(group)
-  }
-
-  @has_new_floors = false
-}
-
-fn Coordinator.plan_floors(edit self, group: Size) {
-  if plan_floors(edit @plans, @groups[group], @ledger) {
-    @periods[group].queue = queue_of(@groups[group], @ledger, @plans)
+    // There may be very many groups, and most ticks find nobody queued in them.
+    if not @periods[group].queue.is_empty() { @serve_queue(group) }
   }
 }
 
 // A source gets one Resize at a time. Only an answer to the newest one frees any width, so a source
 // that was sent them faster than it could answer would never free any.
-fn Coordinator.pursue_plans(edit self, group: Size) {
+fn Coordinator.serve_queue(edit self, group: Size) {
   proved require not @has_new_floors
 
   claim are_within_one_step((old @ledger).members, @ledger.members)
