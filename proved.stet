@@ -7,9 +7,11 @@
 // back, but never gives the same time twice. A Deployment's methods are all that can happen, so its
 // claims hold after any history.
 
-import ./src/coordinator { Coordinator, Options, Sum, fresh_stamp_of, link_to }
+import ./src/coordinator { Coordinator, fresh_stamp_of, link_to }
 import ./src/link { Link }
 import ./src/messages { Range, Report, Resize, Run, Stamp, Width }
+import ./src/options { Options }
+import ./src/roster { Sum }
 import ./src/source { Source }
 
 // What each source's clock said at its earlier starts, and whether any clock has been set back.

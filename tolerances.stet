@@ -4,8 +4,11 @@
 pub module
 
 import ./src/coordinator
+import ./src/errors
 import ./src/messages
+import ./src/options
 import ./src/policy
+import ./src/roster
 import ./src/source
 
 pub type Range = messages.Range
@@ -20,9 +23,9 @@ pub type Source = source.Source
 pub type SourceError = source.SourceError
 
 pub type Coordinator = coordinator.Coordinator
-pub type CoordinatorError = coordinator.CoordinatorError
-pub type Interval = coordinator.Interval
-pub type Options = coordinator.Options
+pub type CoordinatorError = errors.CoordinatorError
+pub type Interval = options.Interval
+pub type Options = options.Options
 pub type Percent = policy.Percent
-pub type SetupError = coordinator.SetupError
-pub type Sum = coordinator.Sum
+pub type SetupError = errors.SetupError
+pub type Sum = roster.Sum

@@ -2,6 +2,7 @@
 
 part proofs/coordinator
 
+import ./errors { CoordinatorError, SetupError }
 import ./groups { Group, groups_of, is_group_in_force, is_group_of }
 import ./ledger {
   Ledger, Member, high_of, low_of, stays_in_force, total_floor, total_held, total_high, total_low,
@@ -9,64 +10,12 @@ import ./ledger {
 }
 import ./link { Link, after_report, is_reassigned }
 import ./messages { Range, Report, Resize, Stamp, Width }
+import ./options { Options }
 import ./plans { Plan, plan_floors, plan_period, plans_after_change, queue_of }
-import ./policy { Percent }
 import ./proofs/subsets { is_distinct, sum_of_subset }
 import ./quotas { Weight }
+import ./roster { Sum, is_index_of, memberships_of, positions_of }
 import ./sharing { draw }
-
-// A total that the user wants, with the widest range that they'll accept as its answer. A source
-// may be in any number of sums.
-pub data Sum { name: Text, sources: List<Text>, allowance: Width }
-
-pub type Interval = Duration where it > 0s
-
-// Sums that share a source, directly or through other sums, are a group, and each group has its own
-// period. These options apply to all of them.
-pub data Options {
-  // How often the bands are adjusted. That takes about two messages for each source.
-  period: Interval = 1m,
-  // Stretches a group's period until its updates have cost as much as this many from each of its
-  // sources would, so that it doesn't spend more on adjusting than on updates. At 0, none is
-  // stretched.
-  min_updates_per_source: u32 = 4,
-  // How much of each band is taken to be shared out again. At 0, the bands never change.
-  shrink_percent: Percent = 10,
-  // How long to wait for an acknowledgment before sending a Resize again.
-  retry: Interval = 5s,
-}
-
-pub type SetupError =
-  | repeated_sum(sum: Text)
-  | repeated_source(sum: Text, source: Text)
-  | floors_too_wide(sum: Text)
-
-SetupError is Shown {
-  fn text(self) -> Text {
-    match self {
-      :repeated_sum(sum) => "there are two sums called {sum}"
-      :repeated_source(sum, source) => "the sum {sum} lists the source {source} twice"
-      :floors_too_wide(sum) => "the sum {sum} allows less than its sources' floors total"
-    }
-  }
-}
-
-pub type CoordinatorError =
-  | unknown_sum(Text)
-  | unknown_source(Text)
-  | not_assigned(source: Text)
-  | floors_too_wide(sum: Text)
-
-CoordinatorError is Shown {
-  fn text(self) -> Text {
-    match self {
-      :unknown_sum(sum) => "there's no sum called {sum}"
-      :unknown_source(source) => "no sum has a source called {source}"
-      :not_assigned(source) => "{source} reported a band that this coordinator didn't give it"
-      :floors_too_wide(sum) => "the floors in the sum {sum} would total more than its allowance"
-    }
-  }
-}
 
 // What's known of a source, apart from its link. None of it bears on whether an answer is right.
 type Remote {
@@ -277,79 +226,6 @@ fn Coordinator.period_ends(self) -> List<MonotonicTime?> {
   }
 
   ends
-}
-
-fn positions_of(sums: [Sum]) -> Map<Text, Size> fails SetupError {
-  claim succeeds == sums.all_distinct(sum => sum.name)
-  claim if succeeds {
-    every at, sum in sums { result.get(sum.name) == at }
-  }
-
-  var positions = Map<Text, Size>()
-  for at, sum in sums {
-    invariant is_index_of(positions, sums[..at].map(each => each.name))
-
-    if positions.put(sum.name, at) is not none { fail :repeated_sum(sum.name) }
-  }
-
-  positions
-}
-
-// Lists the positions of each source's sums.
-fn memberships_of(sums: [Sum]) -> Map<Text, List<Size>> fails SetupError {
-  claim if fails { sums.any(sum => not is_distinct(sum.sources)) }
-  claim if succeeds {
-    every at, sum in sums {
-      is_distinct(sum.sources)
-        and every name: Text { is_listed(result, name, at) == sum.sources.has(name) }
-    }
-  }
-
-  claim if succeeds {
-    every name, _ in result { sums.any(sum => sum.sources.has(name)) }
-  }
-
-  var memberships = Map<Text, List<Size>>()
-  for at, sum in sums {
-    invariant every name, _ in memberships { sums.any(each => each.sources.has(name)) }
-    invariant every _, positions in memberships {
-      every each in positions { each < at }
-    }
-
-    invariant every done in 0..at {
-      is_distinct(sums[done].sources) and every name: Text {
-        is_listed(memberships, name, done) == sums[done].sources.has(name)
-      }
-    }
-
-    for count, source in sum.sources {
-      invariant every name, _ in memberships { sums.any(each => each.sources.has(name)) }
-      invariant every _, positions in memberships {
-        every each in positions { each <= at }
-      }
-
-      invariant every _, positions in memberships {
-        if positions.has(at) { positions.last() == at }
-      }
-
-      invariant every done in 0..at {
-        every name: Text {
-          is_listed(memberships, name, done) == sums[done].sources.has(name)
-        }
-      }
-
-      invariant is_distinct(sum.sources[..count])
-      invariant every name: Text {
-        is_listed(memberships, name, at) == sum.sources[..count].has(name)
-      }
-
-      edit positions = memberships.get_or_insert(source, [])
-      if positions.last() == at { fail :repeated_source(sum.name, source) }
-      positions.push(at)
-    }
-  }
-
-  memberships
 }
 
 // Sets what one update from a source costs, compared with the others. Each starts at 1.
@@ -788,15 +664,6 @@ spec fn are_first_steps(was: [Member], now: [Member], fresh_stamp: Stamp) -> Boo
     member.sums == was[at].sums
       and (member.link == was[at].link or is_first_step(was[at].link, member.link, fresh_stamp))
   }
-}
-
-spec fn is_index_of(positions: Map<Text, Size>, names: [Text]) -> Bool {
-  (every at, name in names { positions.get(name) == at })
-    and every name, at in positions { at < names.size and names[at] == name }
-}
-
-spec fn is_listed(memberships: Map<Text, List<Size>>, source: Str, sum: Int) -> Bool {
-  memberships.get(source) is some(sums) and sums.has(sum)
 }
 
 // The members that are in the sum at this position are exactly those with these names.

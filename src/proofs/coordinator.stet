@@ -2,6 +2,8 @@
 
 part of coordinator
 
+import ../roster
+
 proof fn sum_by_name(
   coordinator: Coordinator,
   sum: Size,
