@@ -13,20 +13,9 @@ import ./messages { Range, Report, Resize, Stamp, Width }
 import ./options { Options }
 import ./plans { Plan, plan_floors, plan_period, plans_after_change, queue_of }
 import ./proofs/subsets { is_distinct, sum_of_subset }
-import ./quotas { Weight }
+import ./remote { Remote }
 import ./roster { Sum, is_index_of, memberships_of, positions_of }
 import ./sharing { draw }
-
-// What's known of a source, apart from its link. None of it bears on whether an answer is right.
-type Remote {
-  cost: u32 = 1,
-  updates_this_period: Size = 0,
-  send_at: MonotonicTime = MonotonicTime.distant_past(),
-  // Whether an earlier run has reported since the source was last sent a Resize.
-  is_prompted: Bool = false,
-}
-
-fn Remote.spent(self) -> Weight { i128(@cost) * @updates_this_period }
 
 // Where one group is in adjusting its bands.
 type Period {
@@ -316,7 +305,7 @@ pub fn Coordinator.receive(edit self, report: Report) fails CoordinatorError {
   @remotes[at].updates_this_period.add_capped(updates)
 
   // What was sent before this run was heard from wasn't addressed to it.
-  if heard_run != report.run() { @remotes[at].send_at = MonotonicTime.distant_past() }
+  if heard_run != report.run() { @remotes[at].skip_wait() }
 }
 
 // Adjusts the bands of each group whose period has ended, hands over any width that has been freed,
@@ -395,7 +384,7 @@ fn Coordinator.assign_first_widths(edit self) {
 fn Coordinator.assign(edit self, at: Size, wanted: Width) {
   if not @ledger.assign(at, wanted) { return }
   if @ledger.members[at].link.assigned >= @plans[at].owed.width() { @plans[at].owed = :nothing }
-  @remotes[at].send_at = MonotonicTime.distant_past()
+  @remotes[at].skip_wait()
 }
 
 fn Coordinator.is_period_over(self, group: Size, now: MonotonicTime) -> Bool {
@@ -478,11 +467,9 @@ fn Coordinator.due_resizes(edit self, now: MonotonicTime) -> List<Resize> {
   var due = List<Resize>()
   for at, edit remote in @remotes {
     link = @ledger.members[at].link
-    needs_resize = remote.is_prompted or not link.is_settled()
-    if not needs_resize or link.is_replaced() or now < remote.send_at { continue }
+    if not remote.is_resize_due(link, now) { continue }
     due.push(link.resize(@names[at]))
-    remote.send_at = now + @options.retry
-    remote.is_prompted = false
+    remote.mark_sent(now + @options.retry)
   }
 
   due
