@@ -16,7 +16,7 @@ import ./options { Options }
 import ./plans { Plan, plan_floors, plan_period, plans_after_change, queue_of }
 import ./proofs/subsets { is_distinct, sum_of_subset }
 import ./remote { Remote }
-import ./roster { Sum, is_index_of, memberships_of, positions_of }
+import ./roster { Roster, Sum, is_index_of, is_roster_of, roster_of }
 import ./sharing { draw }
 
 // Where one group is in adjusting its bands.

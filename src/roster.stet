@@ -8,7 +8,35 @@ import ./proofs/subsets { is_distinct }
 // may be in any number of sums.
 pub data Sum { name: Text, sources: List<Text>, allowance: Width }
 
-pub fn positions_of(sums: [Sum]) -> Map<Text, Size> fails SetupError {
+// Sums have the positions that they have in the list, and sources are in the order that they're
+// first named.
+pub data Roster {
+  sum_positions: Map<Text, Size>,
+  source_positions: Map<Text, Size>,
+  names: List<Text>,
+  // The positions of each source's sums.
+  memberships: Map<Text, List<Size>>,
+}
+
+pub fn roster_of(sums: [Sum]) -> Roster fails SetupError {
+  claim succeeds
+    == (sums.all_distinct(sum => sum.name) and sums.all(sum => is_distinct(sum.sources)))
+  claim if succeeds { is_roster_of(result, sums) }
+
+  sum_positions = positions_of(sums)
+  memberships = memberships_of(sums)
+  names = memberships.keys()
+  var source_positions = Map<Text, Size>()
+  for at, name in names {
+    invariant is_index_of(source_positions, names[..at])
+
+    source_positions[name] = at
+  }
+
+  Roster { sum_positions, source_positions, names, memberships }
+}
+
+fn positions_of(sums: [Sum]) -> Map<Text, Size> fails SetupError {
   claim succeeds == sums.all_distinct(sum => sum.name)
   claim if succeeds {
     every at, sum in sums { result.get(sum.name) == at }
@@ -24,8 +52,7 @@ pub fn positions_of(sums: [Sum]) -> Map<Text, Size> fails SetupError {
   positions
 }
 
-// Lists the positions of each source's sums.
-pub fn memberships_of(sums: [Sum]) -> Map<Text, List<Size>> fails SetupError {
+fn memberships_of(sums: [Sum]) -> Map<Text, List<Size>> fails SetupError {
   claim if fails { sums.any(sum => not is_distinct(sum.sources)) }
   claim if succeeds {
     every at, sum in sums {
@@ -79,6 +106,20 @@ pub fn memberships_of(sums: [Sum]) -> Map<Text, List<Size>> fails SetupError {
   }
 
   memberships
+}
+
+// The claims are written in terms of these definitions.
+
+// It has each sum, and just the sources that they name, each in just the sums that name it.
+pub spec fn is_roster_of(roster: Roster, sums: [Sum]) -> Bool {
+  is_index_of(roster.source_positions, roster.names)
+    and roster.names == roster.memberships.keys()
+    and (every name, _ in roster.memberships { sums.any(sum => sum.sources.has(name)) })
+    and every at, sum in sums {
+      roster.sum_positions.get(sum.name) == at and is_distinct(sum.sources) and every name: Text {
+        is_listed(roster.memberships, name, at) == sum.sources.has(name)
+      }
+    }
 }
 
 pub spec fn is_index_of(positions: Map<Text, Size>, names: [Text]) -> Bool {

@@ -32,31 +32,73 @@ pub fn Coordinator.set_sums(edit self, sums: [Sum]) fails SetupError {
     }
   }
 
-  sum_positions = positions_of(sums)
-  var ledger = Ledger.new(sums.map(sum => sum.allowance))
-  memberships = memberships_of(sums)
-  names = memberships.keys()
+  roster = roster_of(sums)
 
   // Where each source was, or none for a newcomer.
-  origins = names.map(name => @source_positions.get(name))
-  var source_positions = Map<Text, Size>()
+  origins = roster.names.map(name => @source_positions.get(name))
+  ledger = @ledger_after_change(sums, roster, origins)
+  groups = groups_of(ledger)
+  plans = plans_after_change(ledger, groups, origins.map(origin => origin.map(was => @plans[was])))
+  periods = @periods_after_change(ledger, groups, plans, origins)
+
+  Roster { sum_positions, source_positions, names, .. } = take roster
+  self = Coordinator {
+    sums,
+    options: @options,
+    ledger,
+    sum_positions,
+    source_positions,
+    names,
+    remotes: origins.map(origin => origin.map(was => @remotes[was]) else Remote {}),
+    plans,
+    groups,
+    periods,
+    fresh_stamp: @fresh_stamp,
+    has_new_sources: @has_new_sources or origins.has(none),
+    has_new_floors: @has_new_floors,
+  }
+}
+
+// A source that stays keeps its link and its floor. It fails if the floors don't fit the new sums.
+fn Coordinator.ledger_after_change(self, sums: [Sum], roster: Roster, origins: [Size?]) -> Ledger
+    fails SetupError {
+  proved require is_roster_of(roster, sums)
+  proved require origins.size == roster.names.size
+    and every at, name in roster.names { origins[at] == @source_positions.get(name) }
+
+  claim succeeds == sums.all(sum => @floors_in(sum) <= sum.allowance)
+
+  // It has each sum, with just the sources that the sum names.
+  claim if succeeds {
+    result.allowances.size == sums.size and every at, sum in sums {
+      result.allowances[at] == sum.allowance
+        and is_sum_of(sum.sources, at, roster.names, result.members)
+    }
+  }
+
+  claim if succeeds {
+    result.members.size == roster.names.size and every at, name in roster.names {
+      result.members[at].link == (link_to(self, name) else Link.new(@fresh_stamp))
+        and result.members[at].floor == @floor(name)
+    }
+  }
+
+  names = roster.names
+  var ledger = Ledger.new(sums.map(sum => sum.allowance))
   for at, name in names {
-    invariant is_index_of(source_positions, names[..at])
     invariant ledger.members.size == at
     invariant every i, member in ledger.members {
-      member.sums == memberships[names[i]] and member.floor == 0
+      member.sums == roster.memberships[names[i]] and member.floor == 0
     }
 
     invariant every i, member in ledger.members {
       member.link == (link_to(self, names[i]) else Link.new(@fresh_stamp))
     }
 
-    source_positions[name] = at
     link = origins[at].map(was => @ledger.members[was].link) else Link.new(@fresh_stamp)
-    ledger.add(memberships[name], link)
+    ledger.add(roster.memberships[name], link)
   }
 
-  // The new ledger has just the sources that each sum names.
   prove every at, sum in sums { is_sum_of(sum.sources, at, names, ledger.members) }
 
   floors: List<Width> = origins.map(origin => origin.map(was => @ledger.members[was].floor) else 0)
@@ -67,39 +109,24 @@ pub fn Coordinator.set_sums(edit self, sums: [Sum]) fails SetupError {
   }
 
   ledger.set_floors(floors) catch e { fail :floors_too_wide(sums[e.sum].name) }
-
-  remotes = origins.map(origin => origin.map(was => @remotes[was]) else Remote {})
-  groups = groups_of(ledger)
-  plans = plans_after_change(ledger, groups, origins.map(origin => origin.map(was => @plans[was])))
-  period_ends = @period_ends()
-  periods = groups.map(group => Period {
-    ends: group.sources.filter_map(at => period_ends[try origins[at]]).min(),
-    queue: queue_of(group, ledger, plans),
-  })
-
-  self = Coordinator {
-    sums,
-    options: @options,
-    ledger,
-    sum_positions,
-    source_positions,
-    names,
-    remotes,
-    plans,
-    groups,
-    periods,
-    fresh_stamp: @fresh_stamp,
-    has_new_sources: @has_new_sources or origins.has(none),
-    has_new_floors: @has_new_floors,
-  }
+  ledger
 }
 
-// When each source's period is due, if it has begun.
-fn Coordinator.period_ends(self) -> List<MonotonicTime?> {
-  var ends = List<MonotonicTime?>.filled(@names.size, none)
+// Each new group's period is due when the earliest of its sources' was, if any had begun.
+fn Coordinator.periods_after_change(
+  self,
+  ledger: Ledger,
+  groups: [Group],
+  plans: [Plan],
+  origins: [Size?],
+) -> List<Period> {
+  var old_ends = List<MonotonicTime?>.filled(@names.size, none)
   for position, group in @groups {
-    for at in group.sources { ends[at] = @periods[position].ends }
+    for at in group.sources { old_ends[at] = @periods[position].ends }
   }
 
-  ends
+  groups.map(group => Period {
+    ends: group.sources.filter_map(at => old_ends[try origins[at]]).min(),
+    queue: queue_of(group, ledger, plans),
+  })
 }
