@@ -165,9 +165,11 @@ pub fn Ledger.assign(edit self, source: Size, wanted: Width) -> Bool {
   width = @affordable(source, wanted)
   edit member = @members[source]
   if width == member.link.assigned { return false }
-  before = tally_of(member.link)
+
+  // Its band stays where it is until it answers.
+  before = Tally { held: member.link.held }
   member.link.assign(width)
-  retally(edit @tallies, member.sums, before, tally_of(member.link))
+  retally(edit @tallies, member.sums, before, Tally { held: member.link.held })
   true
 }
 

@@ -24,13 +24,21 @@ pub data Plan {
 // A source is never owed more than it's planned.
 fn Plan.narrow_to(edit self, width: Width, link: Link) {
   @width = width
-  @owed = @owed.with_width(min(@owed.width(), width), link)
+  if @owed is not :nothing { @owed = @owed.with_width(min(@owed.width(), width), link) }
 }
 
 fn Plan.raise_to(edit self, width: Width, link: Link) {
   @width = width
   @owed = @owed.with_width(width, link)
   @is_at_front = true
+}
+
+// Gives the plan's source as much of `wanted` as is free, and returns whether that changed its
+// width.
+pub inline fn Plan.assign(edit self, edit ledger: Ledger, source: Size, wanted: Width) -> Bool {
+  if not ledger.assign(source, wanted) { return false }
+  if ledger.members[source].link.assigned >= @owed.width() { @owed = :nothing }
+  true
 }
 
 // Plans each source's width under a new list of sums. `kept` has the plan of each source that

@@ -101,7 +101,7 @@ pub fn give(edit free: [Width], bidders: [Bidder], edit shares: [Width], at: Siz
 }
 
 // Takes as much of `wanted` as all of the sums have free, and returns how much that was.
-pub fn draw(edit free: [Width], sums: [Size], wanted: Width) -> Width {
+pub inline fn draw(edit free: [Width], sums: [Size], wanted: Width) -> Width {
   proved require is_ascending(sums)
 
   claim result <= wanted and (result == wanted or is_blocked(sums, free))

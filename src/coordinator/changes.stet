@@ -85,7 +85,7 @@ fn Coordinator.ledger_after_change(self, sums: [Sum], roster: Roster, origins: [
 
   names = roster.names
   var ledger = Ledger.new(sums.map(sum => sum.allowance))
-  for at, name in names {
+  for at, origin in origins {
     invariant ledger.members.size == at
     invariant every i, member in ledger.members {
       member.sums == roster.memberships[names[i]] and member.floor == 0
@@ -95,8 +95,8 @@ fn Coordinator.ledger_after_change(self, sums: [Sum], roster: Roster, origins: [
       member.link == (link_to(self, names[i]) else Link.new(@fresh_stamp))
     }
 
-    link = origins[at].map(was => @ledger.members[was].link) else Link.new(@fresh_stamp)
-    ledger.add(roster.memberships[name], link)
+    link = origin.map(was => @ledger.members[was].link) else Link.new(@fresh_stamp)
+    ledger.add(copy roster.memberships.value_at(at), link)
   }
 
   prove every at, sum in sums { is_sum_of(sum.sources, at, names, ledger.members) }

@@ -27,17 +27,19 @@ pub fn Coordinator.tick(edit self, now: MonotonicTime) -> List<Resize> {
     link_to(self, resize.source)?.resize(resize.source) == resize
   }
 
+  next_end = now + @options.period
+
   // Where a period goes on, new floors are planned first, so that first widths go by them. Where
   // one is ending, they wait for the new plan, or the others would be narrowed in the old
   // proportions.
   var ending = List<Size>()
   for group in 0..@groups.size {
-    if @is_period_over(group, now) { ending.push(group) } else { @continue_period(group, now) }
+    if @is_period_over(group, now) { ending.push(group) } else { @continue_period(group, next_end) }
   }
 
   // Newcomers take the width that's free before the end of a period can plan it for others.
   if @has_new_sources { @assign_first_widths() }
-  for group in ending { @begin_period(group, now) }
+  for group in ending { @begin_period(group, next_end) }
   @has_new_sources = false
   @has_new_floors = false
 
@@ -63,22 +65,16 @@ fn Coordinator.assign_first_widths(edit self) {
   claim stays_in_force(old @ledger, @ledger)
 
   var free = List<Width>.filled_by(@sums.size, sum => @ledger.unheld(sum))
-  for at in 0..@names.size {
+  for at, edit plan in @plans {
+    if plan.owed is :nothing { continue }
     member = @ledger.members[at]
     is_first = member.link.stamp == @fresh_stamp
     if not is_first and not member.link.is_settled() { continue }
 
     // Any other source's part is left for it to take later in this tick.
-    part = draw(edit free, member.sums, @plans[at].owed.unheld(member.link))
-    if is_first { @assign(at, part) }
+    part = draw(edit free, member.sums, plan.owed.unheld(member.link))
+    if is_first { _ = plan.assign(edit @ledger, at, part) }
   }
-}
-
-// Gives a source as much of `wanted` as is free, to be sent at this tick.
-fn Coordinator.assign(edit self, at: Size, wanted: Width) {
-  if not @ledger.assign(at, wanted) { return }
-  if @ledger.members[at].link.assigned >= @plans[at].owed.width() { @plans[at].owed = :nothing }
-  @remotes[at].skip_wait()
 }
 
 fn Coordinator.is_period_over(self, group: Size, now: MonotonicTime) -> Bool {
@@ -99,15 +95,16 @@ fn Coordinator.is_all_in_force(self, group: Size) -> Bool {
   @groups[group].sums.all(sum => @ledger.is_in_force(sum))
 }
 
-fn Coordinator.continue_period(edit self, group: Size, now: MonotonicTime) {
-  edit period = @periods[group]
-  if period.ends is none { period.ends = now + @options.period }
+// Starts the clock of a group's first period, and plans any new floors.
+inline fn Coordinator.continue_period(edit self, group: Size, next_end: MonotonicTime) {
+  if @periods[group].ends is none { @periods[group].ends = next_end }
   if @has_new_floors and plan_floors(edit @plans, @groups[group], @ledger) {
-    period.queue = queue_of(@groups[group], @ledger, @plans)
+    @periods[group].queue = queue_of(@groups[group], @ledger, @plans)
   }
 }
 
-fn Coordinator.begin_period(edit self, group: Size, now: MonotonicTime) {
+// Replaces a group's plan, which takes in any new floors too, and starts its counts again.
+fn Coordinator.begin_period(edit self, group: Size, next_end: MonotonicTime) {
   proved require group < @groups.size and is_group_in_force(@groups[group], @ledger)
 
   sources = @groups[group].sources
@@ -115,10 +112,11 @@ fn Coordinator.begin_period(edit self, group: Size, now: MonotonicTime) {
   for at in sources { @remotes[at].updates_this_period = 0 }
   plan_period(edit @plans, @groups[group], @ledger, costs, @options.shrink_percent)
   queue = queue_of(@groups[group], @ledger, @plans)
-  @periods[group] = Period { ends: now + @options.period, queue }
+  @periods[group] = Period { ends: next_end, queue }
 }
 
-fn Coordinator.pursue_plans(edit self) {
+// Moves each source as near to its planned width as the free width allows.
+inline fn Coordinator.pursue_plans(edit self) {
   proved require not @has_new_floors
 
   claim are_within_one_step((old @ledger).members, @ledger.members)
@@ -143,18 +141,19 @@ fn Coordinator.serve_queue(edit self, group: Size) {
   claim keep_their_floors((old @ledger).members, @ledger.members)
   claim stays_in_force(old @ledger, @ledger)
 
-  var queue = replace(edit @periods[group].queue, [])
+  edit queue = @periods[group].queue
   last_owed = queue.find_last_where(at => @plans[at].owed is not :nothing)
   for position, at in queue {
     // What's planned on top of what one source is owed mustn't use up what the next one is owed.
-    plan = @plans[at]
+    edit plan = @plans[at]
     is_held_back = plan.owed is not :nothing and position != last_owed
     wanted = if is_held_back { plan.owed.width() } else { plan.width }
-    if @ledger.members[at].link.is_settled() { @assign(at, wanted) }
+    if @ledger.members[at].link.is_settled() and plan.assign(edit @ledger, at, wanted) {
+      @remotes[at].skip_wait()
+    }
   }
 
   queue.retain(at => @ledger.members[at].link.assigned != @plans[at].width)
-  @periods[group].queue = queue
 }
 
 fn Coordinator.due_resizes(edit self, now: MonotonicTime) -> List<Resize> {
