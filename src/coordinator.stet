@@ -13,7 +13,9 @@ import ./ledger {
 import ./link { Link, after_report, is_reassigned }
 import ./messages { Range, Report, Resize, Stamp, Width }
 import ./options { Options }
-import ./plans { Plan, plan_floors, plan_period, plans_after_change, queue_of }
+import ./plans {
+  Plan, is_owed_unsent, is_replanned, plan_floors, plan_period, plans_after_change, queue_of,
+}
 import ./proofs/subsets { is_distinct, sum_of_subset }
 import ./remote { Remote }
 import ./roster { Roster, Sum, is_index_of, is_roster_of, roster_of }
@@ -64,6 +66,9 @@ pub type Coordinator {
 
   // Every source is planned at least its floor, unless that has been set since the last tick.
   claim @has_new_floors or are_floors_planned(@plans, @ledger.members)
+
+  // No source is owed width that it has already been sent.
+  claim is_owed_unsent(@plans, @ledger.members)
 
   // Only the user changes a floor.
   claim every method except [set_floor, set_sums] {

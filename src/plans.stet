@@ -48,6 +48,7 @@ pub fn plans_after_change(ledger: Ledger, groups: [Group], kept: [Plan?]) -> Lis
   proved require every group in groups { is_group_of(group, ledger) }
 
   claim result.size == kept.size
+  claim is_owed_unsent(result, ledger.members)
 
   // No source that stays is widened, or narrowed below its floor.
   claim every at, plan in result {
@@ -139,9 +140,11 @@ pub fn plan_period(
   shrink: Percent,
 ) {
   proved require is_group_of(group, ledger) and is_group_in_force(group, ledger)
-  proved require plans.size == ledger.members.size
+  proved require plans.size == ledger.members.size and costs.size == group.sources.size
 
-  claim has_planned_floors(old plans, plans, group, ledger.members)
+  claim is_replanned(old plans, plans, group, ledger.members)
+  claim if is_owed_unsent(old plans, ledger.members) { is_owed_unsent(plans, ledger.members) }
+  claim every position, at in group.sources { plans[at].spent == costs[position] }
 
   owed = group.sources.map(at => plans[at].owed.carried_over(ledger.members[at]))
   targets = next_targets(ledger, group, costs, owed, shrink)
@@ -162,7 +165,8 @@ pub fn plan_period(
 pub fn plan_floors(edit plans: [Plan], group: Group, ledger: Ledger) -> Bool {
   proved require is_group_of(group, ledger) and plans.size == ledger.members.size
 
-  claim has_planned_floors(old plans, plans, group, ledger.members)
+  claim is_replanned(old plans, plans, group, ledger.members)
+  claim if is_owed_unsent(old plans, ledger.members) { is_owed_unsent(plans, ledger.members) }
 
   raise_plans(edit plans, group, ledger, (_, floor) => floor)
 }
@@ -188,6 +192,9 @@ fn raise_plans(
       plan == (old plans)[at]
     }
   }
+
+  claim every at, plan in plans { plan.spent == (old plans)[at].spent }
+  claim if is_owed_unsent(old plans, ledger.members) { is_owed_unsent(plans, ledger.members) }
 
   // It changes nothing unless a source is short, and then the plan fits every allowance.
   claim result == group.sources.any(at => (old plans)[at].width < minimums[at])
@@ -277,9 +284,15 @@ pub fn queue_of(group: Group, ledger: Ledger, plans: [Plan]) -> List<Size> {
 // The claims are written in terms of these definitions.
 
 // Each of the group's sources is now planned at least its floor, and no other plan has changed.
-spec fn has_planned_floors(was: [Plan], now: [Plan], group: Group, members: [Member]) -> Bool {
+pub spec fn is_replanned(was: [Plan], now: [Plan], group: Group, members: [Member]) -> Bool {
   now.size == was.size and now.size == members.size and every at, plan in now {
     if group.sources.has(at) { plan.width >= members[at].floor } else { plan == was[at] }
+  }
+}
+
+pub spec fn is_owed_unsent(plans: [Plan], members: [Member]) -> Bool {
+  plans.size == members.size and every at, plan in plans {
+    plan.owed is :nothing or plan.owed.width() > members[at].link.assigned
   }
 }
 

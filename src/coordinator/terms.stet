@@ -47,6 +47,12 @@ spec fn are_floors_planned(plans: [Plan], members: [Member]) -> Bool {
   plans.size == members.size and every at, member in members { plans[at].width >= member.floor }
 }
 
+spec fn Coordinator.has_floors_planned(self, group: Group) -> Bool {
+  every at in group.sources {
+    at < @plans.size and @plans[at].width >= @ledger.members[at].floor
+  }
+}
+
 spec fn have_same_floors(was: [Member], now: [Member]) -> Bool {
   now.size == was.size and every at, member in now { member.floor == was[at].floor }
 }

@@ -34,12 +34,21 @@ pub fn Coordinator.tick(edit self, now: MonotonicTime) -> List<Resize> {
   // proportions.
   var ending = List<Size>()
   for group in 0..@groups.size {
+    invariant every done in ending { done < group and is_group_in_force(@groups[done], @ledger) }
+    invariant every done in 0..group { ending.has(done) or @has_floors_planned(@groups[done]) }
+
     if @is_period_over(group, now) { ending.push(group) } else { @continue_period(group, next_end) }
   }
 
   // Newcomers take the width that's free before the end of a period can plan it for others.
   if @has_new_sources { @assign_first_widths() }
-  for group in ending { @begin_period(group, next_end) }
+  for count, group in ending {
+    invariant every at, each in @groups { ending.has(at) or @has_floors_planned(each) }
+    invariant every done in ending[..count] { @has_floors_planned(@groups[done]) }
+
+    @begin_period(group, next_end)
+  }
+
   @has_new_sources = false
   @has_new_floors = false
 
@@ -107,6 +116,8 @@ inline fn Coordinator.continue_period(edit self, group: Size, next_end: Monotoni
 fn Coordinator.begin_period(edit self, group: Size, next_end: MonotonicTime) {
   proved require group < @groups.size and is_group_in_force(@groups[group], @ledger)
 
+  claim is_replanned(old @plans, @plans, @groups[group], @ledger.members)
+
   sources = @groups[group].sources
   costs = sources.map(at => @remotes[at].spent())
   for at in sources { @remotes[at].updates_this_period = 0 }
@@ -144,6 +155,8 @@ fn Coordinator.serve_queue(edit self, group: Size) {
   edit queue = @periods[group].queue
   last_owed = queue.find_last_where(at => @plans[at].owed is not :nothing)
   for position, at in queue {
+    invariant keep_their_floors((old @ledger).members, @ledger.members)
+
     // What's planned on top of what one source is owed mustn't use up what the next one is owed.
     edit plan = @plans[at]
     is_held_back = plan.owed is not :nothing and position != last_owed
