@@ -190,11 +190,7 @@ test "a source that stops answering keeps its width, and the rest go on adapting
   var site = settled([trio])
   for _ in 0..60 {
     jolt(edit site, "a")
-    for wait in [1m, 1s] {
-      for resize in site.tick_after(wait) {
-        if resize.source != "c" { site.deliver(resize) }
-      }
-    }
+    for wait in [1m, 1s] { _ = site.exchange_after(wait, dead: ["c"]) }
   }
 
   expect site.widths() == [200, 0, 100]

@@ -79,8 +79,7 @@ test "an update doesn't bring a repeat forward" {
 test "a source that restarts gets its band back at the next tick" {
   var site = Site.new([pair])
   site.settle()
-  site.sources["a"] = Source.new("a", 50, started + 1s)
-  site.coordinator.receive(site.sources["a"].latest_report)
+  site.start("a", 50, started + 1s)
   expect site.coordinator.range("pair") == Range { low: 45, high: 55 }
   site.settle()
   expect site.coordinator.range("pair") == Range { low: 40, high: 60 }

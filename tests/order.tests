@@ -52,9 +52,7 @@ test "none of them is widened while an earlier one that could take the width is 
     var finished = copy site
     finished.settle(5s)
     before = copy site
-    for resize in site.tick_after(5s) {
-      if not slow.has(resize.source) or rng.chance(0.4) { site.deliver(resize) }
-    }
+    _ = site.exchange_losing(5s, resize => slow.has(resize.source) and not rng.chance(0.4))
 
     var is_any_short = false
     for name in sum.sources.filter(each => front.has(each)) {

@@ -6,32 +6,22 @@ import ./site { Site, jolt, orders, started, swing, width_of }
 
 const trio = Sum { name: "load", sources: ["a", "b", "c"], allowance: 300 }
 
-// Ticks once after a while, delivers what that sends to the living, and returns all of its orders.
-fn exchange_without(edit site: Site, dead: [Text], wait: Duration) -> List<Text> {
-  resizes = site.tick_after(wait)
-  for resize in resizes {
-    if not dead.has(resize.source) { site.deliver(resize) }
-  }
-
-  orders(resizes)
-}
-
 test "a source that dies before it gets its floor has the others narrowed only once" {
   var site = Site.connected([trio])
   site.start("c", 0, started + 1s)
   site.coordinator.set_floor("c", 150)
-  expect exchange_without(edit site, ["c"], 10s) == ["a=75", "b=75", "c=100"]
+  expect site.exchange_after(10s, dead: ["c"]) == ["a=75", "b=75", "c=100"]
   for (wait, a, b) in [(50s, 83, 67), (1m, 90, 60), (1m, 96, 54)] {
     swing(edit site, "a", 12)
-    expect exchange_without(edit site, ["c"], wait) == ["a={a}", "b={b}", "c=100"]
+    expect site.exchange_after(wait, dead: ["c"]) == ["a={a}", "b={b}", "c=100"]
   }
 }
 
 test "a dead source holds up a floor until it's dropped, though the sum is waiting for nobody" {
   var site = Site.connected([trio])
   site.coordinator.set_floor("c", 150)
-  expect exchange_without(edit site, ["a"], 10s) == ["a=75", "b=75"]
-  expect exchange_without(edit site, ["a"], 1s) == ["c=125"]
+  expect site.exchange_after(10s, dead: ["a"]) == ["a=75", "b=75"]
+  expect site.exchange_after(1s, dead: ["a"]) == ["c=125"]
   expect site.coordinator.range("load") == Range { low: -149, high: 151 }
   expect site.coordinator.waiting_for("load").is_empty()
 
@@ -82,9 +72,9 @@ test "what's owed in one sum is kept while a dead source holds up another" {
   left = Sum { name: "left", sources: ["a", "b", "c"], allowance: 300 }
   var site = Site.connected([left, Sum { name: "right", sources: ["c", "d"], allowance: 200 }])
   site.coordinator.set_floor("c", 150)
-  expect exchange_without(edit site, ["d"], 10s) == ["a=75", "b=75", "d=50"]
+  expect site.exchange_after(10s, dead: ["d"]) == ["a=75", "b=75", "d=50"]
   swing(edit site, "a", 16)
-  expect exchange_without(edit site, ["d"], 50s) == ["a=83", "b=67", "d=50"]
+  expect site.exchange_after(50s, dead: ["d"]) == ["a=83", "b=67", "d=50"]
 }
 
 // The sources are alike, and c joins when the period is ready to end.
@@ -125,10 +115,10 @@ test "a newcomer stays ahead of the costliest when a period ends" {
 
 test "a restless newcomer that's held up by a dead source still gets its share" {
   var site = joined_by_c(10)
-  for _ in 0..2 { _ = exchange_without(edit site, ["a"], 1s) }
+  for _ in 0..2 { _ = site.exchange_after(1s, dead: ["a"]) }
   expect site.widths() == [50, 33, 17]
   swing(edit site, "c", 6)
-  for wait in [1m, 1s] { _ = exchange_without(edit site, ["a"], wait) }
+  for wait in [1m, 1s] { _ = site.exchange_after(wait, dead: ["a"]) }
   expect site.widths() == [50, 31, 19]
   site.settle(5s)
   expect site.widths() == [34, 31, 33]
@@ -159,7 +149,7 @@ fn run_period(edit site: Site, dead: [Text], seed: Int) {
     if not dead.has(name) { jolt(edit site, name, rng.below(3)) }
   }
 
-  for wait in [1m, 0s, 0s] { _ = exchange_without(edit site, dead, wait) }
+  for wait in [1m, 0s, 0s] { _ = site.exchange_after(wait, dead) }
 }
 
 fn compare_periods(edit late: Site, edit early: Site, dead: [Text], edit rng: random.Rng) {
@@ -184,7 +174,7 @@ test "once the width for floors is free, periods go as if it had been handed ove
     late.start(name, 0, started + 1s)
   }
 
-  _ = exchange_without(edit late, dead, 0s)
+  _ = late.exchange_after(0s, dead)
   compare_periods(edit late, edit early, dead, edit rng)
 }
 
@@ -212,11 +202,7 @@ test "a newcomer only widens until it has its planned width, however many period
     unreachable = names.filter(_ => turn < 14 and rng.chance(0.5))
     before = width_of(site, newcomer)
     for name in names { jolt(edit site, name, rng.below(2)) }
-    _ = exchange_without(
-      edit site,
-      unreachable,
-      if turn < 14 and rng.chance(0.5) { 1m } else { 5s },
-    )
+    _ = site.exchange_after(if turn < 14 and rng.chance(0.5) { 1m } else { 5s }, unreachable)
     if width_of(site, newcomer) >= width_of(unhindered, newcomer) { break }
     expect width_of(site, newcomer) >= before
   }
@@ -232,6 +218,6 @@ test "newcomers that never answer cost the others no more than if they had taken
   early.settle()
   dead: List<Text> = ["b", "d"]
   for name in dead { early.start(name, 0, started + 1s) }
-  _ = exchange_without(edit late, dead, 0s)
+  _ = late.exchange_after(0s, dead)
   compare_periods(edit late, edit early, dead, edit rng)
 }

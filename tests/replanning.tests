@@ -93,11 +93,7 @@ test "widths come to what the changes planned, however many there were between t
       planned = expected_widths(planned, Map(), sums)
 
       // The plan is left part done.
-      for _ in 0..rng.below(3) {
-        for resize in site.tick_after(0s) {
-          if rng.chance(0.7) { site.deliver(resize) }
-        }
-      }
+      for _ in 0..rng.below(3) { _ = site.exchange_losing(0s, _ => not rng.chance(0.7)) }
     }
 
     site.settle(5s)
@@ -138,9 +134,7 @@ fn Model.set_floor(edit self, name: Str, floor: Int) {
 
 fn Model.tick(edit self, edit rng: random.Rng) {
   @planned = raised_widths(@planned, @floors, @site.coordinator.sums)
-  for resize in @site.tick_after(0s) {
-    if rng.chance(0.7) { @site.deliver(resize) }
-  }
+  _ = @site.exchange_losing(0s, _ => not rng.chance(0.7))
 }
 
 test "widths come to what was planned, in whatever order floors, changes and ticks come" (

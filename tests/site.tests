@@ -4,7 +4,13 @@ import tolerances { Coordinator, Options, Report, Resize, Source, Sum }
 
 pub const started = Moment.from_ms(5000)
 
-pub data Site { coordinator: Coordinator, sources: Map<Text, Source>, now: MonotonicTime }
+pub data Site {
+  coordinator: Coordinator,
+  sources: Map<Text, Source>,
+  now: MonotonicTime,
+  // Whether a source recovers when it's superseded. Otherwise that fails the test.
+  can_recover: Bool = false,
+}
 
 // Every source starts at 0, and nothing has been sent yet.
 pub fn Site.new(sums: [Sum], options: Options = Options {}) -> Site {
@@ -47,23 +53,34 @@ pub fn Site.tick_after(edit self, wait: Duration) -> List<Resize> {
 
 // Delivers a Resize and its answer.
 pub fn Site.deliver(edit self, resize: Resize) {
-  @coordinator.receive(@sources[resize.source].receive(resize))
+  edit source = @sources[resize.source]
+  report = if @can_recover { answer(edit source, resize) } else { source.receive(resize) }
+  @coordinator.receive(report)
 }
 
-// Ticks once after a while, delivers what that sends, and returns its orders.
-pub fn Site.exchange_after(edit self, wait: Duration) -> List<Text> {
+// Ticks once after a while, delivers the Resizes that aren't lost, and returns all that were sent.
+pub fn Site.exchange_losing(
+  edit self,
+  wait: Duration,
+  is_lost: fn(Resize) -> Bool,
+) -> List<Resize> {
   resizes = @tick_after(wait)
-  for resize in resizes { @deliver(resize) }
-  orders(resizes)
+  for resize in resizes {
+    if not is_lost(resize) { @deliver(resize) }
+  }
+
+  resizes
+}
+
+// Makes one exchange with all but the dead, and returns the orders that were sent.
+pub fn Site.exchange_after(edit self, wait: Duration, dead: [Text] = []) -> List<Text> {
+  orders(@exchange_losing(wait, resize => dead.has(resize.source)))
 }
 
 // Waits, and then delivers messages until there are none left.
 pub fn Site.settle(edit self, wait: Duration = 0s) {
-  var resizes = @tick_after(wait)
-  while not resizes.is_empty() {
-    for resize in resizes { @deliver(resize) }
-    resizes = @tick_after(0s)
-  }
+  @now += wait
+  while not @exchange_after(0s).is_empty() {}
 }
 
 pub fn Site.observe(edit self, name: Str, value: Int) {

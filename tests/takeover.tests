@@ -85,8 +85,7 @@ test "a coordinator that started too early is refused until the source restarts"
   site.coordinator = Coordinator.new([loose], started - 1s)
   expect site.settle() fails :not_assigned("a")
 
-  site.sources["a"] = Source.new("a", 0, started + 1s)
-  site.coordinator.receive(site.sources["a"].latest_report)
+  site.start("a", 0, started + 1s)
   site.settle()
   expect site.coordinator.range("load") == Range { low: -150, high: 150 }
 }
