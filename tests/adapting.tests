@@ -1,16 +1,6 @@
 import random
 import tolerances { Coordinator, Options, Percent, Report, Resize, Source, Stamp, Sum }
-import ./site { Site, jolt, orders, started, swing }
-
-const trio = Sum { name: "trio", sources: ["a", "b", "c"], allowance: 300 }
-
-const punctual = Options { min_updates_per_source: 0 }
-
-fn settled(sums: [Sum], options: Options = punctual) -> Site {
-  var site = Site.new(sums, options)
-  site.settle()
-  site
-}
+import ./site { Site, jolt, leave_b_owing, orders, pair, punctual, started, swing, trio }
 
 // Does the same, and returns the reports without delivering them.
 fn jolt_unheard(edit site: Site, name: Str, times: Int) -> List<Report> {
@@ -24,7 +14,7 @@ fn jolt_unheard(edit site: Site, name: Str, times: Int) -> List<Report> {
 }
 
 test "bands shrink when the period ends, and the freed width goes by the number of updates" {
-  var site = settled([trio])
+  var site = Site.connected([trio], punctual)
   jolt(edit site, "a", 5)
   jolt(edit site, "b", 1)
   expect site.tick_after(59s).is_empty()
@@ -33,7 +23,7 @@ test "bands shrink when the period ends, and the freed width goes by the number 
 }
 
 test "a few costly updates outweigh many cheap ones" {
-  var site = settled([trio])
+  var site = Site.connected([trio], punctual)
   site.coordinator.set_cost("b", 25)
   jolt(edit site, "a", 5)
   jolt(edit site, "b", 1)
@@ -43,7 +33,7 @@ test "a few costly updates outweigh many cheap ones" {
 }
 
 test "width is handed over as each holder acknowledges, and no sooner" {
-  var site = settled([trio])
+  var site = Site.connected([trio], punctual)
   jolt(edit site, "a")
   narrowings = site.tick_after(1m)
   expect orders(narrowings) == ["b=90", "c=90"]
@@ -61,7 +51,8 @@ test "width is handed over as each holder acknowledges, and no sooner" {
 }
 
 test "when only some width has been freed, the costliest source gets it first" {
-  var site = settled([Sum { name: "four", sources: ["a", "b", "c", "d"], allowance: 400 }])
+  var site =
+    Site.connected([Sum { name: "four", sources: ["a", "b", "c", "d"], allowance: 400 }], punctual)
   jolt(edit site, "a", 2)
   jolt(edit site, "b", 3)
   site.deliver(site.tick_after(1m)[0])
@@ -69,7 +60,7 @@ test "when only some width has been freed, the costliest source gets it first" {
 }
 
 test "a source isn't given another width until it has acknowledged the last" {
-  var site = settled([trio])
+  var site = Site.connected([trio], punctual)
   jolt(edit site, "a")
   narrowings = site.tick_after(1m)
   site.deliver(narrowings[0])
@@ -81,19 +72,10 @@ test "a source isn't given another width until it has acknowledged the last" {
   expect orders(site.tick_after(1s)) == ["a=120"]
 }
 
-// Ends a period in which only a was restless, and returns b's Resize, which hasn't arrived.
-fn leave_b_owing(edit site: Site) -> Resize {
-  jolt(edit site, "a")
-  narrowings = site.tick_after(1m)
-  site.deliver(narrowings[1])
-  site.settle()
-  expect orders(narrowings) == ["b=90", "c=90"] and site.widths() == [110, 100, 90]
-  narrowings[0]
-}
-
 test "nobody is shrunk for a source that owes an acknowledgment, however costly it is" {
-  var site = settled([trio])
+  var site = Site.connected([trio], punctual)
   late = leave_b_owing(edit site)
+  expect late.width == 90 and site.widths() == [110, 100, 90]
   jolt(edit site, "b", 50)
   expect site.tick_after(1m) == [late]
   site.deliver(late)
@@ -102,7 +84,7 @@ test "nobody is shrunk for a source that owes an acknowledgment, however costly 
 }
 
 test "a source that owes an acknowledgment isn't shrunk again" {
-  var site = settled([trio])
+  var site = Site.connected([trio], punctual)
   late = leave_b_owing(edit site)
   jolt(edit site, "a")
   expect orders(site.tick_after(1m)) == ["b=90", "c=81"]
@@ -112,7 +94,7 @@ test "a source that owes an acknowledgment isn't shrunk again" {
 }
 
 test "width that was freed too late for its period is shared out in the next" {
-  var site = settled([trio])
+  var site = Site.connected([trio], punctual)
   late = leave_b_owing(edit site)
   _ = site.tick_after(1m)
   site.deliver(late)
@@ -125,20 +107,20 @@ test "width that was freed too late for its period is shared out in the next" {
 }
 
 test "nothing is sent in a period with no updates, or with equal ones" {
-  var site = settled([trio])
+  var site = Site.connected([trio], punctual)
   times = each(0, 3)
   for name in trio.sources { jolt(edit site, name, times) }
   expect site.tick_after(1m).is_empty()
 }
 
 test "narrow bands aren't traded over a slight difference in cost" {
-  var site = settled([Sum { ..trio, allowance: 12 }])
+  var site = Site.connected([Sum { ..trio, allowance: 12 }], punctual)
   for at, name in trio.sources { jolt(edit site, name, 9 + at) }
   expect site.tick_after(1m).is_empty()
 }
 
 test "acknowledgments, repeats and earlier periods don't count as updates" {
-  var site = settled([trio])
+  var site = Site.connected([trio], punctual)
   jolt(edit site, "a")
   site.settle(1m)
   site.coordinator.receive(site.sources["a"].latest_report)
@@ -146,7 +128,7 @@ test "acknowledgments, repeats and earlier periods don't count as updates" {
 }
 
 test "updates that were overtaken still count" {
-  var site = settled([trio])
+  var site = Site.connected([trio], punctual)
   sent = jolt_unheard(edit site, "a", 5)
   for report in reverse sent { site.coordinator.receive(report) }
   jolt(edit site, "b", 2)
@@ -155,7 +137,7 @@ test "updates that were overtaken still count" {
 }
 
 test "what a restarted source sends before it has a band doesn't count" {
-  var site = settled([trio])
+  var site = Site.connected([trio], punctual)
   site.sources["a"] = Source.new("a", 0, started + 1s)
   jolt(edit site, "a", 9)
   site.settle()
@@ -163,7 +145,7 @@ test "what a restarted source sends before it has a band doesn't count" {
 }
 
 test "a new coordinator doesn't count what was sent under the old one" {
-  var site = settled([trio])
+  var site = Site.connected([trio], punctual)
   late = site.sources["a"].latest_report
   jolt(edit site, "a", 9)
   site.coordinator = Coordinator.new([trio], started + 1s, punctual)
@@ -173,7 +155,7 @@ test "a new coordinator doesn't count what was sent under the old one" {
 }
 
 test "reports with the largest numbers can be counted" {
-  var site = settled([trio])
+  var site = Site.connected([trio], punctual)
   site.coordinator.set_cost("a", 0xffff_ffff)
   var report = copy site.sources["a"].latest_report
   for run in 1..=3 {
@@ -187,7 +169,7 @@ test "reports with the largest numbers can be counted" {
 }
 
 test "a source that stops answering keeps its width, and the rest go on adapting" {
-  var site = settled([trio])
+  var site = Site.connected([trio], punctual)
   for _ in 0..60 {
     jolt(edit site, "a")
     for wait in [1m, 1s] { _ = site.exchange_after(wait, dead: ["c"]) }
@@ -197,7 +179,7 @@ test "a source that stops answering keeps its width, and the rest go on adapting
 }
 
 test "a source whose band has shrunk to nothing gets width again when it stirs" {
-  var site = settled([trio], Options { ..punctual, shrink_percent: 100 })
+  var site = Site.connected([trio], Options { ..punctual, shrink_percent: 100 })
   jolt(edit site, "a")
   site.settle(1m)
   expect site.widths() == [300, 0, 0]
@@ -207,7 +189,7 @@ test "a source whose band has shrunk to nothing gets width again when it stirs" 
 }
 
 test "a source grows only as far as its tightest sum allows, and takes no more from the others" {
-  var site = settled([trio, Sum { name: "tight", sources: ["a"], allowance: 20 }])
+  var site = Site.connected([trio, Sum { name: "tight", sources: ["a"], allowance: 20 }], punctual)
   jolt(edit site, "a")
   expect site.tick_after(1m).is_empty()
   jolt(edit site, "a", 50)
@@ -217,7 +199,7 @@ test "a source grows only as far as its tightest sum allows, and takes no more f
 }
 
 test "by default, a period is stretched until adjusting is worth its messages" {
-  var site = settled([trio], Options {})
+  var site = Site.connected([trio])
   jolt(edit site, "a", 11)
   expect site.tick_after(1h).is_empty()
   jolt(edit site, "a")
@@ -230,7 +212,7 @@ test "by default, a period is stretched until adjusting is worth its messages" {
 }
 
 test "a costly source's updates end a stretched period sooner" {
-  var site = settled([trio], Options {})
+  var site = Site.connected([trio])
   site.coordinator.set_cost("a", 10)
   jolt(edit site, "a", 4)
   expect site.tick_after(1m).is_empty()
@@ -239,7 +221,7 @@ test "a costly source's updates end a stretched period sooner" {
 }
 
 test "a high cost on a quiet source stretches its group's period" {
-  var site = Site.connected([Sum { name: "load", sources: ["a", "b"], allowance: 100 }])
+  var site = Site.connected([pair])
   site.coordinator.set_cost("b", 1000)
   swing(edit site, "a", 4003)
   expect site.exchange_after(1m).is_empty()
@@ -248,8 +230,7 @@ test "a high cost on a quiet source stretches its group's period" {
 }
 
 test "with no shrink, spare width is still shared out when the period ends" {
-  pair = Sum { name: "load", sources: ["a", "b"], allowance: 100 }
-  var site = settled([pair], Options { shrink_percent: 0 })
+  var site = Site.connected([pair], Options { shrink_percent: 0 })
   swing(edit site, "a", 6)
   swing(edit site, "b", 2)
   site.change([Sum { ..pair, allowance: 140 }])
@@ -257,7 +238,7 @@ test "with no shrink, spare width is still shared out when the period ends" {
 }
 
 test "a long gap between ticks counts as one period" {
-  var site = settled([trio])
+  var site = Site.connected([trio], punctual)
   jolt(edit site, "a")
   site.settle(24h)
   jolt(edit site, "a")
@@ -268,7 +249,7 @@ test "a long gap between ticks counts as one period" {
 test "the largest allowance and cost can be shared" {
   most = Int.max_value()
   sum = Sum { name: "huge", sources: ["a", "b"], allowance: most }
-  var site = settled([sum], Options { ..punctual, shrink_percent: 100 })
+  var site = Site.connected([sum], Options { ..punctual, shrink_percent: 100 })
   site.coordinator.set_cost("a", 0xffff_ffff)
   for value in [most, Int.min_value(), most] { site.observe("a", value) }
   site.settle(1m)
@@ -307,7 +288,7 @@ test "period after period, one sum's widths follow each source's cost times its 
   periods: List<[Activity; 3]>,
 ) {
   sum = Sum { ..trio, allowance }
-  var site = settled([sum], Options { ..punctual, shrink_percent: shrink })
+  var site = Site.connected([sum], Options { ..punctual, shrink_percent: shrink })
   has_floors = each(false, true)
   for period in periods {
     var floors = [0; 3]
@@ -366,7 +347,8 @@ test "widths follow the updates that were sent, however the network delivers the
   seed: Int,
   periods: List<[Burst; 3]>,
 ) {
-  var tidy = settled([trio]), messy = settled([trio]), rng = random.new(seed)
+  var tidy = Site.connected([trio], punctual), messy = Site.connected([trio], punctual)
+  var rng = random.new(seed)
   for bursts in periods {
     for sent in reports_in_period(edit tidy, bursts) {
       for report in sent { tidy.coordinator.receive(report) }

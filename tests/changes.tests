@@ -1,10 +1,7 @@
 // The sums change while the coordinator runs.
 
 import tolerances { Range, Report, Sum }
-import ./site { Site, orders, started, swing }
-
-const pair = Sum { name: "load", sources: ["a", "b"], allowance: 100 }
-const trio = Sum { name: "load", sources: ["a", "b", "c"], allowance: 300 }
+import ./site { Site, leave_b_owing, orders, pair, started, swing, trio }
 
 test "a newcomer to a full sum is answered for with no width, and then gets what's freed" {
   var site = Site.connected([trio])
@@ -85,20 +82,13 @@ test "groups merge and split, and their sources keep their counts" {
   expect site.exchange_after(1s) == ["a=70", "b=27"] and site.exchange_after(1s) == ["a=73"]
 }
 
-// Ends a period that plans 55 for a and 45 for b, and returns b's undelivered acknowledgment.
-fn leave_b_owing(edit site: Site) -> Report {
-  swing(edit site, "a", 8)
-  narrowings = site.tick_after(1m)
-  expect orders(narrowings) == ["b=45"]
-  site.sources["b"].receive(narrowings[0])
-}
-
 test "a change scales an unfinished plan, and a source still gets one width at a time" {
   var site = Site.connected([pair])
-  delayed = leave_b_owing(edit site)
+  late = leave_b_owing(edit site)
+  expect late.width == 45
   site.change([Sum { ..pair, allowance: 60 }])
   expect site.exchange_after(1s) == ["a=33"]
-  site.coordinator.receive(delayed)
+  site.deliver(late)
   expect site.coordinator.range("load") is none and site.coordinator.waiting_for("load") == ["b"]
   expect site.exchange_after(1s) == ["b=27"]
   expect site.coordinator.range("load") == Range { low: -29, high: 31 }
@@ -106,13 +96,13 @@ test "a change scales an unfinished plan, and a source still gets one width at a
 
 test "neither a bad list nor a new group disturbs a handover" {
   var site = Site.connected([pair])
-  delayed = leave_b_owing(edit site)
+  late = leave_b_owing(edit site)
   tight = Sum { ..pair, allowance: 60 }
   expect site.change([tight, tight]) fails :repeated_sum("load")
   site.change([Sum { name: "calm", sources: ["c", "d", "e"], allowance: 100 }, pair])
   expect site.coordinator.range("load") == Range { low: -50, high: 50 }
   expect site.exchange_after(1s) == ["c=34", "d=33", "e=33"]
-  site.coordinator.receive(delayed)
+  site.deliver(late)
   expect site.exchange_after(1s) == ["a=55"]
 
   // The new group's first period began at 61 s.
@@ -156,10 +146,10 @@ test "a bad list changes nothing, even if its fault comes last" {
 
 test "an empty list retires every source, even one that's owed a repeat" {
   var site = Site.connected([pair])
-  delayed = leave_b_owing(edit site)
+  late = leave_b_owing(edit site)
   site.change([])
   expect site.tick_after(1h).is_empty()
-  expect site.coordinator.receive(delayed) fails :unknown_source("b")
+  expect site.deliver(late) fails :unknown_source("b")
   expect site.coordinator.set_cost("a", 2) fails :unknown_source("a")
   expect site.coordinator.waiting_for("load") fails :unknown_sum("load")
 }
@@ -238,7 +228,8 @@ test "when groups merge, the costliest source of either gets freed width first" 
 
 test "a source isn't widened while any of its sums is coming into force" {
   var site = Site.connected([pair])
-  site.coordinator.receive(leave_b_owing(edit site))
+  late = leave_b_owing(edit site)
+  site.deliver(late)
   lone = Sum { name: "lone", sources: ["c"], allowance: 1000 }
   site.change([pair, lone])
   expect site.exchange_after(1s) == ["a=55", "c=1000"]

@@ -1,23 +1,23 @@
 import tolerances {
   Coordinator, CoordinatorError, Range, Report, SetupError, Source, SourceError, Sum,
 }
-import ./site { Site, started }
+import ./site { Site, pair, started }
 
-const pair = Sum { name: "pair", sources: ["a", "b"], allowance: 20 }
+const narrow = Sum { ..pair, allowance: 20 }
 
 test "a sum is answered as a range, which moves only when a value leaves its band" {
-  var site = Site.new([pair])
+  var site = Site.new([narrow])
   site.settle()
-  expect site.coordinator.range("pair") == Range { low: -10, high: 10 }
+  expect site.coordinator.range("load") == Range { low: -10, high: 10 }
   site.observe("a", 5)
-  expect site.coordinator.range("pair") == Range { low: -10, high: 10 }
+  expect site.coordinator.range("load") == Range { low: -10, high: 10 }
   site.observe("a", 6)
-  expect site.coordinator.range("pair") == Range { low: -4, high: 16 }
+  expect site.coordinator.range("load") == Range { low: -4, high: 16 }
   expect site.coordinator.band("a") == Range { low: 1, high: 11 }
 }
 
 test "overlapping sums start as evenly as the tighter one allows" {
-  var site = Site.new([pair, Sum { name: "tight", sources: ["b", "c"], allowance: 4 }])
+  var site = Site.new([narrow, Sum { name: "tight", sources: ["b", "c"], allowance: 4 }])
   site.settle()
   expect site.widths() == [18, 2, 2]
 }
@@ -36,29 +36,29 @@ test "meters in a total and in its districts start within a unit of each other" 
 
 test "an allowance of 0 gives an exact answer, and a sum of nothing is 0" {
   var site =
-    Site.new([Sum { ..pair, allowance: 0 }, Sum { name: "empty", sources: [], allowance: 9 }])
+    Site.new([Sum { ..narrow, allowance: 0 }, Sum { name: "empty", sources: [], allowance: 9 }])
   site.settle()
   site.observe("a", 1)
-  expect site.coordinator.range("pair") == Range { low: 1, high: 1 }
+  expect site.coordinator.range("load") == Range { low: 1, high: 1 }
   expect site.coordinator.range("empty") == Range { low: 0, high: 0 }
 }
 
 test "a sum waits for all of its sources, and says which are missing" {
-  var site = Site.new([pair, Sum { name: "single", sources: ["a"], allowance: 10 }])
+  var site = Site.new([narrow, Sum { name: "single", sources: ["a"], allowance: 10 }])
   for _ in 0..2 { site.deliver(site.tick_after(0s)[0]) }
-  expect site.coordinator.range("pair") is none and site.coordinator.band("b") is none
-  expect site.coordinator.waiting_for("pair") == ["b"]
+  expect site.coordinator.range("load") is none and site.coordinator.band("b") is none
+  expect site.coordinator.waiting_for("load") == ["b"]
   expect site.coordinator.range("single") == Range { low: -5, high: 5 }
   expect site.coordinator.waiting_for("single").is_empty()
 }
 
 test "the missing sources are named in the sum's own order" {
-  backward = Sum { ..pair, name: "backward", sources: ["b", "a"] }
-  expect Coordinator.new([pair, backward], started).waiting_for("backward") == ["b", "a"]
+  backward = Sum { ..narrow, name: "backward", sources: ["b", "a"] }
+  expect Coordinator.new([narrow, backward], started).waiting_for("backward") == ["b", "a"]
 }
 
 test "a resize is sent again until it's acknowledged" {
-  var site = Site.new([pair])
+  var site = Site.new([narrow])
   for _, source in site.sources { site.coordinator.receive(source.latest_report) }
   sent = site.tick_after(0s)
   site.deliver(sent[0])
@@ -69,7 +69,7 @@ test "a resize is sent again until it's acknowledged" {
 }
 
 test "an update doesn't bring a repeat forward" {
-  var site = Site.new([pair])
+  var site = Site.new([narrow])
   for _, source in site.sources { site.coordinator.receive(source.latest_report) }
   sent = site.tick_after(0s)
   site.observe("a", 1)
@@ -77,33 +77,33 @@ test "an update doesn't bring a repeat forward" {
 }
 
 test "a source that restarts gets its band back at the next tick" {
-  var site = Site.new([pair])
+  var site = Site.new([narrow])
   site.settle()
   site.start("a", 50, started + 1s)
-  expect site.coordinator.range("pair") == Range { low: 45, high: 55 }
+  expect site.coordinator.range("load") == Range { low: 45, high: 55 }
   site.settle()
-  expect site.coordinator.range("pair") == Range { low: 40, high: 60 }
+  expect site.coordinator.range("load") == Range { low: 40, high: 60 }
 }
 
 test "a new coordinator takes over with a tighter allowance" {
-  var site = Site.new([pair])
+  var site = Site.new([narrow])
   site.settle()
-  site.coordinator = Coordinator.new([Sum { ..pair, allowance: 4 }], started + 1s)
+  site.coordinator = Coordinator.new([Sum { ..narrow, allowance: 4 }], started + 1s)
   site.observe("a", 50)
   site.observe("b", 50)
-  expect site.coordinator.range("pair") is none
+  expect site.coordinator.range("load") is none
   site.settle()
-  expect site.coordinator.range("pair") == Range { low: 98, high: 102 }
+  expect site.coordinator.range("load") == Range { low: 98, high: 102 }
 }
 
 test "a name that's repeated is refused" {
-  expect Coordinator.new([pair, pair], started) fails :repeated_sum("pair")
-  twice = Sum { ..pair, sources: ["a", "b", "a"] }
-  expect Coordinator.new([twice], started) fails :repeated_source("pair", "a")
+  expect Coordinator.new([narrow, narrow], started) fails :repeated_sum("load")
+  twice = Sum { ..narrow, sources: ["a", "b", "a"] }
+  expect Coordinator.new([twice], started) fails :repeated_source("load", "a")
 }
 
 test "a name that's unknown is refused" {
-  var coordinator = Coordinator.new([pair], started)
+  var coordinator = Coordinator.new([narrow], started)
   expect coordinator.range("x") fails :unknown_sum("x")
   expect coordinator.waiting_for("x") fails :unknown_sum("x")
   expect coordinator.band("x") fails :unknown_source("x")
@@ -111,11 +111,11 @@ test "a name that's unknown is refused" {
 }
 
 test "a source can't help itself to a wider band" {
-  var site = Site.new([pair])
+  var site = Site.new([narrow])
   site.settle()
   report = site.sources["a"].observe(50) else panic("50 is outside the band")
   expect site.coordinator.receive(Report { ..report, width: 11 }) fails :not_assigned("a")
-  expect site.coordinator.range("pair") == Range { low: -10, high: 10 }
+  expect site.coordinator.range("load") == Range { low: -10, high: 10 }
 }
 
 test "each failure says what went wrong" {

@@ -1,10 +1,8 @@
 // Sources are given floors under their widths.
 
 import tolerances { Range, Sum }
-import ./site { Site, orders, started, swing }
+import ./site { Site, orders, pair, started, swing, trio }
 
-const pair = Sum { name: "load", sources: ["a", "b"], allowance: 100 }
-const trio = Sum { name: "load", sources: ["a", "b", "c"], allowance: 300 }
 const left = Sum { name: "left", sources: ["a", "b"], allowance: 100 }
 const right = Sum { name: "right", sources: ["b", "c"], allowance: 200 }
 

@@ -2,9 +2,7 @@
 
 import random
 import tolerances { Options, Percent, Range, Sum }
-import ./site { Site, jolt, orders, started, swing, width_of }
-
-const trio = Sum { name: "load", sources: ["a", "b", "c"], allowance: 300 }
+import ./site { Site, jolt, orders, pair, punctual, started, swing, trio, width_of }
 
 test "a source that dies before it gets its floor has the others narrowed only once" {
   var site = Site.connected([trio])
@@ -79,11 +77,9 @@ test "what's owed in one sum is kept while a dead source holds up another" {
 
 // The sources are alike, and c joins when the period is ready to end.
 fn joined_by_c(shrink_percent: Percent) -> Site {
-  sum = Sum { ..trio, allowance: 100 }
-  var site = Site.new([Sum { ..sum, sources: ["a", "b"] }], Options { shrink_percent })
-  site.settle()
+  var site = Site.connected([pair], Options { shrink_percent })
   for name in ["a", "b"] { swing(edit site, name, 6) }
-  site.change([sum])
+  site.change([Sum { ..trio, allowance: 100 }])
   site
 }
 
@@ -135,11 +131,8 @@ fn random_sums(edit rng: random.Rng) -> List<Sum> {
   })
 }
 
-fn random_site(sums: [Sum], edit rng: random.Rng) -> Site {
-  shrink_percent = Percent(10 * rng.below(11))
-  var site = Site.new(sums, Options { min_updates_per_source: 0, shrink_percent })
-  site.settle()
-  site
+fn any_shrink(edit rng: random.Rng) -> Options {
+  Options { ..punctual, shrink_percent: Percent(10 * rng.below(11)) }
 }
 
 // Ends a period with the updates that the seed gives, and carries out its plan.
@@ -163,7 +156,8 @@ fn compare_periods(edit late: Site, edit early: Site, dead: [Text], edit rng: ra
 
 test "once the width for floors is free, periods go as if it had been handed over" (seed: Int) {
   var rng = random.new(seed)
-  var late = random_site(random_sums(edit rng), edit rng)
+  sums = random_sums(edit rng)
+  var late = Site.connected(sums, any_shrink(edit rng))
   for name in ["b", "d"] { late.coordinator.set_floor(name, rng.between(50, 100)) }
 
   var early = copy late
@@ -183,7 +177,7 @@ fn with_newcomers(edit rng: random.Rng) -> Site {
   sums = random_sums(edit rng)
   earlier =
     sums.map(sum => Sum { ..sum, sources: sum.sources.filter(name => name is not "b" | "d") })
-  var site = random_site(earlier, edit rng)
+  var site = Site.connected(earlier, any_shrink(edit rng))
   run_period(edit site, ["b", "d"], rng.below(1_000_000))
   site.change(sums)
   site

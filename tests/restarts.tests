@@ -3,27 +3,25 @@
 
 import random
 import tolerances { Coordinator, Range, Report, Resize, Source, Sum }
-import ./site { Site, answer, jolt, orders, started }
-
-const trio = Sum { name: "trio", sources: ["a", "b", "c"], allowance: 300 }
+import ./site { Site, answer, jolt, orders, pair, started, trio }
 
 test "a source whose clock was set back is told so, and mends its sum by starting again" {
   var site = Site.connected([trio])
   site.start("a", 9000, Moment.from_ms(2000))
-  expect site.coordinator.range("trio") == Range { low: -150, high: 150 }
+  expect site.coordinator.range("load") == Range { low: -150, high: 150 }
 
   repeats = site.tick_after(10s)
   expect orders(repeats) == ["a=100"]
   expect site.deliver(repeats[0]) fails :superseded(heard) and heard == Moment.from_ms(5000)
 
   site.start("a", 9000, Moment.from_ms(5001))
-  expect site.coordinator.range("trio") == Range { low: 8900, high: 9100 }
+  expect site.coordinator.range("load") == Range { low: 8900, high: 9100 }
   _ = site.exchange_after(1s)
-  expect site.coordinator.range("trio") == Range { low: 8850, high: 9150 }
+  expect site.coordinator.range("load") == Range { low: 8850, high: 9150 }
 }
 
 test "a sum comes right when a source that has recovered restarts, whatever its clock then says" {
-  var site = Site.connected([Sum { name: "pair", sources: ["a", "b"], allowance: 100 }])
+  var site = Site.connected([pair])
   site.can_recover = true
   site.start("a", 0, Moment.from_ms(1000))
   repeat = site.tick_after(10s)[0]
@@ -39,11 +37,10 @@ test "a sum comes right when a source that has recovered restarts, whatever its 
     _ = site.exchange_after(1s)
   }
 
-  expect site.coordinator.range("pair") == Range { low: 8950, high: 9050 }
+  expect site.coordinator.range("load") == Range { low: 8950, high: 9050 }
 }
 
 test "a later coordinator takes over a source that has recovered, and has none of the old floors" {
-  pair = Sum { name: "load", sources: ["a", "b"], allowance: 100 }
   var site = Site.connected([pair])
   site.can_recover = true
   site.coordinator.set_floor("b", 50)
@@ -85,7 +82,7 @@ test "it comes right after any restarts and late messages, if the clock never re
       _ = mended.exchange_after(5s)
     }
 
-    expect mended.coordinator.range("trio") == Range { low: value - 150, high: value + 150 }
+    expect mended.coordinator.range("load") == Range { low: value - 150, high: value + 150 }
   }
 }
 
@@ -95,7 +92,7 @@ test "it recovers from one power cut after another, though its clock always star
   for value in [9000, -400, 7] {
     site.start("a", value, Moment.from_ms(0))
     for _ in 0..2 { _ = site.exchange_after(5s) }
-    expect site.coordinator.range("trio") == Range { low: value - 150, high: value + 150 }
+    expect site.coordinator.range("load") == Range { low: value - 150, high: value + 150 }
   }
 }
 
@@ -105,7 +102,7 @@ test "it recovers after its clock has given the last time that there is" {
   site.start("a", 0, started + Duration.from_ms(Int.max_value()))
   site.start("a", 9000, started + 1s)
   for _ in 0..2 { _ = site.exchange_after(5s) }
-  expect site.coordinator.range("trio") == Range { low: 8850, high: 9150 }
+  expect site.coordinator.range("load") == Range { low: 8850, high: 9150 }
 }
 
 test "one that doesn't start again is told once in each retry, for as long as it reports" {
@@ -126,14 +123,14 @@ test "a late report of an earlier run prompts one repeat, and one of the latest 
   site.start("a", 40, Moment.from_ms(6000))
   of_latest_run = site.sources["a"].latest_report
   _ = site.exchange_after(1s)
-  expect site.coordinator.range("trio") == Range { low: -110, high: 190 }
+  expect site.coordinator.range("load") == Range { low: -110, high: 190 }
 
   site.coordinator.receive(of_first_run)
   expect orders(site.tick_after(9s)) == ["a=100"]
   expect site.tick_after(10s).is_empty()
   site.coordinator.receive(each(of_latest_run, site.sources["a"].latest_report))
   expect site.tick_after(1h).is_empty()
-  expect site.coordinator.range("trio") == Range { low: -110, high: 190 }
+  expect site.coordinator.range("load") == Range { low: -110, high: 190 }
 }
 
 test "an earlier run's updates aren't counted" {

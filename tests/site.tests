@@ -4,6 +4,12 @@ import tolerances { Coordinator, Options, Report, Resize, Source, Sum }
 
 pub const started = Moment.from_ms(5000)
 
+pub const pair = Sum { name: "load", sources: ["a", "b"], allowance: 100 }
+pub const trio = Sum { name: "load", sources: ["a", "b", "c"], allowance: 300 }
+
+// No period is stretched.
+pub const punctual = Options { min_updates_per_source: 0 }
+
 pub data Site {
   coordinator: Coordinator,
   sources: Map<Text, Source>,
@@ -23,8 +29,8 @@ pub fn Site.new(sums: [Sum], options: Options = Options {}) -> Site {
 }
 
 // Every source's first report has arrived, and it has acknowledged the band from the first tick.
-pub fn Site.connected(sums: [Sum]) -> Site {
-  var site = Site.new(sums)
+pub fn Site.connected(sums: [Sum], options: Options = Options {}) -> Site {
+  var site = Site.new(sums, options)
   for _, source in site.sources { site.coordinator.receive(source.latest_report) }
   _ = site.exchange_after(0s)
   site
@@ -106,6 +112,15 @@ pub fn swing(edit site: Site, name: Str, times: Int) {
   for turn in 0..times {
     site.observe(name, if turn % 2 == 0 { 1000 } else { 0 })
   }
+}
+
+// Ends a period in which only a was restless, and returns b's Resize, which alone hasn't arrived.
+pub fn leave_b_owing(edit site: Site) -> Resize {
+  swing(edit site, "a", 8)
+  late = site.exchange_losing(1m, resize => resize.source == "b")[0]
+  expect late.source == "b"
+  site.settle()
+  late
 }
 
 pub fn orders(resizes: [Resize]) -> List<Text> { resizes.map(each => "{each.source}={each.width}") }
