@@ -36,7 +36,7 @@ fn plain_groups(sums: [Sum]) -> List<List<Sum>> {
 
 // The sums are about equally tight, and at times too wide for a float to tell apart, since other
 // groups mustn't affect how a tie is broken.
-fn random_sums(edit rng: random.Rng) -> List<Sum> {
+fn nearly_tied_sums(edit rng: random.Rng) -> List<Sum> {
   share = if rng.chance(0.7) { 30 } else { 1 << 60 }
   var sums = List<Sum>()
   for at in 0..rng.between(1, 12) {
@@ -135,7 +135,7 @@ fn Trial.carry_messages(edit self, edit rng: random.Rng) {
 test "a group starts with the same widths as it would alone" (seed: Int) {
   var rng = random.new(seed)
   for _ in 0..10 {
-    var trial = Trial.new(random_sums(edit rng), Options {})
+    var trial = Trial.new(nearly_tied_sums(edit rng), Options {})
     trial.tick(0s)
   }
 }
@@ -145,7 +145,7 @@ test "a group gets the same Resizes and answers as it would from a coordinator o
 ) {
   set_time_limit(120s)
   var rng = random.new(seed)
-  sums = random_sums(edit rng)
+  sums = nearly_tied_sums(edit rng)
   var trial = Trial.new(sums, random_options(edit rng))
   trial.has_floors = each(false, true)
   restlessness = trial.site.sources.map((name, _) => (name, rng.float().powi(2)))
@@ -161,7 +161,7 @@ test "a group gets the same Resizes and answers as it would from a coordinator o
 
 // Gives one district new sums. Each has a coordinator of its own, and the others' aren't told.
 fn Trial.change_district(edit self, district: Int, edit rng: random.Rng) {
-  sums = random_sums(edit rng)
+  sums = nearly_tied_sums(edit rng)
     .filter(sum => sum.sources.any(name => name.starts_with("meter {district}.")))
     .map(sum => Sum { ..sum, name: "{sum.name} of {district}" })
   @alone[district].set_sums(sums) catch :floors_too_wide(_) {

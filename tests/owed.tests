@@ -123,7 +123,7 @@ test "a restless newcomer that's held up by a dead source still gets its share" 
 const names: List<Text> = ["a", "b", "c", "d", "e", "f"]
 
 // The sums overlap, and each has room for two floors of 100.
-fn random_sums(edit rng: random.Rng) -> List<Sum> {
+fn roomy_sums(edit rng: random.Rng) -> List<Sum> {
   List<Sum>.filled_by(rng.between(1, 3), at => Sum {
     name: "sum {at}",
     sources: names.filter(_ => at == 0 or rng.chance(0.5)),
@@ -156,7 +156,7 @@ fn compare_periods(edit late: Site, edit early: Site, dead: [Text], edit rng: ra
 
 test "once the width for floors is free, periods go as if it had been handed over" (seed: Int) {
   var rng = random.new(seed)
-  sums = random_sums(edit rng)
+  sums = roomy_sums(edit rng)
   var late = Site.connected(sums, any_shrink(edit rng))
   for name in ["b", "d"] { late.coordinator.set_floor(name, rng.between(50, 100)) }
 
@@ -174,7 +174,7 @@ test "once the width for floors is free, periods go as if it had been handed ove
 
 // A period has made the widths uneven, and then b and d have been added, with no tick since.
 fn with_newcomers(edit rng: random.Rng) -> Site {
-  sums = random_sums(edit rng)
+  sums = roomy_sums(edit rng)
   earlier =
     sums.map(sum => Sum { ..sum, sources: sum.sources.filter(name => name is not "b" | "d") })
   var site = Site.connected(earlier, any_shrink(edit rng))

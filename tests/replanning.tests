@@ -2,9 +2,10 @@
 
 import random
 import tolerances { Options, Sum }
-import ./site { Site, jolt }
+import ./site { Site, jolt, punctual }
 
-fn random_sums(edit rng: random.Rng) -> List<Sum> {
+// From one list to the next, sources join and leave, and an allowance may be as low as 0.
+fn sums_of_any_sources(edit rng: random.Rng) -> List<Sum> {
   var sums = List<Sum>()
   for at in 0..rng.below(5) {
     var names = List<Text>.filled_by(8, each => "meter {each}")
@@ -83,31 +84,11 @@ fn do_floors_fit(floors: Map<Text, Int>, sums: [Sum]) -> Bool {
   sums.all(sum => sum.sources.sum(name => floors.get(name) else 0) <= sum.allowance)
 }
 
-test "widths come to what the changes planned, however many there were between ticks" (seed: Int) {
-  var rng = random.new(seed), planned = Map<Text, Int>()
-  var site = Site.new([], Options { min_updates_per_source: 0, shrink_percent: 40 })
-  for _ in 0..8 {
-    for _ in 0..rng.between(1, 3) {
-      sums = random_sums(edit rng)
-      site.change(sums)
-      planned = expected_widths(planned, Map(), sums)
-
-      // The plan is left part done.
-      for _ in 0..rng.below(3) { _ = site.exchange_losing(0s, _ => not rng.chance(0.7)) }
-    }
-
-    site.settle(5s)
-    expect listed_widths(site) == planned
-    for sum in site.coordinator.sums { expect site.coordinator.range(sum.name) is not none }
-
-    // A period makes the widths uneven.
-    for name, _ in planned { jolt(edit site, name, rng.below(4)) }
-    site.settle(1m)
-    planned = listed_widths(site)
-  }
-}
-
 data Model { site: Site, planned: Map<Text, Int> = Map(), floors: Map<Text, Int> = Map() }
+
+fn Model.new() -> Model {
+  Model { site: Site.new([], Options { ..punctual, shrink_percent: 40 }) }
+}
 
 fn Model.change(edit self, sums: [Sum]) {
   if not do_floors_fit(@floors, sums) {
@@ -132,23 +113,47 @@ fn Model.set_floor(edit self, name: Str, floor: Int) {
   @floors = floors
 }
 
+// Some Resizes are lost, which leaves the plan part done.
 fn Model.tick(edit self, edit rng: random.Rng) {
   @planned = raised_widths(@planned, @floors, @site.coordinator.sums)
   _ = @site.exchange_losing(0s, _ => not rng.chance(0.7))
 }
 
+fn Model.check_settled(edit self) {
+  @site.settle(5s)
+  expect listed_widths(@site) == @planned
+  for sum in @site.coordinator.sums { expect @site.coordinator.range(sum.name) is not none }
+}
+
+// A period makes the widths uneven, but leaves each source its floor.
+fn Model.end_period(edit self, edit rng: random.Rng) {
+  for name, _ in @planned { jolt(edit @site, name, rng.below(4)) }
+  @site.settle(1m)
+  @planned = listed_widths(@site)
+  for name, floor in @floors { expect @planned[name] >= floor }
+}
+
+test "widths come to what the changes planned, however many there were between ticks" (seed: Int) {
+  var rng = random.new(seed), model = Model.new()
+  for _ in 0..8 {
+    for _ in 0..rng.between(1, 3) {
+      model.change(sums_of_any_sources(edit rng))
+      for _ in 0..rng.below(3) { model.tick(edit rng) }
+    }
+
+    model.check_settled()
+    model.end_period(edit rng)
+  }
+}
+
 test "widths come to what was planned, in whatever order floors, changes and ticks come" (
   seed: Int,
 ) {
-  var rng = random.new(seed)
-  var model = Model {
-    site: Site.new([], Options { min_updates_per_source: 0, shrink_percent: 40 }),
-  }
-
+  var rng = random.new(seed), model = Model.new()
   for _ in 0..8 {
     for _ in 0..rng.below(12) {
       match rng.below(4) {
-        0 => model.change(random_sums(edit rng))
+        0 => model.change(sums_of_any_sources(edit rng))
         1 => model.tick(edit rng)
         else => if rng.choice(model.planned.keys()) is some(name) {
           model.set_floor(name, rng.below(100))
@@ -157,16 +162,7 @@ test "widths come to what was planned, in whatever order floors, changes and tic
     }
 
     model.tick(edit rng)
-    model.site.settle(5s)
-    expect listed_widths(model.site) == model.planned
-    for sum in model.site.coordinator.sums {
-      expect model.site.coordinator.range(sum.name) is not none
-    }
-
-    // A period makes the widths uneven, but leaves each source its floor.
-    for name, _ in model.planned { jolt(edit model.site, name, rng.below(4)) }
-    model.site.settle(1m)
-    model.planned = listed_widths(model.site)
-    for name, floor in model.floors { expect model.planned[name] >= floor }
+    model.check_settled()
+    model.end_period(edit rng)
   }
 }

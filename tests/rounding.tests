@@ -50,7 +50,7 @@ const names: List<Text> = ["a", "b", "c", "d", "e", "f", "g", "h", "i", "j"]
 const highest_floor = 20
 
 // The first sum lists every source, so none is ever a newcomer. Any floors fit.
-fn random_sums(edit rng: random.Rng) -> List<Sum> {
+fn sums_of_all_sources(edit rng: random.Rng) -> List<Sum> {
   List<Sum>.filled_by(rng.between(1, 3), at => {
     var sources = names.filter(_ => at == 0 or rng.chance(0.5))
     rng.shuffle(edit sources)
@@ -66,7 +66,7 @@ test "sources with the same sums and floor stay within a unit, through any chang
   for _ in 0..20 {
     before = site.widths()
     if rng.chance(0.5) {
-      site.change(random_sums(edit rng))
+      site.change(sums_of_all_sources(edit rng))
     } else {
       at = rng.below(names.size)
       floors[at] = highest_floor - 5 * rng.below(2)
