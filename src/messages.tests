@@ -1,21 +1,50 @@
 import codec
 
-test "a band is centered on its value, even at the ends of Int" {
-  report = Report {
-    source: "a",
-    stamp: Stamp { started: Moment.epoch(), number: 0 },
-    acknowledges: none,
-    value: 10,
-    width: 5,
-    is_update: true,
-  }
-
-  expect report.band() == Range { low: 8, high: 13 }
-  expect Report { ..report, value: Int.max_value() }.band().high == i128(Int.max_value()) + 3
-  expect Report { ..report, value: Int.min_value() }.band().low == i128(Int.min_value()) - 2
+const sample = Report {
+  source: "a",
+  stamp: Stamp { started: Moment.epoch(), number: 0 },
+  acknowledges: none,
+  value: 10,
+  width: 5,
+  is_update: true,
 }
 
-test "a later run comes after every message of an earlier one" {
+test "a band is centered on its value, even at the ends of Int" {
+  expect sample.band() == Range { low: 8, high: 13 }
+  expect Report { ..sample, value: Int.max_value() }.band().high == i128(Int.max_value()) + 3
+  expect Report { ..sample, value: Int.min_value() }.band().low == i128(Int.min_value()) - 2
+}
+
+fn run_at(second: Int, recovery: Recovery? = none) -> Run {
+  Run { started: Moment.from_seconds(second), recovery }
+}
+
+fn report_in(run: Run, number: Size) -> Report {
+  Report { ..sample, stamp: Stamp { started: run.started, number }, recovery: run.recovery }
+}
+
+const runs_in_order: List<Run> = [
+  run_at(5),
+  run_at(5, Recovery { count: 1, clock: Moment.from_seconds(2) }),
+  run_at(5, Recovery { count: 1, clock: Moment.from_seconds(3) }),
+  run_at(5, Recovery { count: 2, clock: Moment.from_seconds(1) }),
+  run_at(6),
+]
+
+test "runs are ordered by their start, then their count of recoveries, and then their clock" {
+  for a, one in runs_in_order {
+    for b, other in runs_in_order { expect one.is_after(other) == (a > b) }
+  }
+}
+
+test "a later run comes after every report of an earlier one, and a run's own go by their numbers" {
+  reports = runs_in_order.flat_map(run => [report_in(run, 0), report_in(run, 99)])
+  for a, one in reports {
+    for b, other in reports { expect one.is_after(other) == (a > b) }
+  }
+}
+
+test "a later coordinator's stamps come after all of an earlier one's" {
   earlier = Stamp { started: Moment.from_seconds(1), number: 99 }
   later = Stamp { started: Moment.from_seconds(2), number: 0 }
   expect later.is_after(earlier) and not earlier.is_after(later)

@@ -13,7 +13,8 @@ pub data Options {
   // sources would, so that it doesn't spend more on adjusting than on updates. At 0, none is
   // stretched.
   min_updates_per_source: u32 = 4,
-  // How much of each band is taken to be shared out again. At 0, the bands never change.
+  // How much of each band is taken to be shared out again. At 0, the end of a period shares out
+  // only spare width.
   shrink_percent: Percent = 10,
   // How long to wait for an acknowledgment before sending a Resize again.
   retry: Interval = 5s,

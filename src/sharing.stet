@@ -6,7 +6,7 @@ import ./quotas { Bidder, FineWidth, outbids, quotas_of, unit }
 // Returns each bidder's share, and takes it out of `free` for each of that bidder's sums.
 //
 // Every bidder gets the whole units of its quota before any gets an odd one, so that rounding up in
-// one sum can't use up what another sum's bidders are due.
+// one sum can't use up the quotas of another sum's bidders.
 pub fn share_out(edit free: [Width], bidders: [Bidder]) -> List<Width> {
   proved require every bidder in bidders {
     not bidder.sums.is_empty() and is_ascending(bidder.sums)

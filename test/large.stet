@@ -1,5 +1,8 @@
-// Adapts 50,000 sources in 1,501 overlapping sums, and checks every answer after each period. Each
-// source is in the total, a row and a column, and the first is in every sum.
+// Takes 50,000 sources through four stages, and checks every answer after each: five periods of
+// adapting, a change in which they trade places, a floor for each, and 50,000 newcomers.
+//
+// Until the last stage there are 1,501 overlapping sums. Each source is in the total, a row and a
+// column, and the first is in every sum.
 
 import tolerances { Coordinator, Options, Source, Sum }
 

@@ -1,8 +1,8 @@
 import random
-import tolerances { Coordinator, Options, Percent, Report, Resize, Source, Stamp, Sum }
+import tolerances { Coordinator, Options, Percent, Report, Source, Stamp, Sum }
 import ./site { Site, jolt, leave_b_owing, orders, pair, punctual, started, swing, trio }
 
-// Does the same, and returns the reports without delivering them.
+// Makes a source leave its band, and returns the reports without delivering them.
 fn jolt_unheard(edit site: Site, name: Str, times: Int) -> List<Report> {
   edit source = site.sources[name]
   var sent = List<Report>()
@@ -264,7 +264,7 @@ type Few = Int where 0 <= it <= 5
 // The floor is a part of the width that the source has.
 data Activity { cost: u8, updates: Few, floor: Percent }
 
-// Works out one sum's next widths from NOTES.md alone.
+// Works out one sum's next widths from README.md and NOTES.md alone.
 fn expected_widths(widths: [i128], floors: [Int], spent: [Int], shrink: Percent) -> List<i128> {
   if spent.sum() == 0 { return widths }
   var next =

@@ -1,6 +1,6 @@
 // The sums change while the coordinator runs.
 
-import tolerances { Range, Report, Sum }
+import tolerances { Range, Sum }
 import ./site { Site, leave_b_owing, orders, pair, started, swing, trio }
 
 test "a newcomer to a full sum is answered for with no width, and then gets what's freed" {

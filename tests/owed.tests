@@ -2,7 +2,7 @@
 
 import random
 import tolerances { Options, Percent, Range, Sum }
-import ./site { Site, jolt, orders, pair, punctual, started, swing, trio, width_of }
+import ./site { Site, jolt, pair, punctual, started, swing, trio, width_of }
 
 test "a source that dies before it gets its floor has the others narrowed only once" {
   var site = Site.connected([trio])

@@ -43,7 +43,7 @@ fn scaled(amounts: Map<Text, Int>, room: Int) -> Map<Text, Int> {
   shares
 }
 
-// Works out from NOTES.md alone how the wanted widths are made to fit.
+// Works out from README.md and NOTES.md alone how the wanted widths are made to fit.
 fn fitted(
   wanted: Map<Text, Int>,
   newcomers: [Text],

@@ -5,7 +5,7 @@ import random
 import tolerances { Coordinator, Range, Report, Resize, Source, Sum }
 import ./site { Site, answer, jolt, orders, pair, started, trio }
 
-test "a source whose clock was set back is told so, and mends its sum by starting again" {
+test "a source whose clock was set back is told so, and mends its sum by recovering" {
   var site = Site.connected([trio])
   site.start("a", 9000, Moment.from_ms(2000))
   expect site.coordinator.range("load") == Range { low: -150, high: 150 }
@@ -14,7 +14,7 @@ test "a source whose clock was set back is told so, and mends its sum by startin
   expect orders(repeats) == ["a=100"]
   expect site.deliver(repeats[0]) fails :superseded(heard) and heard == Moment.from_ms(5000)
 
-  site.start("a", 9000, Moment.from_ms(5001))
+  site.coordinator.receive(site.sources["a"].recover(repeats[0]))
   expect site.coordinator.range("load") == Range { low: 8900, high: 9100 }
   _ = site.exchange_after(1s)
   expect site.coordinator.range("load") == Range { low: 8850, high: 9150 }
@@ -105,7 +105,7 @@ test "it recovers after its clock has given the last time that there is" {
   expect site.coordinator.range("load") == Range { low: 8850, high: 9150 }
 }
 
-test "one that doesn't start again is told once in each retry, for as long as it reports" {
+test "one that doesn't recover is told once in each retry, for as long as it reports" {
   var site = Site.connected([trio]), sent = List<Text>()
   site.start("a", 9000, Moment.from_ms(2000))
   site.now += 9s
