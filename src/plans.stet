@@ -146,15 +146,34 @@ pub fn plan_period(
   claim if is_owed_unsent(old plans, ledger.members) { is_owed_unsent(plans, ledger.members) }
   claim every position, at in group.sources { plans[at].spent == costs[position] }
 
+  // Each is planned what it's still owed, unless that and the floors are too much for one of its
+  // sums.
+  spec minimums = range_list(0, plans.size).map(
+    at => max(
+      ledger.members[at].floor,
+      (old plans)[at].owed.carried_over(ledger.members[at]).width(),
+    )
+  )
+  claim have_minimums(plans, minimums, group, ledger)
+
   owed = group.sources.map(at => plans[at].owed.carried_over(ledger.members[at]))
   targets = next_targets(ledger, group, costs, owed, shrink)
   for position, at in group.sources {
+    invariant every done in 0..position { plans[group.sources[done]].owed == owed[done] }
+
     plans[at] = Plan {
       width: targets[position].width + targets[position].reserved,
       owed: owed[position],
       is_at_front: owed[position] is not :nothing,
       spent: costs[position],
     }
+  }
+
+  spec asked =
+    range_list(0, plans.size).map(at => max(ledger.members[at].floor, plans[at].owed.width()))
+  prove every at in group.sources { asked[at] == minimums[at] }
+  prove every sum in 0..group.sums.size {
+    total_in_sum(group, asked, sum) == total_in_sum(group, minimums, sum)
   }
 
   // The targets use only width that's free or was shrunk, which may leave a source short.
@@ -167,6 +186,9 @@ pub fn plan_floors(edit plans: [Plan], group: Group, ledger: Ledger) -> Bool {
 
   claim is_replanned(old plans, plans, group, ledger.members)
   claim if is_owed_unsent(old plans, ledger.members) { is_owed_unsent(plans, ledger.members) }
+  claim every at, plan in plans {
+    plan.width <= max((old plans)[at].width, ledger.members[at].floor)
+  }
 
   raise_plans(edit plans, group, ledger, (_, floor) => floor)
 }
@@ -209,12 +231,7 @@ fn raise_plans(
     }
   }
 
-  // Each has its minimum, unless those total more than one of its sums allows.
-  claim every position, at in group.sources {
-    plans[at].width >= minimums[at] or any sum in group.memberships[position] {
-      total_in_sum(group, minimums, sum) > ledger.allowances[group.sums[sum]]
-    }
-  }
+  claim have_minimums(plans, minimums, group, ledger)
 
   // Two with the same sums and floor don't drift apart, unless their minimums differ.
   claim every i, a in group.sources {
@@ -287,6 +304,17 @@ pub fn queue_of(group: Group, ledger: Ledger, plans: [Plan]) -> List<Size> {
 pub spec fn is_replanned(was: [Plan], now: [Plan], group: Group, members: [Member]) -> Bool {
   now.size == was.size and now.size == members.size and every at, plan in now {
     if group.sources.has(at) { plan.width >= members[at].floor } else { plan == was[at] }
+  }
+}
+
+// Each of the group's sources has its minimum, unless those total more than one of its sums allows.
+spec fn have_minimums(plans: [Plan], minimums: [Int], group: Group, ledger: Ledger) -> Bool {
+  require is_group_of(group, ledger), plans.size == ledger.members.size, minimums.size == plans.size
+
+  every position, at in group.sources {
+    plans[at].width >= minimums[at] or any sum in group.memberships[position] {
+      total_in_sum(group, minimums, sum) > ledger.allowances[group.sums[sum]]
+    }
   }
 }
 
