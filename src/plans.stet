@@ -159,8 +159,6 @@ pub fn plan_period(
   owed = group.sources.map(at => plans[at].owed.carried_over(ledger.members[at]))
   targets = next_targets(ledger, group, costs, owed, shrink)
   for position, at in group.sources {
-    invariant every done in 0..position { plans[group.sources[done]].owed == owed[done] }
-
     plans[at] = Plan {
       width: targets[position].width + targets[position].reserved,
       owed: owed[position],

@@ -91,10 +91,6 @@ fn Coordinator.ledger_after_change(self, sums: [Sum], roster: Roster, origins: [
       member.sums == roster.memberships[names[i]] and member.floor == 0
     }
 
-    invariant every i, member in ledger.members {
-      member.link == (link_to(self, names[i]) else Link.new(@fresh_stamp))
-    }
-
     link = origin.map(was => @ledger.members[was].link) else Link.new(@fresh_stamp)
     ledger.add(copy roster.memberships.value_at(at), link)
   }

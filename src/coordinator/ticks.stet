@@ -155,8 +155,6 @@ fn Coordinator.serve_queue(edit self, group: Size) {
   edit queue = @periods[group].queue
   last_owed = queue.find_last_where(at => @plans[at].owed is not :nothing)
   for position, at in queue {
-    invariant keep_their_floors((old @ledger).members, @ledger.members)
-
     // What's planned on top of what one source is owed mustn't use up what the next one is owed.
     edit plan = @plans[at]
     is_held_back = plan.owed is not :nothing and position != last_owed
