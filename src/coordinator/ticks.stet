@@ -127,7 +127,7 @@ fn Coordinator.begin_period(edit self, group: Size, next_end: MonotonicTime) {
 }
 
 // Moves each source as near to its planned width as the free width allows.
-inline fn Coordinator.pursue_plans(edit self) {
+fn Coordinator.pursue_plans(edit self) {
   proved require not @has_new_floors
 
   claim are_within_one_step((old @ledger).members, @ledger.members)
