@@ -10,9 +10,9 @@ From time to time it shrinks the bands, and gives the freed width to the sources
 the most. The package does no input or output, so you pass in the time and carry the messages.
 
 ## Start here
-Add the package with `stet add PATH/TO/THIS/FOLDER acme/tolerances`, where `acme` is a scope of your
-choice. This program runs both sides in one process. Save it as main.stet, and run it with
-`stet run main.stet`.
+Make a project with `stet new monitor tool empty`. In its folder, add this package with
+`stet add PATH/TO/THIS/FOLDER acme/tolerances`, where `acme` is a scope of your choice. The program
+below runs both sides in one process. Save it as src/main.stet, and run `stet run src/main.stet`.
 
 ```stet
 import acme/tolerances { Coordinator, Source, Sum }
@@ -49,9 +49,9 @@ pump: a band of 81
 lamp: a band of 19
 ```
 
-The demo counts every message for 2,000 simulated meters over two hours. Build and run it with
-`stet build demo/main.stet -o tmp/demo && tmp/demo`. It takes about a second, or a minute if you ask
-for 100,000 meters.
+The demo counts every message for 2,000 simulated meters over two hours. In this package's folder,
+run `stet build demo/main.stet -o tmp/demo && tmp/demo`. It takes about a second, or a minute if you
+ask for 100,000 meters.
 
 ```text
 Messages for 2,000 meters in two hours:
